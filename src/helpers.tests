@@ -1,0 +1,30 @@
+// Short ways to write a meter's log in a test.
+import ./clock { Minutes, Time }
+import ./download { Download, Entry, Event, Header, Meter, Pulses, Record }
+
+// 2027-01-01.
+pub const first_day = 20_819
+
+// A time on the first day. Hours from 24 on are on later days.
+pub fn at(hour: Int, minute: Int = 0, second: Int = 0) -> Time {
+  first_day * 86_400 + hour * 3600 + minute * 60 + second
+}
+
+pub fn counts(size: Size, pulses: Pulses) -> List<Entry> { List.filled(size, Entry { pulses }) }
+
+pub fn record(time: Time, event: Event, pulses: Pulses = 0) -> List<Entry> {
+  [Entry { pulses, record: Record { at: time, event } }]
+}
+
+// A download from a meter that has 10 liters to a pulse, and a dial with 6 digits.
+pub fn download_of(
+  start: Time,
+  entries: [Entry],
+  first_entry: u32 = 0,
+  minutes: Minutes = 60,
+  serial: Str = "M-1",
+  account: Str = "MILL",
+) -> Download {
+  meter = Meter { serial, liters_per_pulse: 10, dial_digits: 6 }
+  Download { header: Header { account, meter, first_entry, start, minutes }, entries }
+}

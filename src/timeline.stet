@@ -1,0 +1,98 @@
+// Works out when each entry's interval began and ended, from its position in a download.
+import ./clock { Minutes, Time }
+import ./download { Download, Entry, Event, PulseSize, Pulses }
+
+// One entry of a meter's log, with its times.
+pub data Interval {
+  entry: Size,  // Its number in the log. Times can repeat, so only this identifies it.
+  start: Time,
+  end: Time,
+  minutes: Minutes,  // Its full length, which an event may have cut short.
+  pulses: Pulses,
+  liters_per_pulse: PulseSize,
+  event: Event?,  // What happened at its end.
+}
+
+pub table Reason       | message: Str {
+  outside_interval     | "its time is outside the interval that its position implies"
+  power_returned_early | "the power returned before it was lost"
+  clock_overflows      | "it ends after the last time that the clock can show"
+}
+
+pub data Misplaced { entry: Size, reason: Reason }
+
+pub fn Interval.liters(self) -> Int { @pulses * @liters_per_pulse }
+
+// An event that comes just as an interval begins leaves one with no time and no water in it.
+pub fn Interval.is_empty(self) -> Bool { @start == @end and @pulses == 0 }
+
+pub fn Interval.next_start(self) -> Time {
+  if @event is some(:clock_set(time) | :power_lost(time)) { time } else { @end }
+}
+
+pub fn Interval.next_minutes(self) -> Minutes {
+  if @event is some(:interval_set(minutes)) { minutes } else { @minutes }
+}
+
+// Whether this begins in the state that `previous` left the meter in.
+pub fn Interval.resumes(self, previous: Interval) -> Bool {
+  @start == previous.next_start() and @minutes == previous.next_minutes()
+}
+
+pub fn place(download: Download) -> List<Interval> {
+  // Each entry becomes exactly one interval, with its own number and all of its pulses.
+  claim if succeeds {
+    result.size == download.entries.size and every i in 0..result.size {
+      result[i].entry == download.header.first_entry + i
+        and result[i].pulses == download.entries[i].pulses
+        and result[i].liters_per_pulse == download.header.meter.liters_per_pulse
+    }
+  }
+
+  // Each begins where the one before left the clock, and none runs past midnight.
+  claim if succeeds and result.size > 0 { result[0].start == download.header.start }
+  claim if succeeds {
+    every i in 1..result.size { result[i].resumes(result[i - 1]) }
+  }
+
+  claim if succeeds {
+    every interval in result { is_within_a_day(interval.start, interval.end) }
+  }
+
+  header = download.header
+  var intervals = List<Interval>(), start = header.start, minutes = header.minutes
+  for index, entry in download.entries {
+    number = header.first_entry + index
+    end = end_of(entry, start, minutes) catch reason { fail Misplaced { entry: number, reason } }
+    interval = Interval {
+      entry: number,
+      start,
+      end,
+      minutes,
+      pulses: entry.pulses,
+      liters_per_pulse: header.meter.liters_per_pulse,
+      event: entry.record?.event,
+    }
+
+    intervals.push(interval)
+    start = interval.next_start()
+    minutes = interval.next_minutes()
+  }
+
+  intervals
+}
+
+spec fn is_within_a_day(start: Int, end: Int) -> Bool {
+  start <= end <= (start / 86_400 + 1) * 86_400
+}
+
+fn end_of(entry: Entry, start: Time, minutes: Minutes) -> Time {
+  claim if succeeds { is_within_a_day(start, result) }
+
+  length = minutes * 60
+  full_end = start - start % length + length
+  record = entry.record else return Time.of(full_end) else fail Reason.clock_overflows
+  if not (start <= record.at < full_end) { fail Reason.outside_interval }
+  if record.event is :power_lost(until) and until < record.at { fail Reason.power_returned_early }
+  record.at
+}
