@@ -34,6 +34,9 @@ pub fn Interval.next_minutes(self) -> Minutes {
   if @event is some(:interval_set(minutes)) { minutes } else { @minutes }
 }
 
+// Whether this is the very next entry in the log, with none missing between them.
+pub fn Interval.follows(self, previous: Interval) -> Bool { @entry == previous.entry + 1 }
+
 // Whether this begins in the state that `previous` left the meter in.
 pub fn Interval.resumes(self, previous: Interval) -> Bool {
   @start == previous.next_start() and @minutes == previous.next_minutes()
