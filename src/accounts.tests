@@ -1,0 +1,58 @@
+import ./download { Download }
+import ./helpers { at, counts, download_of, record }
+
+// The account, serial number and pulses of each log. The files are named file0, file1 and so on.
+fn totals(downloads: [Download]) -> List<Text> {
+  var files = List<File>(), lines = List<Text>()
+  for index, each in downloads {
+    files.push(File { name: "file{index}", contents: download.encode(each) })
+  }
+
+  for_each(files, account => {
+    for log in account.logs {
+      lines.push("{account.name} {log.meter.serial} {log.intervals.sum(each => each.pulses)}")
+    }
+  })
+
+  lines
+}
+
+test "each meter has its own log, though their entry numbers are the same" {
+  expect totals([
+    download_of(at(5), counts(2, 7), serial: "A-new"),
+    download_of(at(0), counts(3, 1), serial: "B-old"),
+    download_of(at(0), counts(1, 9), serial: "C", account: "BAKERY"),
+    download_of(at(2), counts(2, 1), first_entry: 2, serial: "B-old"),
+    download_of(at(0), [], serial: "unused"),
+  ]) == ["BAKERY C 9", "MILL B-old 4", "MILL A-new 14"]
+}
+
+test "a meter can pass to another account, but can't charge both for one entry" {
+  first = download_of(at(0), counts(3, 1))
+  expect totals([first, download_of(at(3), counts(2, 1), first_entry: 3, account: "NEXT")])
+    == ["MILL M-1 3", "NEXT M-1 2"]
+  expect totals([
+    first,
+    download_of(at(2), counts(2, 1), first_entry: 2, account: "NEXT"),
+  ]) fails Refusal {
+    message: "the downloads of meter M-1 disagree about which account its entries belong to: file0, file1",
+  }
+}
+
+test "a refusal names the files that are at fault" {
+  first = download_of(at(0), counts(3, 1))
+  later = download_of(at(9), counts(1, 1), first_entry: 9)
+  expect totals([first, later, download_of(at(2), counts(1, 2), first_entry: 2)]) fails Refusal {
+    message: "the downloads of meter M-1 disagree about entry 2: file0, file2",
+  }
+
+  var rescaled = later
+  rescaled.header.meter.liters_per_pulse = 100
+  expect totals([first, rescaled]) fails Refusal {
+    message: "the downloads of meter M-1 disagree about its pulse size or its dial: file0, file1",
+  }
+
+  expect totals([download_of(at(0), record(at(5), :dial_read(0)), first_entry: 7)]) fails Refusal {
+    message: "file0: entry 7: its time is outside the interval that its position implies",
+  }
+}
