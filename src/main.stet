@@ -4,12 +4,14 @@ import io
 import system
 import ./accounts { File, Refusal }
 import ./reports
+import ./samples
 import ./sheet { Sheet }
 
 // Rebuilds water use from the files that are downloaded from meters.
 data Options { command: Command }
 
 type Command =
+  | sample(folder: cli.File)         // write sample files into a folder
   | intervals(files: Files, Output)  // list every interval with its times
 
 type Files = List<cli.File> where it.size > 0
@@ -29,8 +31,23 @@ fn print(report: Sheet, csv: Bool) {
   io.with_stdout(write => if csv { report.write_csv(write) } else { report.write_aligned(write) })
 }
 
+// A sample never replaces a file, which could be a real download. One that's already there is kept,
+// so that the command can be run again.
+fn write_samples(folder: cli.File) {
+  io.make_folders(folder.path())
+  for file in samples.files() {
+    path: Path = "{folder.path()}/{file.name}"
+    if not io.exists(path) or io.read(path) != file.contents { io.save_new(path, file.contents) }
+    Console.print(file.name)
+  }
+}
+
 fn run(command: Command) {
+  // No command can change or remove a file that's already there.
+  claim never uses files except [io.read, io.exists, io.make_folders, io.save_new]
+
   match command {
+    :sample(folder) => write_samples(folder)
     :intervals(files, output) => print(reports.intervals(read_all(files)), output.csv)
   }
 }

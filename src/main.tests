@@ -1,5 +1,5 @@
 // These tests run the real main on a simulated machine.
-import server/scenarios { CommandResult, run_command, start_command, write_file }
+import server/scenarios { CommandResult, read_file, run_command, start_command, write_file }
 import ./download { Download }
 import ./helpers { at, counts, download_of, record }
 
@@ -59,5 +59,23 @@ test "a reader that goes away ends the tool with 141" with scenarios {
     process = start_command("intervals 0")
     process.close_output()
     expect process.wait_for_exit(1m) == 141
+  })
+}
+
+test "sample writes files that can be read, and can be run again" with scenarios {
+  with_files([], () => {
+    for _ in 0..2 {
+      expect run_command("sample out") == prints(samples.files().map(file => file.name).join("\n"))
+    }
+
+    expect run_command("intervals out/school.wmp").stdout.contains("interval set to 5 min")
+  })
+}
+
+test "sample doesn't replace a file" with scenarios {
+  with_files([], () => {
+    write_file("school.wmp", "a real download")
+    expect run_command("sample .").exit_code == 2
+    expect read_file("school.wmp") == "a real download"
   })
 }
