@@ -1,6 +1,7 @@
 // Short ways to write a meter's log in a test.
 import ./clock { Minutes, Time }
 import ./download { Download, Entry, Event, Header, Meter, Pulses, Record }
+import ./timeline { Interval }
 
 // 2027-01-01.
 pub const first_day = 20_819
@@ -27,4 +28,11 @@ pub fn download_of(
 ) -> Download {
   meter = Meter { serial, liters_per_pulse: 10, dial_digits: 6 }
   Download { header: Header { account, meter, first_entry, start, minutes }, entries }
+}
+
+// The intervals of an hourly log that was downloaded in one piece.
+pub fn log_of(start: Time, entries: [Entry], first_entry: u32 = 0) -> List<Interval> {
+  timeline.place(download_of(start, entries, first_entry)) catch _ {
+    panic("the test's log is valid")
+  }
 }

@@ -1,0 +1,117 @@
+// Finds where a meter's log doesn't run smoothly, and whether a stretch of time was fully logged.
+import ./timeline { Interval }
+
+// Clock time from `start` up to `end`. If they're equal, it's an instant.
+pub data Span { start: Int, end: Int }
+
+// An instant only overlaps a span that it's strictly inside.
+pub fn Span.overlaps(self, other: Span) -> Bool { @start < other.end and other.start < @end }
+
+pub table Cause  | note: Str                | loses_time: Bool {
+  log_starts     | "log starts"             | true
+  log_ends       | "log ends"               | true
+  not_downloaded | "entries not downloaded" | true
+  power_loss     | "power loss"             | true
+  clock_forward  | "clock set forward"      | true
+  clock_back     | "clock set back"         | false
+}
+
+pub data Interruption { cause: Cause, span: Span }
+
+pub fn find(log: [Interval]) -> List<Interruption> {
+  claim every interval in log {
+    if interval.event is some(:power_lost(until)) {
+      result.has(Interruption {
+        cause: :power_loss,
+        span: Span { start: interval.end, end: until },
+      })
+    }
+  }
+
+  claim every i in 1..log.size {
+    if log[i].entry != log[i - 1].entry + 1 { result.has(missing_between(log[i - 1], log[i])) }
+  }
+
+  var found = List<Interruption>()
+  for index, interval in log {
+    if index == 0 { found.push(instant(:log_starts, interval.start)) }
+    if index > 0 and not interval.follows(log[index - 1]) {
+      found.push(missing_between(log[index - 1], interval))
+    }
+
+    if caused_by_event(interval) is some(interruption) { found.push(interruption) }
+    if index == log.size - 1 { found.push(instant(:log_ends, interval.next_start())) }
+  }
+
+  found
+}
+
+fn instant(cause: Cause, at: Int) -> Interruption {
+  Interruption { cause, span: Span { start: at, end: at } }
+}
+
+pub fn missing_between(before: Interval, after: Interval) -> Interruption {
+  stopped = before.next_start()
+
+  // If the clock hasn't advanced, it may have been set back in the part that's missing. Then time
+  // was lost just after `stopped` and just before the log resumes, so the span takes in both.
+  span = if stopped < after.start {
+    Span { start: stopped, end: after.start }
+  } else {
+    Span { start: after.start - 1, end: stopped + 1 }
+  }
+
+  Interruption { cause: :not_downloaded, span }
+}
+
+fn caused_by_event(interval: Interval) -> Interruption? {
+  at = interval.end
+  match try interval.event {
+    :power_lost(until) => Interruption { cause: :power_loss, span: Span { start: at, end: until } }
+    :clock_set(to) if to > at => Interruption {
+      cause: :clock_forward,
+      span: Span { start: at, end: to },
+    }
+    :clock_set(to) if to < at => Interruption {
+      cause: :clock_back,
+      span: Span { start: to, end: at },
+    }
+    :clock_set(_) | :interval_set(_) | :dial_read(_) => none
+  }
+}
+
+pub spec fn is_logged(second: Int, intervals: [Interval]) -> Bool {
+  any interval in intervals { interval.start <= second < interval.end }
+}
+
+// It isn't enough for every second to have an interval. When the clock is set back, an hour can be
+// logged on one pass and lost on the other.
+pub fn is_complete(window: Span, intervals: [Interval], interruptions: [Interruption]) -> Bool {
+  claim if result {
+    every second in window.start..window.end { is_logged(second, intervals) }
+  }
+
+  claim if result {
+    every each in interruptions {
+      if each.cause.loses_time { not each.span.overlaps(window) }
+    }
+  }
+
+  covers(intervals, window)
+    and not interruptions.any(each => each.cause.loses_time and each.span.overlaps(window))
+}
+
+fn covers(intervals: [Interval], window: Span) -> Bool {
+  claim if result {
+    every second in window.start..window.end { is_logged(second, intervals) }
+  }
+
+  var reached = window.start
+  for interval in intervals.sorted_by(each => each.start) {
+    invariant every second in window.start..reached { is_logged(second, intervals) }
+
+    if interval.start <= reached { reached = max(reached, interval.end) }
+  }
+
+  reached >= window.end
+}

@@ -1,0 +1,52 @@
+import ./helpers { at, counts, log_of, record }
+
+// Whether the time from 01:00 to 04:00 was fully logged.
+fn has_window(log: [Interval]) -> Bool {
+  is_complete(Span { start: at(1), end: at(4) }, log, find(log))
+}
+
+test "a log has to reach both ends of the window" {
+  expect has_window(log_of(at(1), counts(3, 1)))
+  expect not has_window(log_of(at(1, 0, 1), counts(3, 1)))
+  expect not has_window(log_of(at(1), counts(2, 1) + record(at(3, 59, 59), :dial_read(0))))
+  expect not has_window([])
+}
+
+test "a power loss only matters if it's inside the window" {
+  before = record(at(0, 30), :power_lost(at(1)))
+  expect has_window(log_of(at(0), before + counts(3, 1) + record(at(4), :power_lost(at(5)))))
+  expect not has_window(log_of(at(1), record(at(1, 30), :power_lost(at(1, 30))) + counts(3, 1)))
+}
+
+test "a clock that's set back loses no time, and one that's set forward does" {
+  expect has_window(log_of(at(1), record(at(1, 30), :clock_set(at(1))) + counts(3, 1)))
+  expect not has_window(log_of(at(1), record(at(1, 30), :clock_set(at(1, 31))) + counts(3, 1)))
+}
+
+test "an hour that's lost on its second pass is missing, though its first pass was logged" {
+  set_back = counts(3, 1) + record(at(4), :clock_set(at(3)))
+  expect not has_window(log_of(at(1), set_back + record(at(3), :power_lost(at(4))) + counts(1, 1)))
+  expect not has_window(log_of(at(1), set_back))
+  expect not has_window(log_of(at(1), set_back) + log_of(at(4), counts(1, 1), first_entry: 5))
+}
+
+test "entries that weren't downloaded are missing, even if the times on both sides meet" {
+  hour = each(1..=4)
+  before = log_of(at(0), counts(hour, 1))
+  expect not has_window(before + log_of(at(hour), counts(5, 1), first_entry: 9))
+}
+
+test "each interruption has its cause and its span" {
+  entries = record(at(1, 5), :clock_set(at(1)))
+    + record(at(1), :clock_set(at(2)))
+    + record(at(2), :power_lost(at(3)))
+  log = log_of(at(1), entries) + log_of(at(5), counts(1, 1), first_entry: 5)
+  expect find(log).map(each => (each.cause, each.span.start - at(0), each.span.end - at(0))) == [
+    (Cause.log_starts, 3600, 3600),
+    (Cause.clock_back, 3600, 3900),
+    (Cause.clock_forward, 3600, 7200),
+    (Cause.power_loss, 7200, 10_800),
+    (Cause.not_downloaded, 10_800, 18_000),
+    (Cause.log_ends, 21_600, 21_600),
+  ]
+}
