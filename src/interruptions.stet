@@ -7,12 +7,16 @@ pub data Span { start: Int, end: Int }
 // An instant only overlaps a span that it's strictly inside.
 pub fn Span.overlaps(self, other: Span) -> Bool { @start < other.end and other.start < @end }
 
+pub fn Span.contains(self, other: Span) -> Bool { @start <= other.start and other.end <= @end }
+
+// No real time passes in a clock correction. What it skips is only missing if no interval has it.
 pub table Cause  | note: Str                | loses_time: Bool {
   log_starts     | "log starts"             | true
   log_ends       | "log ends"               | true
+  meter_swap     | "meter swap"             | true
   not_downloaded | "entries not downloaded" | true
   power_loss     | "power loss"             | true
-  clock_forward  | "clock set forward"      | true
+  clock_forward  | "clock set forward"      | false
   clock_back     | "clock set back"         | false
 }
 
@@ -46,7 +50,7 @@ pub fn find(log: [Interval]) -> List<Interruption> {
   found
 }
 
-fn instant(cause: Cause, at: Int) -> Interruption {
+pub fn instant(cause: Cause, at: Int) -> Interruption {
   Interruption { cause, span: Span { start: at, end: at } }
 }
 

@@ -23,6 +23,11 @@ test "a clock that's set back loses no time, and one that's set forward does" {
   expect not has_window(log_of(at(1), record(at(1, 30), :clock_set(at(1, 31))) + counts(3, 1)))
 }
 
+test "a clock that falls back to 1970 and is put right spoils no earlier window" {
+  reset = record(at(9), :clock_set(0)) + counts(2, 1) + record(7200, :clock_set(at(11)))
+  expect has_window(log_of(at(1), counts(8, 1) + reset))
+}
+
 test "an hour that's lost on its second pass is missing, though its first pass was logged" {
   set_back = counts(3, 1) + record(at(4), :clock_set(at(3)))
   expect not has_window(log_of(at(1), set_back + record(at(3), :power_lost(at(4))) + counts(1, 1)))

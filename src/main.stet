@@ -13,6 +13,7 @@ data Options { command: Command }
 type Command =
   | sample(folder: cli.File)         // write sample files into a folder
   | intervals(files: Files, Output)  // list every interval with its times
+  | daily(files: Files, Output)      // total each day's use in liters
 
 type Files = List<cli.File> where it.size > 0
 
@@ -49,6 +50,7 @@ fn run(command: Command) {
   match command {
     :sample(folder) => write_samples(folder)
     :intervals(files, output) => print(reports.intervals(read_all(files)), output.csv)
+    :daily(files, output) => print(reports.daily_use(read_all(files)), output.csv)
   }
 }
 

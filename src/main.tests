@@ -79,3 +79,47 @@ test "sample doesn't replace a file" with scenarios {
     expect read_file("school.wmp") == "a real download"
   })
 }
+
+test "daily puts a repeated hour on the day that the clock showed" with scenarios {
+  entries = counts(24, 1)
+    + record(at(24, 30), :clock_set(at(23, 30)), 100)
+    + counts(1, 1000)
+    + counts(24, 1)
+  with_files([download_of(at(0), entries), download_of(at(0), entries[..26])], () => {
+    expect run_command("daily 0 1") == prints("""
+      account  date        liters    logged  coverage  note
+      MILL     2027-01-01   10240  24:30:00  complete  clock set back
+      MILL     2027-01-02    1240  24:30:00  complete  clock set back
+      """)
+  })
+}
+
+test "daily leaves a day with no intervals blank, whatever the dial shows" with scenarios {
+  entries = record(at(22), :dial_read(0))
+    + counts(1, 1)
+    + record(at(23), :power_lost(at(50)))
+    + counts(22, 1)
+    + record(at(72), :dial_read(90_000))
+  with_files([download_of(at(22), entries)], () => {
+    expect run_command("daily --csv 0") == prints("""
+      account,date,liters,logged,coverage,note
+      MILL,2027-01-01,10,01:00:00,partial,log starts; power loss
+      MILL,2027-01-02,,00:00:00,missing,power loss
+      MILL,2027-01-03,220,22:00:00,partial,power loss
+      """)
+  })
+}
+
+test "daily adds up both meters on the day of a swap, each at its own pulse size" with scenarios {
+  // The new meter's clock is wrong until it's fitted.
+  var fitted = download_of(0, record(0, :clock_set(at(11))) + counts(37, 1), serial: "M-0")
+  fitted.header.meter.liters_per_pulse = 1000
+  with_files([download_of(at(-24), counts(34, 1)), fitted], () => {
+    expect run_command("daily --csv 0 1") == prints("""
+      account,date,liters,logged,coverage,note
+      MILL,2026-12-31,240,24:00:00,complete,
+      MILL,2027-01-01,13100,23:00:00,partial,log ends; meter swap; clock set forward
+      MILL,2027-01-02,24000,24:00:00,complete,
+      """)
+  })
+}

@@ -1,6 +1,7 @@
 // The columns and the wording of each report.
 import ./accounts { File }
-import ./clock { time_text }
+import ./clock { date_text, duration_text, time_text }
+import ./daily
 import ./download { Event }
 import ./sheet { Sheet }
 import ./timeline { Interval }
@@ -54,4 +55,30 @@ fn event_text(event: Event) -> Text {
     :interval_set(minutes) => "interval set to {minutes} min"
     :dial_read(liters) => "dial read {liters}"
   }
+}
+
+pub fn daily_use(files: [File]) -> Sheet {
+  var report = Sheet([
+    :left("account"),
+    :left("date"),
+    :right("liters"),
+    :right("logged"),
+    :left("coverage"),
+    :left("note"),
+  ])
+
+  accounts.for_each(files, account => {
+    for day in daily.of_account(account) {
+      report.add_row([
+        account.name,
+        date_text(day.number),
+        if day.coverage is :missing { "" } else { "{day.liters}" },
+        duration_text(day.logged_seconds),
+        day.coverage.name,
+        day.causes.map(cause => cause.note).join("; "),
+      ])
+    }
+  })
+
+  report
 }

@@ -23,6 +23,8 @@ pub data Misplaced { entry: Size, reason: Reason }
 
 pub fn Interval.liters(self) -> Int { @pulses * @liters_per_pulse }
 
+pub fn Interval.seconds(self) -> Int { @end - @start }
+
 // An event that comes just as an interval begins leaves one with no time and no water in it.
 pub fn Interval.is_empty(self) -> Bool { @start == @end and @pulses == 0 }
 
