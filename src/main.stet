@@ -14,6 +14,7 @@ type Command =
   | sample(folder: cli.File)         // write sample files into a folder
   | intervals(files: Files, Output)  // list every interval with its times
   | daily(files: Files, Output)      // total each day's use in liters
+  | dial(files: Files, Output)       // reconcile the intervals with the dial
 
 type Files = List<cli.File> where it.size > 0
 
@@ -51,6 +52,7 @@ fn run(command: Command) {
     :sample(folder) => write_samples(folder)
     :intervals(files, output) => print(reports.intervals(read_all(files)), output.csv)
     :daily(files, output) => print(reports.daily_use(read_all(files)), output.csv)
+    :dial(files, output) => print(reports.reconciliation(read_all(files)), output.csv)
   }
 }
 

@@ -123,3 +123,36 @@ test "daily adds up both meters on the day of a swap, each at its own pulse size
       """)
   })
 }
+
+test "dial reports each period by itself, so a lack and an excess don't cancel" with scenarios {
+  entries = counts(1, 3)
+    + record(at(1, 30), :dial_read(999_900), 1)
+    + counts(1, 5)
+    + record(at(2), :power_lost(at(4)))
+    + record(at(4), :dial_read(150))
+    + counts(1, 30)
+    + record(at(5), :dial_read(250))
+    + counts(1, 2)
+  with_files([download_of(at(0), entries)], () => {
+    expect run_command("dial --csv 0") == prints("""
+      account,meter,from,to,logged,dial,unlogged,excess,note
+      MILL,M-1,2027-01-01 00:00:00,2027-01-01 01:30:00,40,,,,no reading before
+      MILL,M-1,2027-01-01 01:30:00,2027-01-01 04:00:00,50,250,200,0,intervals lack water; rollovers: 1
+      MILL,M-1,2027-01-01 04:00:00,2027-01-01 05:00:00,300,100,0,200,intervals exceed the dial
+      MILL,M-1,2027-01-01 05:00:00,2027-01-01 06:00:00,20,,,,no reading after
+      """)
+  })
+}
+
+test "dial compares across entries that weren't downloaded, but not across a swap" with scenarios {
+  before = download_of(at(0), record(at(0), :dial_read(100)) + counts(1, 3))
+  after = download_of(at(5), counts(1, 2) + record(at(6), :dial_read(600)), first_entry: 6)
+  entries = record(at(7), :dial_read(0)) + counts(1, 1) + record(at(8), :dial_read(14))
+  with_files([before, after, download_of(at(7), entries, serial: "M-2")], () => {
+    expect run_command("dial --csv 0 1 2") == prints("""
+      account,meter,from,to,logged,dial,unlogged,excess,note
+      MILL,M-1,2027-01-01 00:00:00,2027-01-01 06:00:00,50,500,450,0,intervals lack water
+      MILL,M-2,2027-01-01 07:00:00,2027-01-01 08:00:00,10,14,4,0,agrees to within a pulse
+      """)
+  })
+}

@@ -1,7 +1,8 @@
 // The columns and the wording of each report.
-import ./accounts { File }
+import ./accounts { File, MeterLog }
 import ./clock { date_text, duration_text, time_text }
 import ./daily
+import ./dial { Period }
 import ./download { Event }
 import ./sheet { Sheet }
 import ./timeline { Interval }
@@ -81,4 +82,56 @@ pub fn daily_use(files: [File]) -> Sheet {
   })
 
   report
+}
+
+pub fn reconciliation(files: [File]) -> Sheet {
+  var report = Sheet([
+    :left("account"),
+    :left("meter"),
+    :left("from"),
+    :left("to"),
+    :right("logged"),
+    :right("dial"),
+    :right("unlogged"),
+    :right("excess"),
+    :left("note"),
+  ])
+
+  accounts.for_each(files, account => {
+    for log in account.logs {
+      for period in dial.periods(log.intervals) {
+        // A log that begins with a reading has nothing before it to report.
+        if period.opening is none and log.intervals[..period.to].all(each => each.is_empty()) {
+          continue
+        }
+
+        start = if period.from == 0 {
+          log.intervals[0].start
+        } else {
+          log.intervals[period.from - 1].end
+        }
+
+        end = log.intervals[period.to - 1].end
+        cells: List<Text> = [
+          account.name,
+          log.meter.serial,
+          time_text(start),
+          time_text(end),
+          "{period.logged}",
+        ]
+        report.add_row(cells + balance_cells(log, period))
+      }
+    }
+  })
+
+  report
+}
+
+fn balance_cells(log: MeterLog, period: Period) -> List<Text> {
+  opening = period.opening else return ["", "", "", "no reading before"]
+  closing = period.closing else return ["", "", "", "no reading after"]
+  balance = dial.balance(log.meter, opening, closing, period.logged)
+  var note = "{balance.finding.note}"
+  if balance.rollovers > 0 { note.add("; rollovers: {balance.rollovers}") }
+  ["{balance.shown}", "{balance.unlogged}", "{balance.excess}", note]
 }
