@@ -67,24 +67,19 @@ fn days(intervals: [Interval], found: [Interruption]) -> List<Day> {
 
 fn summarize(number: Int, intervals: [Interval], found: [Interruption]) -> Day {
   span = Span { start: number * seconds_per_day, end: (number + 1) * seconds_per_day }
-  that_day = found.filter(each => each.span.overlaps(span))
   coverage: Coverage = if intervals.is_empty() {
     :missing
-  } else if interruptions.is_complete(span, intervals, that_day) {
+  } else if interruptions.is_complete(span, intervals, found) {
     :complete
   } else {
     :partial
   }
 
-  // A clock that's corrected from a wrong year jumps over days that were logged as usual.
-  noted = that_day.filter(
-    each => each.cause.loses_time or intervals.is_empty() or not each.span.contains(span)
-  )
   Day {
     number,
     liters: intervals.sum(interval => interval.liters()),
     logged_seconds: intervals.sum(interval => interval.seconds()),
     coverage,
-    causes: Cause.all.filter(cause => noted.any(each => each.cause == cause)),
+    causes: interruptions.causes_in(span, intervals, found),
   }
 }

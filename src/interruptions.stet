@@ -7,7 +7,7 @@ pub data Span { start: Int, end: Int }
 // An instant only overlaps a span that it's strictly inside.
 pub fn Span.overlaps(self, other: Span) -> Bool { @start < other.end and other.start < @end }
 
-pub fn Span.contains(self, other: Span) -> Bool { @start <= other.start and other.end <= @end }
+fn Span.contains(self, other: Span) -> Bool { @start <= other.start and other.end <= @end }
 
 // No real time passes in a clock correction. What it skips is only missing if no interval has it.
 pub table Cause  | note: Str                | loses_time: Bool {
@@ -82,6 +82,20 @@ fn caused_by_event(interval: Interval) -> Interruption? {
     }
     :clock_set(_) | :interval_set(_) | :dial_read(_) => none
   }
+}
+
+// What to tell a reader about a window that has these intervals. A clock that's corrected from a
+// wrong year jumps over windows that were logged as usual, and isn't mentioned in those.
+pub fn causes_in(
+  window: Span,
+  intervals: [Interval],
+  interruptions: [Interruption],
+) -> List<Cause> {
+  noted = interruptions.filter(
+    each => each.span.overlaps(window)
+      and (each.cause.loses_time or intervals.is_empty() or not each.span.contains(window))
+  )
+  Cause.all.filter(cause => noted.any(each => each.cause == cause))
 }
 
 pub spec fn is_logged(second: Int, intervals: [Interval]) -> Bool {

@@ -3,6 +3,7 @@ import cli
 import io
 import system
 import ./accounts { File, Refusal }
+import ./nights { Hour, Hours }
 import ./reports
 import ./samples
 import ./sheet { Sheet }
@@ -11,10 +12,11 @@ import ./sheet { Sheet }
 data Options { command: Command }
 
 type Command =
-  | sample(folder: cli.File)         // write sample files into a folder
-  | intervals(files: Files, Output)  // list every interval with its times
-  | daily(files: Files, Output)      // total each day's use in liters
-  | dial(files: Files, Output)       // reconcile the intervals with the dial
+  | sample(folder: cli.File)            // write sample files into a folder
+  | intervals(files: Files, Output)     // list every interval with its times
+  | daily(files: Files, Output)         // total each day's use in liters
+  | dial(files: Files, Output)          // reconcile the intervals with the dial
+  | nights(files: Files, NightOptions)  // list the nights when the flow never stopped
 
 type Files = List<cli.File> where it.size > 0
 
@@ -22,8 +24,16 @@ data Output {
   csv: Bool,  // print CSV instead of aligned columns
 }
 
+data NightOptions {
+  from: Hour = 0,  // the hour when night begins
+  to: Hour = 5,    // the hour when night ends
+  all: Bool,       // also list the nights when the flow stopped
+  csv: Bool,       // print CSV instead of aligned columns
+} where from != to, "--from and --to are the same hour"
+
 Options is cli.Cli { command as "COMMAND" }
 Output is cli.Cli
+NightOptions is cli.Cli { from as "--from HOUR", to as "--to HOUR" }
 
 fn read_all(files: Files) -> List<File> {
   files.map(file => File { name: file.text(), contents: io.read(file.path()) })
@@ -53,6 +63,10 @@ fn run(command: Command) {
     :intervals(files, output) => print(reports.intervals(read_all(files)), output.csv)
     :daily(files, output) => print(reports.daily_use(read_all(files)), output.csv)
     :dial(files, output) => print(reports.reconciliation(read_all(files)), output.csv)
+    :nights(files, options) => {
+      hours = Hours { from: options.from, to: options.to }
+      print(reports.night_flow(read_all(files), hours, list_all: options.all), options.csv)
+    }
   }
 }
 

@@ -156,3 +156,40 @@ test "dial compares across entries that weren't downloaded, but not across a swa
       """)
   })
 }
+
+test "nights lists continuous flow and what it couldn't judge, and the rest on request"
+    with scenarios {
+  entries = counts(24, 1)
+    + counts(1, 0)
+    + counts(25, 1)
+    + record(at(50), :power_lost(at(51)))
+    + counts(9, 1)
+  with_files([download_of(at(0), entries)], () => {
+    expect run_command("nights 0") == prints("""
+      account  meter  night       flow        liters  note
+      MILL     M-1    2027-01-01  continuous      50
+      MILL     M-1    2027-01-03  not judged      40  power loss
+      """)
+    expect run_command("nights --csv --all --from 23 --to 2 0") == prints("""
+      account,meter,night,flow,liters,note
+      MILL,M-1,2027-01-01,not judged,20,log starts
+      MILL,M-1,2027-01-02,stopped,20,
+      MILL,M-1,2027-01-03,continuous,30,
+      """)
+    expect run_command("nights --from 5 0").exit_code == 2
+    expect run_command("nights --to 24 0").exit_code == 2
+  })
+}
+
+test "a night in which the meter is swapped isn't judged" with scenarios {
+  with_files(
+    [download_of(at(0), counts(2, 1)), download_of(at(2), counts(9, 1), serial: "M-2")],
+    () => {
+      expect run_command("nights --csv 0 1") == prints("""
+        account,meter,night,flow,liters,note
+        MILL,M-1,2027-01-01,not judged,20,log ends
+        MILL,M-2,2027-01-01,not judged,30,log starts
+        """)
+    },
+  )
+}

@@ -4,6 +4,8 @@ import ./clock { date_text, duration_text, time_text }
 import ./daily
 import ./dial { Period }
 import ./download { Event }
+import ./interruptions { Cause }
+import ./nights { Hours }
 import ./sheet { Sheet }
 import ./timeline { Interval }
 
@@ -76,7 +78,7 @@ pub fn daily_use(files: [File]) -> Sheet {
         if day.coverage is :missing { "" } else { "{day.liters}" },
         duration_text(day.logged_seconds),
         day.coverage.name,
-        day.causes.map(cause => cause.note).join("; "),
+        causes_text(day.causes),
       ])
     }
   })
@@ -135,3 +137,35 @@ fn balance_cells(log: MeterLog, period: Period) -> List<Text> {
   if balance.rollovers > 0 { note.add("; rollovers: {balance.rollovers}") }
   ["{balance.shown}", "{balance.unlogged}", "{balance.excess}", note]
 }
+
+// A night that couldn't be judged is always listed, so that nobody takes it for a quiet one.
+pub fn night_flow(files: [File], hours: Hours, list_all: Bool) -> Sheet {
+  var report = Sheet([
+    :left("account"),
+    :left("meter"),
+    :left("night"),
+    :left("flow"),
+    :right("liters"),
+    :left("note"),
+  ])
+
+  accounts.for_each(files, account => {
+    for log in account.logs {
+      for night in nights.judge(log.intervals, hours) {
+        if night.verdict is :stopped and not list_all { continue }
+        report.add_row([
+          account.name,
+          log.meter.serial,
+          date_text(night.day),
+          night.verdict.text,
+          if night.liters is some(liters) { "{liters}" } else { "" },
+          causes_text(night.causes),
+        ])
+      }
+    }
+  })
+
+  report
+}
+
+fn causes_text(causes: [Cause]) -> Text { causes.map(cause => cause.note).join("; ") }

@@ -11,7 +11,7 @@ pub data Interval {
   pulses: Pulses,
   liters_per_pulse: PulseSize,
   event: Event?,  // What happened at its end.
-}
+} where start <= end
 
 pub table Reason       | message: Str {
   outside_interval     | "its time is outside the interval that its position implies"
