@@ -1,4 +1,5 @@
 // Finds where a meter's log doesn't run smoothly, and whether a stretch of time was fully logged.
+import ./clock { seconds_per_day }
 import ./timeline { Interval }
 
 // Clock time from `start` up to `end`. If they're equal, it's an instant.
@@ -22,6 +23,12 @@ pub table Cause  | note: Str                | loses_time: Bool {
 
 pub data Interruption { cause: Cause, span: Span }
 
+pub spec fn marks_gap(interruption: Interruption, stopped: Int, resumed: Int) -> Bool {
+  interruption.cause is :not_downloaded
+    and interruption.span.start <= min(stopped, resumed)
+    and max(stopped, resumed) <= interruption.span.end
+}
+
 pub fn find(log: [Interval]) -> List<Interruption> {
   claim every interval in log {
     if interval.event is some(:power_lost(until)) {
@@ -33,7 +40,9 @@ pub fn find(log: [Interval]) -> List<Interruption> {
   }
 
   claim every i in 1..log.size {
-    if log[i].entry != log[i - 1].entry + 1 { result.has(missing_between(log[i - 1], log[i])) }
+    if log[i].entry != log[i - 1].entry + 1 {
+      any each in result { marks_gap(each, log[i - 1].next_start(), log[i].start) }
+    }
   }
 
   var found = List<Interruption>()
@@ -54,15 +63,22 @@ pub fn instant(cause: Cause, at: Int) -> Interruption {
   Interruption { cause, span: Span { start: at, end: at } }
 }
 
-pub fn missing_between(before: Interval, after: Interval) -> Interruption {
-  stopped = before.next_start()
+// If the clock was set back in the part that's missing, there are more entries than the gap has
+// room for. So the span takes in as many intervals as are missing, counted from either side. It
+// reaches at most a day past the gap, since a change of interval length also leaves entries to
+// spare.
+fn missing_between(before: Interval, after: Interval) -> Interruption {
+  claim marks_gap(result, before.next_start(), after.start)
 
-  // If the clock hasn't advanced, it may have been set back in the part that's missing. Then time
-  // was lost just after `stopped` and just before the log resumes, so the span takes in both.
-  span = if stopped < after.start {
-    Span { start: stopped, end: after.start }
-  } else {
-    Span { start: after.start - 1, end: stopped + 1 }
+  count = after.entry - before.entry - 1
+  (stopped, resumed) = (before.next_start(), after.start)
+  (length_before, length_after) = (before.next_minutes() * 60, after.minutes * 60)
+  earliest = (resumed.ceil_div(length_after) - count) * length_after
+  latest = (stopped / length_before + count) * length_before
+  (low, high) = (min(stopped, resumed), max(stopped, resumed))
+  span = Span {
+    start: earliest.clamp(low - seconds_per_day, low),
+    end: latest.clamp(high, high + seconds_per_day),
   }
 
   Interruption { cause: :not_downloaded, span }

@@ -41,6 +41,16 @@ test "entries that weren't downloaded are missing, even if the times on both sid
   expect not has_window(before + log_of(at(hour), counts(5, 1), first_entry: 9))
 }
 
+test "missing entries that don't fit in their gap may have been in the window" {
+  before = log_of(at(-2), counts(1, 1))
+  expect has_window(before + log_of(at(1), counts(5, 1), first_entry: 3))
+  expect not has_window(before + log_of(at(1), counts(5, 1), first_entry: 4))
+
+  through = log_of(at(0), counts(4, 1))
+  expect has_window(through + log_of(at(6), counts(1, 1), first_entry: 6))
+  expect not has_window(through + log_of(at(6), counts(1, 1), first_entry: 7))
+}
+
 test "each interruption has its cause and its span" {
   entries = record(at(1, 5), :clock_set(at(1)))
     + record(at(1), :clock_set(at(2)))
