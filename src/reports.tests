@@ -1,0 +1,197 @@
+// Runs a simulated meter through a generated history, and compares the reports on its files with a
+// plain record of what happened in each minute. That record knows nothing of intervals.
+import crc
+import ./clock { Minutes }
+import ./download { Meter }
+import ./helpers { at }
+import ./simulator { Simulator }
+
+type Length = Int where 1 <= it <= 900
+type Rate = Int where 0 <= it <= 3
+type Shift = Int where -400 <= it <= 400
+
+type Step =
+  | flow(minutes: Length, liters_per_minute: Rate)
+  | outage(minutes: Length, liters_per_minute: Rate)
+  | shift_clock(minutes: Shift)
+  | set_interval(Minutes)
+  | read_dial
+
+type Steps = List<Step> where it.size <= 20
+
+// Each download is given by two places in the log, in tenths of its length.
+type Tenth = Int where 0 <= it <= 10
+type Parts = List<(Tenth, Tenth)> where it.size <= 5
+
+// One minute of real time. `entry` is where its water was logged, if the power was on.
+data Minute { clock: Int, liters: Int, entry: Int? }
+
+data History {
+  files: List<File>,
+  known: List<Minute>,
+  lost: List<Minute>,
+  unseen_changes: List<Step>,  // Outages and changes of clock or length that no download has.
+  ends_at: Int,
+}
+
+const start = at(22)
+
+fn play(steps: Steps, parts: Parts) -> History {
+  model = Meter { serial: "M-1", liters_per_pulse: 1, dial_digits: 6 }
+  var meter = Simulator("MILL", model, start, 15, dial: 999_000), minutes = List<Minute>()
+  var changes = List<(Int, Step)>()
+  meter.read_dial()
+  for step in steps {
+    if step is not (:flow(_, _) | :read_dial) { changes.push((meter.entry_count(), step)) }
+    match step {
+      :flow(length, liters) => for _ in 0..length {
+        minutes.push(Minute { clock: meter.now, liters, entry: meter.entry_count() })
+        meter.run_minute(liters)
+      }
+      :outage(length, liters) => {
+        for i in 0..length {
+          minutes.push(Minute { clock: meter.now + i * 60, liters, entry: none })
+        }
+
+        meter.lose_power(length, length * liters)
+      }
+      :shift_clock(shift) => meter.set_clock(meter.now + shift * 60)
+      :set_interval(length) => meter.set_interval(length)
+      :read_dial => meter.read_dial()
+    }
+  }
+
+  meter.read_dial()
+
+  // The first and the last reading are always downloaded, so that the dial spans the whole history.
+  size = meter.entry_count()
+  var ranges: List<(Int, Int)> = [(size - 1, size), (0, 1)]
+  for (a, b) in parts { ranges.push((min(a, b) * size / 10, max(a, b) * size / 10)) }
+  ranges.retain(((from, to)) => from < to)
+  History {
+    files: ranges.map(((from, to)) => File { name: "{from}-{to}", contents: meter.file(from, to) }),
+    known: minutes.filter(minute => minute.is_in(ranges)),
+    lost: minutes.filter(minute => not minute.is_in(ranges)),
+    unseen_changes: changes
+      .filter(change => not has_entry(ranges, change.0))
+      .map(change => change.1),
+    ends_at: meter.now,
+  }
+}
+
+fn Minute.is_in(self, ranges: [(Int, Int)]) -> Bool {
+  @entry is some(entry) and has_entry(ranges, entry)
+}
+
+fn has_entry(ranges: [(Int, Int)], entry: Int) -> Bool {
+  ranges.any(((from, to)) => from <= entry < to)
+}
+
+fn rows(report: Sheet) -> List<List<Text>> {
+  var bytes = List<u8>()
+  report.write_csv(piece => bytes.extend(piece))
+  lines = (bytes.utf8() else panic("a report is text")).lines()
+  lines[1..].map(line => line.split(',').map(cell => "{cell}"))
+}
+
+fn number(cell: Str) -> Int { cell.to_int() else panic("the cell holds a number") }
+
+fn column_total(report: Sheet, column: Size) -> Int { rows(report).sum(row => number(row[column])) }
+
+test "each day has the water of its downloaded minutes, once" (steps: Steps, parts: Parts) {
+  history = play(steps, parts)
+  var expected = Map<Text, (Int, Int)>()
+  for day, minutes in history.known.group_by(minute => minute.clock / 86_400) {
+    expected[date_text(day)] = (minutes.sum(minute => minute.liters), minutes.size * 60)
+  }
+
+  with_data = rows(daily_use(history.files)).filter(row => row[2] != "")
+  expect with_data.size == expected.size
+  for row in with_data {
+    (liters, seconds) = expected.get(row[1]) else panic("{row[1]} has no minutes")
+    expect row[2] == "{liters}" and row[3] == duration_text(seconds)
+  }
+
+  expect column_total(intervals(history.files), 6) == history.known.sum(minute => minute.liters)
+}
+
+test "the dial report has exactly the water that the days lack" (steps: Steps, parts: Parts) {
+  history = play(steps, parts)
+  report = reconciliation(history.files)
+  expect column_total(report, 4) == history.known.sum(minute => minute.liters)
+  expect column_total(report, 6) == history.lost.sum(minute => minute.liters)
+  expect column_total(report, 7) == 0
+}
+
+test "a night is judged by what happened in its minutes" (
+  steps: Steps,
+  from: nights.Hour,
+  to: nights.Hour,
+) {
+  if from == to { return }
+  history = play(steps, [(0, 10), (3, 6)])
+  listed = rows(night_flow(history.files, Hours { from, to }, list_all: true))
+  for day in helpers.first_day - 7..helpers.first_day + 16 {
+    end = day * 86_400 + to * 3600
+    begin = end - (to - from).floor_mod(24) * 3600
+    minutes = history.known.filter(minute => begin <= minute.clock < end)
+    is_whole = Set.of(minutes.map(minute => minute.clock)).size * 60 == end - begin
+      and not history.lost.any(minute => begin <= minute.clock < end)
+      and not (begin < start < end or begin < history.ends_at < end)
+    flow = listed.first_where(row => row[2] == date_text(day)).map(row => "{row[3]}")
+    if not is_whole {
+      expect flow == "not judged" or (flow is none and minutes.is_empty())
+    } else if minutes.all(minute => minute.liters > 0) {
+      expect flow == "continuous"
+    } else if minutes.all(minute => minute.liters == 0) or longest_dry_run(minutes) >= 180 {
+      expect flow == "stopped"
+    } else {
+      // Whether a shorter stop shows depends on how it falls across the intervals.
+      expect flow == "continuous" or flow == "stopped"
+    }
+  }
+}
+
+fn longest_dry_run(minutes: [Minute]) -> Int {
+  var run = 0, longest = 0
+  for minute in minutes {
+    run = if minute.liters == 0 { run + 1 } else { 0 }
+    longest = max(longest, run)
+  }
+
+  longest
+}
+
+test "a night with a minute that wasn't downloaded isn't judged" (steps: Steps, parts: Parts) {
+  history = play(steps, parts)
+
+  // A clock that's set back can undo another change, such as an outage. If neither record was
+  // downloaded, the files are the same as if they had been two dial readings.
+  unseen = history.unseen_changes
+  if unseen.size > 1 and unseen.any(step => step is :shift_clock(shift) and shift < 0) { return }
+  for row in rows(night_flow(history.files, Hours { from: 0, to: 5 }, list_all: true)) {
+    if history.lost.any(
+      minute => minute.clock % 86_400 < 5 * 3600 and date_text(minute.clock / 86_400) == row[2]
+    ) {
+      expect row[3] == "not judged"
+    }
+  }
+}
+
+test "a damaged file with a good checksum is reported on or refused" (position: u16, byte: u8) {
+  var files = play(
+    [:flow(200, 1), :shift_clock(-30), :outage(20, 1), :set_interval(60), :flow(300, 2)],
+    [(0, 10)],
+  ).files
+  edit contents = files[2].contents
+  contents.truncate(contents.size - 4)
+  contents[Int(position) % contents.size] = byte
+  contents.put_be32(crc.crc32(0, contents))
+  {
+    total = column_total(intervals(files[2..]), 6)
+    expect column_total(reconciliation(files[2..]), 4) == total
+    expect rows(daily_use(files[2..])).filter(row => row[2] != "").sum(row => number(row[2]))
+      == total
+    _ = night_flow(files[2..], Hours { from: 22, to: 5 }, list_all: true)
+  } catch accounts.Refusal(_) {}
+}
