@@ -77,18 +77,20 @@ spec fn is_fair(night: Night, hours: Hours, log: [Interval]) -> Bool {
   }
 }
 
-// Lists every night from the first that has an interval to the last.
+// Lists every night from the log's earliest interval to its latest.
 pub fn judge(log: [Interval], hours: Hours) -> List<Night> {
   claim every night in result { is_fair(night, hours, log) }
 
   found = interruptions.find(log)
-  by_night = log
-    .filter(interval => hours.includes(interval.start) and not interval.is_empty())
+  used = log.filter(interval => not interval.is_empty())
+  by_night = used
+    .filter(interval => hours.includes(interval.start))
     .group_by(interval => hours.latest_night(interval.start))
-  days = by_night.keys()
-  (some(first), some(last)) = (days.min(), days.max()) else return []
+  starts = used.map(interval => interval.start)
+  (some(earliest), some(latest)) = (starts.min(), starts.max()) else return []
+  first = hours.latest_night(earliest) + if hours.includes(earliest) { 0 } else { 1 }
   var nights = List<Night>()
-  for day in first..last + 1 {
+  for day in first..hours.latest_night(latest) + 1 {
     invariant every night in nights { is_fair(night, hours, log) }
 
     intervals = by_night.get(day) else []

@@ -40,6 +40,12 @@ test "a night that's lost altogether is listed, and has no liters" {
   ]
 }
 
+test "a lost night is listed even if no other night has an interval" {
+  log = log_of(at(8), counts(1, 1) + record(at(9), :power_lost(at(32))) + counts(1, 1))
+  expect judge(log, Hours { from: 1, to: 4 })
+    == [Night { day: first_day + 1, verdict: :not_judged, liters: none, causes: [:power_loss] }]
+}
+
 test "a night that spans midnight has the date of its morning" {
   expect judge(log_of(at(20), counts(10, 1)), Hours { from: 22, to: 3 })
     == [Night { day: first_day + 1, verdict: :continuous, liters: 50, causes: [] }]

@@ -139,8 +139,12 @@ test "a night is judged by what happened in its minutes" (
       and not history.lost.any(minute => begin <= minute.clock < end)
       and not (begin < start < end or begin < history.ends_at < end)
     flow = listed.first_where(row => row[2] == date_text(day)).map(row => "{row[3]}")
-    if not is_whole {
-      expect flow == "not judged" or (flow is none and minutes.is_empty())
+    is_in_log = history.known.any(minute => minute.clock < end)
+      and history.known.any(minute => minute.clock >= begin)
+    if not is_in_log {
+      expect flow is none
+    } else if not is_whole {
+      expect flow == "not judged"
     } else if minutes.all(minute => minute.liters > 0) {
       expect flow == "continuous"
     } else if minutes.all(minute => minute.liters == 0) or longest_dry_run(minutes) >= 180 {
