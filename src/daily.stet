@@ -15,8 +15,32 @@ pub data Day {
 }
 
 pub fn of_account(account: Account) -> List<Day> {
+  // Each day has the water of all the account's meters, and each day with water is listed once.
+  claim every day in result {
+    day.liters == account.logs.sum(log => liters_on(day.number, log.intervals))
+  }
+
+  claim every i in 0..result.size { result[i].number == result[0].number + i }
+  claim every log in account.logs {
+    every interval in log.intervals {
+      if interval.pulses > 0 {
+        result.size > 0 and 0 <= interval.start / 86_400 - result[0].number < result.size
+      }
+    }
+  }
+
   var intervals = List<Interval>(), found = List<Interruption>()
   for index, log in account.logs {
+    invariant every done in account.logs[..index] {
+      every interval in done.intervals {
+        if interval.pulses > 0 { intervals.has(interval) }
+      }
+    }
+
+    invariant every day: Int {
+      liters_on(day, intervals) == account.logs[..index].sum(done => liters_on(day, done.intervals))
+    }
+
     used = log.intervals.filter(interval => not interval.is_empty())
     for each in interruptions.find(log.intervals) {
       // A new meter's log may begin by setting its clock, so the swap is put at its first real

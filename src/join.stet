@@ -22,6 +22,11 @@ pub fn Joiner.add(edit self, download: [Interval]) {
   claim every _, interval in old @seen { @holds(interval) }
   claim every _, interval in @seen { (old self).holds(interval) or download.has(interval) }
 
+  // A download is only refused over an entry that's already known to be different.
+  claim if fails {
+    any interval in download { @seen.has(interval.entry) and not @holds(interval) }
+  }
+
   for interval in download {
     if @seen.get(interval.entry) is some(known) {
       if known != interval { fail Conflict { entry: interval.entry } }

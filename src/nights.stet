@@ -103,6 +103,10 @@ pub fn judge(log: [Interval], hours: Hours) -> List<Night> {
       }
     }
 
+    prove if interruptions.is_complete(window, intervals, found) {
+      has_nothing_missing((window.start, window.end), log)
+    }
+
     nights.push(Night {
       day,
       verdict: verdict(window, intervals, found),
