@@ -64,6 +64,7 @@ spec fn is_dry(interval: Interval) -> Bool {
   interval.pulses == 0 and interval.end - interval.start == interval.minutes * 60
 }
 
+// What the log has to show for a night to get its verdict.
 spec fn is_fair(night: Night, hours: Hours, log: [Interval]) -> Bool {
   (start, end) = night_of(night.day, hours)
   never_dry = every interval in log {
@@ -97,6 +98,12 @@ pub fn judge(log: [Interval], hours: Hours) -> List<Night> {
     window = hours.window(day)
     prove night_of(day, hours) == (window.start, window.end)
     prove every interval in intervals { log.has(interval) }
+    prove every interval in log {
+      if window.start <= interval.start < window.end {
+        hours.latest_night(interval.start) == day and hours.includes(interval.start)
+      }
+    }
+
     prove every interval in log {
       if window.start <= interval.start < window.end and is_dry(interval) {
         intervals.has(interval)
