@@ -18,3 +18,28 @@
 4. A night with missing intervals is never judged to show continuous flow.
 5. A night when the flow stopped is never judged to show continuous flow.
 6. A damaged file, or downloads that contradict each other, never turn into figures.
+
+## Other rules
+- A clock correction doesn't move earlier intervals. They stay on the day that the clock showed.
+- A day is `complete` if every second has an interval and no time was lost in it, `missing` if it has
+  no interval, and otherwise `partial`. A missing day has blank liters, not 0.
+- An hour that passes twice has to be logged both times, or its day is partial and its night isn't
+  judged. A power loss has the same effect, even one of 0 seconds.
+- Entries that weren't downloaded count as lost time. If they're too many for their gap, the clock
+  may have gone back, so the lost time reaches as far as they could, up to a day on each side. A
+  clock that's set back there along with another change can't always be noticed.
+- Nights are judged for each meter, from its earliest interval to its latest. A night that a swap
+  falls in isn't judged, and one between two meters' logs isn't listed.
+- A night has the date on which it ends.
+- The flow has stopped if intervals in a row have no pulse for one full interval length. So a leak
+  of less than a pulse per interval looks like a stop, and a stop within an interval isn't seen.
+- A dial is only compared with its own meter. Water that flows between one meter's last reading and
+  the next meter's first is unknown. Water before the first reading or after the last gets a row
+  with no comparison.
+- A dial is taken to have rolled over as often as brings it closest to the logged water. If that
+  leaves it behind its last reading, it's reported as having run backward.
+- A difference of less than one pulse is shown, and called agreement.
+- Downloads of one meter contradict each other if they differ about an entry, about the clock where
+  they meet, or, within an account, about the pulse size or the dial's digits. They also do if they
+  put one entry under two accounts. A meter whose entry numbers restart needs a run of its own.
+- `sample` keeps a file that already has the right contents, and fails on one that has others.
