@@ -56,3 +56,40 @@ test "a refusal names the files that are at fault" {
     message: "file0: entry 7: its time is outside the interval that its position implies",
   }
 }
+
+test "an account keeps the log of every meter that it has had" {
+  serials = ["E", "D", "C", "B", "A"]
+  var downloads = List<Download>()
+  for hour, serial in serials {
+    downloads.push(download_of(at(hour), counts(1, hour + 1), serial: serial))
+  }
+
+  expect totals(downloads.reversed())
+    == ["MILL E 1", "MILL D 2", "MILL C 3", "MILL B 4", "MILL A 5"]
+}
+
+test "an entry under two accounts is refused, whatever files come between them" {
+  expect totals([
+    download_of(at(0), counts(3, 1)),
+    download_of(at(9), counts(1, 1), first_entry: 9, account: each("MILL", "MINE", "NEXT")),
+    download_of(at(2), counts(1, 1), first_entry: 2, account: "ZOO"),
+  ]) fails Refusal {
+    message: "the downloads of meter M-1 disagree about which account its entries belong to: file0, file2",
+  }
+}
+
+test "downloads that disagree about the dial's digits are refused, even if they share no entry" {
+  first = download_of(at(0), counts(3, 1))
+  var widened = download_of(at(9), counts(each(0, 1), 1), first_entry: 9)
+  widened.header.meter.dial_digits = 7
+  expect totals([first, first, widened]) fails Refusal {
+    message: "the downloads of meter M-1 disagree about its pulse size or its dial: file0, file2",
+  }
+}
+
+test "a meter may have another pulse size and dial on its next account" {
+  var next = download_of(at(3), counts(2, 1), first_entry: 3, account: "NEXT")
+  next.header.meter.liters_per_pulse = 100
+  next.header.meter.dial_digits = 7
+  expect totals([download_of(at(0), counts(3, 1)), next]) == ["MILL M-1 3", "NEXT M-1 2"]
+}

@@ -124,6 +124,32 @@ test "daily adds up both meters on the day of a swap, each at its own pulse size
   })
 }
 
+test "the day of a swap is partial, even if the old meter logged all of it" with scenarios {
+  // The new meter's clock is an hour behind the old one's.
+  fitted = download_of(at(23), counts(25, 1), serial: "M-2")
+  with_files([download_of(at(0), counts(24, 1)), fitted], () => {
+    expect run_command("daily --csv 0 1") == prints("""
+      account,date,liters,logged,coverage,note
+      MILL,2027-01-01,250,25:00:00,partial,meter swap
+      MILL,2027-01-02,240,24:00:00,complete,
+      """)
+  })
+}
+
+test "a log that starts in an hour that passes twice lacks some of the first pass" with scenarios {
+  entries = record(at(0, 40), :clock_set(at(0)), 1) + counts(24, 1)
+  with_files([download_of(at(0, 30), entries)], () => {
+    expect run_command("daily --csv 0") == prints("""
+      account,date,liters,logged,coverage,note
+      MILL,2027-01-01,250,24:10:00,partial,log starts; clock set back
+      """)
+    expect run_command("nights --csv 0") == prints("""
+      account,meter,night,flow,liters,note
+      MILL,M-1,2027-01-01,not judged,60,log starts; clock set back
+      """)
+  })
+}
+
 test "dial reports each period by itself, so a lack and an excess don't cancel" with scenarios {
   entries = counts(1, 3)
     + record(at(1, 30), :dial_read(999_900), 1)
@@ -153,6 +179,40 @@ test "dial compares across entries that weren't downloaded, but not across a swa
       account,meter,from,to,logged,dial,unlogged,excess,note
       MILL,M-1,2027-01-01 00:00:00,2027-01-01 06:00:00,50,500,450,0,intervals lack water
       MILL,M-2,2027-01-01 07:00:00,2027-01-01 08:00:00,10,14,4,0,agrees to within a pulse
+      """)
+  })
+}
+
+test "dial has a row for whatever was logged before the first reading" with scenarios {
+  // Each log has an empty interval before its first reading. Only the last has nothing else.
+  water = counts(1, 3) + record(at(1), :dial_read(500))
+  time_alone = record(at(0), :interval_set(30)) + record(at(0, 10), :dial_read(500))
+  water_alone = record(at(0), :interval_set(30)) + record(at(0), :dial_read(500), 2)
+  neither = record(at(0), :interval_set(30)) + record(at(0), :dial_read(500))
+  downloads = [
+    download_of(at(0), water, serial: "M-1", account: "A"),
+    download_of(at(0), time_alone, serial: "M-2", account: "B"),
+    download_of(at(0), water_alone, serial: "M-3", account: "C"),
+    download_of(at(0), neither, serial: "M-4", account: "D"),
+  ]
+  with_files(downloads, () => {
+    expect run_command("dial --csv 0 1 2 3") == prints("""
+      account,meter,from,to,logged,dial,unlogged,excess,note
+      A,M-1,2027-01-01 00:00:00,2027-01-01 01:00:00,30,,,,no reading before
+      B,M-2,2027-01-01 00:00:00,2027-01-01 00:10:00,0,,,,no reading before
+      C,M-3,2027-01-01 00:00:00,2027-01-01 00:00:00,20,,,,no reading before
+      """)
+  })
+}
+
+test "a dial period starts at its reading, even if the entries after that are missing"
+    with scenarios {
+  before = download_of(at(0), record(at(0), :dial_read(100)))
+  after = download_of(at(5), counts(1, 2) + record(at(6), :dial_read(600)), first_entry: 6)
+  with_files([before, after], () => {
+    expect run_command("dial --csv 0 1") == prints("""
+      account,meter,from,to,logged,dial,unlogged,excess,note
+      MILL,M-1,2027-01-01 00:00:00,2027-01-01 06:00:00,20,500,480,0,intervals lack water
       """)
   })
 }
