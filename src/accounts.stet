@@ -23,6 +23,11 @@ fn Source.overlaps(self, other: Source) -> Bool {
   @holds(first_shared) and other.holds(first_shared)
 }
 
+fn Source.hands_over_to(self, next: Source) -> Bool {
+  next.header.first_entry == @header.first_entry + @entry_count
+    and next.header.account != @header.account
+}
+
 // Visits the accounts in order of name. Intervals take far more memory than their files do, so
 // they're only kept for one account at a time.
 pub fn for_each(files: [File], visit: fn(Account)) {
@@ -33,7 +38,11 @@ pub fn for_each(files: [File], visit: fn(Account)) {
   }
 
   sources.sort_by(source => source.header.account[..])
-  for _, same_meter in by_meter(sources) { refuse_shared_entries(same_meter) }
+  for _, same_meter in by_meter(sources) {
+    refuse_shared_entries(same_meter)
+    refuse_broken_handovers(same_meter)
+  }
+
   for name, same_account in sources.group_by(source => source.header.account) {
     visit(Account { name, logs: logs_of(same_account) })
   }
@@ -55,6 +64,21 @@ fn refuse_shared_entries(same_meter: [Source]) {
     for other in same_meter[..index] {
       if source.overlaps(other) and source.header.account != other.header.account {
         fail disagreement([other, source], "which account its entries belong to")
+      }
+    }
+  }
+}
+
+// Each account's downloads are joined by themselves, so that can't show a clock that jumps where
+// the meter passes from one account to the next.
+fn refuse_broken_handovers(same_meter: [Source]) {
+  for earlier in same_meter {
+    for later in same_meter {
+      if earlier.hands_over_to(later)
+          and place(earlier.file).last() is some(last)
+          and place(later.file).first() is some(first)
+          and not first.resumes(last) {
+        fail disagreement([earlier, later], "entry {first.entry}")
       }
     }
   }

@@ -93,3 +93,13 @@ test "a meter may have another pulse size and dial on its next account" {
   next.header.meter.dial_digits = 7
   expect totals([download_of(at(0), counts(3, 1)), next]) == ["MILL M-1 3", "NEXT M-1 2"]
 }
+
+test "downloads that meet have to agree about the clock, even on different accounts" {
+  first = download_of(at(0), counts(3, 1))
+  account = each("EARLIER", "NEXT")
+  (hour, minutes) = each((2, 60), (4, 60), (3, 15))
+  next = download_of(at(hour), counts(2, 1), first_entry: 3, minutes: minutes, account: account)
+  expect totals([first, next]) fails Refusal {
+    message: "the downloads of meter M-1 disagree about entry 3: file0, file1",
+  }
+}
