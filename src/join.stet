@@ -1,5 +1,5 @@
 // Joins one meter's downloads into a single log that has each entry once.
-import ./timeline { Interval }
+import ./timeline { Interval, carries_on }
 
 // Two downloads can't both be right about this entry.
 pub data Conflict { entry: Size }
@@ -49,6 +49,11 @@ pub fn Joiner.finish(self) -> List<Interval> {
 
   claim if succeeds {
     every i in 1..result.size { result[i - 1].entry < result[i].entry }
+  }
+
+  // It fails just when two entries in a row disagree about the clock.
+  claim fails == any number, after in @seen {
+    @seen.get(number - 1) is some(before) and not carries_on(before, after)
   }
 
   var log = @seen.values()

@@ -41,7 +41,19 @@ pub fn Interval.follows(self, previous: Interval) -> Bool { @entry == previous.e
 
 // Whether this begins in the state that `previous` left the meter in.
 pub fn Interval.resumes(self, previous: Interval) -> Bool {
+  claim result == carries_on(previous, self)
+
   @start == previous.next_start() and @minutes == previous.next_minutes()
+}
+
+// The table of records in FORMAT.md: when the next interval begins, and how long it is.
+pub spec fn carries_on(before: Interval, after: Interval) -> Bool {
+  match before.event {
+    some(:clock_set(to)) => after.start == to and after.minutes == before.minutes
+    some(:power_lost(until)) => after.start == until and after.minutes == before.minutes
+    some(:interval_set(minutes)) => after.start == before.end and after.minutes == minutes
+    some(:dial_read(_)) | none => after.start == before.end and after.minutes == before.minutes
+  }
 }
 
 pub fn place(download: Download) -> List<Interval> {
@@ -54,10 +66,21 @@ pub fn place(download: Download) -> List<Interval> {
     }
   }
 
-  // Each begins where the one before left the clock, and none runs past midnight.
-  claim if succeeds and result.size > 0 { result[0].start == download.header.start }
+  // Each begins where the one before left the clock, ends as FORMAT.md says, and doesn't run past
+  // midnight.
+  claim if succeeds and result.size > 0 {
+    result[0].start == download.header.start and result[0].minutes == download.header.minutes
+  }
+
   claim if succeeds {
-    every i in 1..result.size { result[i].resumes(result[i - 1]) }
+    every i in 1..result.size { carries_on(result[i - 1], result[i]) }
+  }
+
+  claim if succeeds {
+    every i in 0..result.size {
+      result[i].event == download.entries[i].record?.event
+        and ends_at(download.entries[i], result[i].start, result[i].minutes, result[i].end)
+    }
   }
 
   claim if succeeds {
@@ -91,11 +114,28 @@ spec fn is_within_a_day(start: Int, end: Int) -> Bool {
   start <= end <= (start / 86_400 + 1) * 86_400
 }
 
+// A bare count ends at the next multiple of the interval length, and a record sooner than that.
+spec fn ends_at(entry: Entry, start: Int, minutes: Minutes, end: Int) -> Bool {
+  full_end = (start / (minutes * 60) + 1) * (minutes * 60)
+  record = entry.record else return end == full_end
+  end == record.at
+    and start <= end < full_end
+    and if record.event is :power_lost(until) { end <= until }
+}
+
 fn end_of(entry: Entry, start: Time, minutes: Minutes) -> Time {
-  claim if succeeds { is_within_a_day(start, result) }
+  claim if succeeds {
+    ends_at(entry, start, minutes, result) and is_within_a_day(start, result)
+  }
+
+  // An entry is only refused if no time fits it.
+  claim if fails {
+    every end: Time { not ends_at(entry, start, minutes, end) }
+  }
 
   length = minutes * 60
   full_end = start - start % length + length
+  prove is_within_a_day(start, full_end) by { cases minutes }
   record = entry.record else return Time.of(full_end) else fail Reason.clock_overflows
   if not (start <= record.at < full_end) { fail Reason.outside_interval }
   if record.event is :power_lost(until) and until < record.at { fail Reason.power_returned_early }
