@@ -29,21 +29,100 @@ pub spec fn marks_gap(interruption: Interruption, stopped: Int, resumed: Int) ->
     and max(stopped, resumed) <= interruption.span.end
 }
 
-pub fn find(log: [Interval]) -> List<Interruption> {
-  claim every interval in log {
-    if interval.event is some(:power_lost(until)) {
-      result.has(Interruption {
-        cause: :power_loss,
-        span: Span { start: interval.end, end: until },
-      })
+// Claims use this and not the column `loses_time`, so that they don't follow a slip in the table.
+pub spec fn is_loss(cause: Cause) -> Bool { cause is not (:clock_forward | :clock_back) }
+
+pub spec fn has_loss(found: [Interruption], start: Int, end: Int) -> Bool {
+  any each in found {
+    is_loss(each.cause) and each.span.start < end and start < each.span.end
+  }
+}
+
+// Whether the log gives a reason for this loss of time.
+pub spec fn is_explained(loss: Interruption, log: [Interval]) -> Bool {
+  Span { start, end } = loss.span
+  match loss.cause {
+    :log_starts => log.size > 0 and start == end == log[0].start
+    :log_ends => log.size > 0 and start == end == log[log.size - 1].next_start()
+    :power_loss => any interval in log {
+      interval.event is some(:power_lost(until)) and start == interval.end and end == until
+    }
+    :not_downloaded => any i in 1..log.size {
+      log[i].entry != log[i - 1].entry + 1
+        and is_near_gap(loss.span, log[i - 1].next_start(), log[i].start)
+    }
+    :meter_swap | :clock_forward | :clock_back => false
+  }
+}
+
+pub spec fn is_near_gap(span: Span, stopped: Int, resumed: Int) -> Bool {
+  min(stopped, resumed) - 86_400 <= span.start and span.end <= max(stopped, resumed) + 86_400
+}
+
+// Whether the log goes from `start` to `end` without ending, losing power or lacking entries. Those
+// that it lacks elsewhere have to be at least `margin` seconds away.
+pub spec fn runs_through(log: [Interval], start: Int, end: Int, margin: Int) -> Bool {
+  ends_inside = log.size > 0 and start < log[log.size - 1].next_start() < end
+  power_stayed_on = every interval in log {
+    if interval.event is some(:power_lost(until)) { until <= start or end <= interval.end }
+  }
+
+  all_downloaded = every i in 1..log.size {
+    if log[i].entry != log[i - 1].entry + 1 {
+      (stopped, resumed) = (log[i - 1].next_start(), log[i].start)
+      max(stopped, resumed) + margin <= start or end <= min(stopped, resumed) - margin
     }
   }
 
-  claim every i in 1..log.size {
-    if log[i].entry != log[i - 1].entry + 1 {
-      any each in result { marks_gap(each, log[i - 1].next_start(), log[i].start) }
+  not ends_inside and power_stayed_on and all_downloaded
+}
+
+// Every loss of time in the log has been found, and none is made up.
+pub spec fn are_losses_of(found: [Interruption], log: [Interval]) -> Bool {
+  opaque
+  has_ends = if log.size > 0 {
+    found.has(instant(:log_starts, log[0].start))
+      and found.has(instant(:log_ends, log[log.size - 1].next_start()))
+  } else {
+    true
+  }
+
+  has_power_losses = every interval in log {
+    if interval.event is some(:power_lost(until)) {
+      found.has(Interruption { cause: :power_loss, span: Span { start: interval.end, end: until } })
     }
   }
+
+  has_gaps = every i in 1..log.size {
+    if log[i].entry != log[i - 1].entry + 1 {
+      any each in found { marks_gap(each, log[i - 1].next_start(), log[i].start) }
+    }
+  }
+
+  has_no_others = every each in found {
+    if is_loss(each.cause) { is_explained(each, log) }
+  }
+
+  has_ends and has_power_losses and has_gaps and has_no_others
+}
+
+pub proof fn losses_follow_the_log(found: [Interruption], log: [Interval], start: Int, end: Int) {
+  require are_losses_of(found, log)
+  claim if not has_loss(found, start, end) {
+    runs_through(log, start, end, 0) and not starts_inside(log, start, end)
+  }
+
+  claim if has_loss(found, start, end) {
+    not runs_through(log, start, end, 86_400) or starts_inside(log, start, end)
+  }
+}
+
+pub spec fn starts_inside(log: [Interval], start: Int, end: Int) -> Bool {
+  log.size > 0 and start < log[0].start < end
+}
+
+pub fn find(log: [Interval]) -> List<Interruption> {
+  claim are_losses_of(result, log)
 
   var found = List<Interruption>()
   for index, interval in log {
@@ -69,6 +148,7 @@ pub fn instant(cause: Cause, at: Int) -> Interruption {
 // spare.
 fn missing_between(before: Interval, after: Interval) -> Interruption {
   claim marks_gap(result, before.next_start(), after.start)
+  claim is_near_gap(result.span, before.next_start(), after.start)
 
   count = after.entry - before.entry - 1
   (stopped, resumed) = (before.next_start(), after.start)
@@ -118,34 +198,35 @@ pub spec fn is_logged(second: Int, intervals: [Interval]) -> Bool {
   any interval in intervals { interval.start <= second < interval.end }
 }
 
+pub spec fn is_all_logged(start: Int, end: Int, intervals: [Interval]) -> Bool {
+  every second in start..end { is_logged(second, intervals) }
+}
+
 // It isn't enough for every second to have an interval. When the clock is set back, an hour can be
 // logged on one pass and lost on the other.
 pub fn is_complete(window: Span, intervals: [Interval], interruptions: [Interruption]) -> Bool {
-  claim if result {
-    every second in window.start..window.end { is_logged(second, intervals) }
-  }
-
-  claim if result {
-    every each in interruptions {
-      if each.cause.loses_time { not each.span.overlaps(window) }
-    }
-  }
+  claim result
+    == (is_all_logged(window.start, window.end, intervals)
+      and not has_loss(interruptions, window.start, window.end))
 
   covers(intervals, window)
     and not interruptions.any(each => each.cause.loses_time and each.span.overlaps(window))
 }
 
 fn covers(intervals: [Interval], window: Span) -> Bool {
-  claim if result {
-    every second in window.start..window.end { is_logged(second, intervals) }
-  }
+  claim result == is_all_logged(window.start, window.end, intervals)
 
   var reached = window.start
-  for interval in intervals.sorted_by(each => each.start) {
+  in_order = intervals.sorted_by(each => each.start)
+  for index, interval in in_order {
+    invariant reached >= window.start
     invariant every second in window.start..reached { is_logged(second, intervals) }
+    invariant every i in 0..index { in_order[i].end <= reached or reached < in_order[i].start }
 
     if interval.start <= reached { reached = max(reached, interval.end) }
   }
+
+  prove not is_logged(reached, intervals)
 
   reached >= window.end
 }

@@ -1,7 +1,7 @@
 // Judges whether the flow through one meter ever stopped during each night.
 import ./clock { Time, seconds_per_day, seconds_per_hour }
-import ./interruptions { Cause, Interruption, Span, is_logged }
-import ./timeline { Interval }
+import ./interruptions { Cause, Interruption, Span, is_all_logged, runs_through, starts_inside }
+import ./timeline { Interval, has_anything }
 
 pub type Hour = Int where 0 <= it <= 23
 
@@ -43,90 +43,165 @@ spec fn night_of(day: Int, hours: Hours) -> (Int, Int) {
   (first_day * 86_400 + hours.from * 3600, day * 86_400 + hours.to * 3600)
 }
 
-spec fn has_nothing_missing(night: (Int, Int), log: [Interval]) -> Bool {
+// The intervals that began in a night, in the order that they were logged. Those with no time and
+// no water are left out.
+spec fn intervals_in(night: (Int, Int), log: [Interval]) -> [Interval] {
+  log.filter(interval => has_anything(interval) and night.0 <= interval.start < night.1)
+}
+
+// With a margin, missing entries have to be that many seconds clear of the night.
+spec fn has_nothing_missing(night: (Int, Int), log: [Interval], margin: Int) -> Bool {
   (start, end) = night
-  all_logged = every second in start..end { is_logged(second, log) }
-  power_stayed_on = every interval in log {
-    if interval.event is some(:power_lost(until)) { until <= start or end <= interval.end }
-  }
+  is_all_logged(start, end, intervals_in(night, log))
+    and not starts_inside(log, start, end)
+    and runs_through(log, start, end, margin)
+}
 
-  all_downloaded = every i in 1..log.size {
-    if log[i].entry != log[i - 1].entry + 1 {
-      (stopped, resumed) = (log[i - 1].next_start(), log[i].start)
-      max(stopped, resumed) <= start or end <= min(stopped, resumed)
-    }
-  }
+// Whether intervals[from..to] have no pulse, and together last a full interval length.
+spec fn is_stop(intervals: [Interval], from: Int, to: Int) -> Bool {
+  0 <= from < to <= intervals.size
+    and (every i in from..to { intervals[i].pulses == 0 })
+    and intervals[from..to].sum(interval => interval.end - interval.start)
+      >= intervals[to - 1].minutes * 60
+}
 
-  all_logged and power_stayed_on and all_downloaded
+spec fn has_stop(intervals: [Interval]) -> Bool {
+  any to in 1..intervals.size + 1 {
+    any from in 0..to { is_stop(intervals, from, to) }
+  }
 }
 
 spec fn is_dry(interval: Interval) -> Bool {
   interval.pulses == 0 and interval.end - interval.start == interval.minutes * 60
 }
 
-// What the log has to show for a night to get its verdict.
+// What the log has to show for a night to get its verdict. Within a day of missing entries, a
+// night may be judged or not.
 spec fn is_fair(night: Night, hours: Hours, log: [Interval]) -> Bool {
-  (start, end) = night_of(night.day, hours)
-  never_dry = every interval in log {
-    if start <= interval.start < end { not is_dry(interval) }
-  }
-
+  opaque
+  span = night_of(night.day, hours)
   match night.verdict {
-    :continuous => has_nothing_missing((start, end), log) and never_dry
-    :stopped => has_nothing_missing((start, end), log)
+    :continuous => has_nothing_missing(span, log, 0) and not has_stop(intervals_in(span, log))
+    :stopped => has_nothing_missing(span, log, 0) and has_stop(intervals_in(span, log))
+    :not_judged => not has_nothing_missing(span, log, 86_400)
+  }
+}
+
+// The harms: a leak is reported where a whole interval was dry, or dismissed where none was.
+spec fn is_harmless(night: Night, hours: Hours, log: [Interval]) -> Bool {
+  opaque
+  (start, end) = night_of(night.day, hours)
+  match night.verdict {
+    :continuous => every interval in log {
+      if start <= interval.start < end { not is_dry(interval) }
+    }
+    :stopped => any interval in log {
+      start <= interval.start < end and interval.start < interval.end and interval.pulses == 0
+    }
     :not_judged => true
   }
 }
 
+spec fn has_its_water(night: Night, hours: Hours, log: [Interval]) -> Bool {
+  opaque
+  intervals = intervals_in(night_of(night.day, hours), log)
+  liters = night.liters else return intervals.size == 0
+  intervals.size > 0
+    and liters == intervals.sum(interval => interval.pulses * interval.liters_per_pulse)
+}
+
+// Whether the log has an interval that began before this night ended, and one that began once it
+// had begun.
+spec fn is_within(night: (Int, Int), log: [Interval]) -> Bool {
+  (any interval in log { has_anything(interval) and interval.start < night.1 })
+    and any interval in log { has_anything(interval) and night.0 <= interval.start }
+}
+
 // Lists every night from the log's earliest interval to its latest.
 pub fn judge(log: [Interval], hours: Hours) -> List<Night> {
+  // Each night within the log is listed once, in order, and no other.
+  claim every i in 0..result.size { result[i].day == result[0].day + i }
+  claim every day: Int {
+    is_within(night_of(day, hours), log)
+      == (result.size > 0 and 0 <= day - result[0].day < result.size)
+  }
+
+  // Each has the verdict and the liters that its intervals call for.
   claim every night in result { is_fair(night, hours, log) }
+  claim every night in result { is_harmless(night, hours, log) }
+  claim every night in result { has_its_water(night, hours, log) }
 
   found = interruptions.find(log)
-  used = log.filter(interval => not interval.is_empty())
-  by_night = used
-    .filter(interval => hours.includes(interval.start))
-    .group_by(interval => hours.latest_night(interval.start))
-  starts = used.map(interval => interval.start)
+  by_night = group_by_night(log, hours)
+  starts = log.filter(interval => not interval.is_empty()).map(interval => interval.start)
   (some(earliest), some(latest)) = (starts.min(), starts.max()) else return []
   first = hours.latest_night(earliest) + if hours.includes(earliest) { 0 } else { 1 }
+  prove every day: Int {
+    is_within(night_of(day, hours), log) == (first <= day <= hours.latest_night(latest))
+  } by {
+    prove is_within(night_of(day, hours), log)
+      == (earliest < night_of(day, hours).1 and night_of(day, hours).0 <= latest)
+  }
+
   var nights = List<Night>()
   for day in first..hours.latest_night(latest) + 1 {
+    invariant nights.size == day - first
+    invariant every i in 0..nights.size { nights[i].day == first + i }
     invariant every night in nights { is_fair(night, hours, log) }
+    invariant every night in nights { is_harmless(night, hours, log) }
+    invariant every night in nights { has_its_water(night, hours, log) }
 
     intervals = by_night.get(day) else []
-    window = hours.window(day)
-    prove night_of(day, hours) == (window.start, window.end)
-    prove every interval in intervals { log.has(interval) }
-    prove every interval in log {
-      if window.start <= interval.start < window.end {
-        hours.latest_night(interval.start) == day and hours.includes(interval.start)
-      }
-    }
-
-    prove every interval in log {
-      if window.start <= interval.start < window.end and is_dry(interval) {
-        intervals.has(interval)
-      }
-    }
-
-    prove if interruptions.is_complete(window, intervals, found) {
-      has_nothing_missing((window.start, window.end), log)
-    }
-
-    nights.push(Night {
-      day,
-      verdict: verdict(window, intervals, found),
-      liters: if intervals.is_empty() {
-        none
-      } else {
-        intervals.sum(interval => interval.liters())
-      },
-      causes: interruptions.causes_in(window, intervals, found),
-    })
+    nights.push(summarize(day, hours, intervals, found, proof_only(log)))
   }
 
   nights
+}
+
+fn group_by_night(log: [Interval], hours: Hours) -> Map<Int, List<Interval>> {
+  claim every day: Int {
+    if result.get(day) is some(group) {
+      identical(group, intervals_in(night_of(day, hours), log))
+    } else {
+      intervals_in(night_of(day, hours), log).size == 0
+    }
+  }
+
+  at_night = log.filter(interval => not interval.is_empty() and hours.includes(interval.start))
+  prove every day: Int {
+    identical(
+      at_night.filter(interval => hours.latest_night(interval.start) == day),
+      intervals_in(night_of(day, hours), log),
+    )
+  }
+
+  at_night.group_by(interval => hours.latest_night(interval.start))
+}
+
+// The log is only here for the claims to refer to.
+fn summarize(
+  day: Int,
+  hours: Hours,
+  intervals: [Interval],
+  found: [Interruption],
+  log: ProofOnly<List<Interval>>,
+) -> Night {
+  proved require identical(intervals, intervals_in(night_of(day, hours), log))
+  proved require interruptions.are_losses_of(found, log)
+  claim result.day == day
+  claim is_fair(result, hours, log)
+  claim is_harmless(result, hours, log)
+  claim has_its_water(result, hours, log)
+
+  window = hours.window(day)
+  prove night_of(day, hours) == (window.start, window.end)
+  proof interruptions.losses_follow_the_log(found, log, window.start, window.end)
+  Night {
+    day,
+    verdict: verdict(window, intervals, found),
+    liters: if intervals.is_empty() { none } else { intervals.sum(interval => interval.liters()) },
+    causes: interruptions.causes_in(window, intervals, found),
+  }
 }
 
 fn verdict(window: Span, intervals: [Interval], found: [Interruption]) -> Verdict {
@@ -137,14 +212,24 @@ fn verdict(window: Span, intervals: [Interval], found: [Interruption]) -> Verdic
 // An event can cut an interval down to seconds, and steady flow needn't make a pulse in so short a
 // time. So the flow has stopped when intervals in a row have no pulse for a full interval's length.
 fn flow_stopped(intervals: [Interval]) -> Bool {
+  claim result == has_stop(intervals)
   claim if intervals.any(is_dry) { result }
   claim if intervals.all(interval => interval.pulses > 0) { not result }
 
   var dry_seconds = 0
+  spec var dry_from = 0
   for index, interval in intervals {
     invariant dry_seconds >= 0 and not intervals[..index].any(is_dry)
+    invariant 0 <= dry_from <= index and (dry_from == 0 or intervals[dry_from - 1].pulses > 0)
+    invariant every i in dry_from..index { intervals[i].pulses == 0 }
+    invariant dry_seconds == intervals[dry_from..index].sum(each => each.end - each.start)
+    invariant every to in 1..index + 1 {
+      every from in 0..to { not is_stop(intervals, from, to) }
+    }
 
+    spec dry_from = if interval.pulses == 0 { dry_from } else { index + 1 }
     dry_seconds = if interval.pulses == 0 { dry_seconds + interval.seconds() } else { 0 }
+    prove if dry_seconds >= interval.minutes * 60 { is_stop(intervals, dry_from, index + 1) }
     if dry_seconds >= interval.minutes * 60 { return true }
   }
 

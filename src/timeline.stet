@@ -28,6 +28,10 @@ pub fn Interval.seconds(self) -> Int { @end - @start }
 // An event that comes just as an interval begins leaves one with no time and no water in it.
 pub fn Interval.is_empty(self) -> Bool { @start == @end and @pulses == 0 }
 
+pub spec fn has_anything(interval: Interval) -> Bool {
+  interval.start < interval.end or interval.pulses > 0
+}
+
 pub fn Interval.next_start(self) -> Time {
   if @event is some(:clock_set(time) | :power_lost(time)) { time } else { @end }
 }
@@ -67,7 +71,7 @@ pub fn place(download: Download) -> List<Interval> {
   }
 
   // Each begins where the one before left the clock, ends as FORMAT.md says, and doesn't run past
-  // midnight.
+  // the hour. So it can't be partly in one day or night and partly outside.
   claim if succeeds and result.size > 0 {
     result[0].start == download.header.start and result[0].minutes == download.header.minutes
   }
@@ -84,7 +88,7 @@ pub fn place(download: Download) -> List<Interval> {
   }
 
   claim if succeeds {
-    every interval in result { is_within_a_day(interval.start, interval.end) }
+    every interval in result { is_within_an_hour(interval.start, interval.end) }
   }
 
   header = download.header
@@ -110,8 +114,8 @@ pub fn place(download: Download) -> List<Interval> {
   intervals
 }
 
-spec fn is_within_a_day(start: Int, end: Int) -> Bool {
-  start <= end <= (start / 86_400 + 1) * 86_400
+spec fn is_within_an_hour(start: Int, end: Int) -> Bool {
+  start <= end <= (start / 3600 + 1) * 3600
 }
 
 // A bare count ends at the next multiple of the interval length, and a record sooner than that.
@@ -125,7 +129,7 @@ spec fn ends_at(entry: Entry, start: Int, minutes: Minutes, end: Int) -> Bool {
 
 fn end_of(entry: Entry, start: Time, minutes: Minutes) -> Time {
   claim if succeeds {
-    ends_at(entry, start, minutes, result) and is_within_a_day(start, result)
+    ends_at(entry, start, minutes, result) and is_within_an_hour(start, result)
   }
 
   // An entry is only refused if no time fits it.
@@ -135,7 +139,7 @@ fn end_of(entry: Entry, start: Time, minutes: Minutes) -> Time {
 
   length = minutes * 60
   full_end = start - start % length + length
-  prove is_within_a_day(start, full_end) by { cases minutes }
+  prove is_within_an_hour(start, full_end) by { cases minutes }
   record = entry.record else return Time.of(full_end) else fail Reason.clock_overflows
   if not (start <= record.at < full_end) { fail Reason.outside_interval }
   if record.event is :power_lost(until) and until < record.at { fail Reason.power_returned_early }
