@@ -1,8 +1,10 @@
 // Totals an account's use for each day, from its intervals alone. The dial plays no part.
 import ./accounts { Account }
 import ./clock { seconds_per_day }
-import ./interruptions { Cause, Interruption, Span }
-import ./timeline { Interval }
+import ./interruptions {
+  Cause, Interruption, Span, has_loss, is_all_logged, is_logged, runs_through, starts_inside,
+}
+import ./timeline { Interval, has_anything }
 
 pub type Coverage = complete | partial | missing
 
@@ -29,8 +31,36 @@ pub fn of_account(account: Account) -> List<Day> {
     }
   }
 
+  // A missing day is printed with no liters, so it mustn't have any.
+  claim every day in result {
+    if day.coverage is :missing { day.liters == 0 }
+  }
+
+  // A day is only complete if each of its seconds has an interval, and no meter lost time in it.
+  claim every day in result {
+    if day.coverage is :complete {
+      (start, end) = (day.number * 86_400, (day.number + 1) * 86_400)
+      (every second in start..end {
+        any log in account.logs { is_logged(second, log.intervals) }
+      })
+        and every i in 0..account.logs.size {
+          is_unbroken(day.number, account.logs[i].intervals, i > 0)
+        }
+    }
+  }
+
   var intervals = List<Interval>(), found = List<Interruption>()
   for index, log in account.logs {
+    invariant every interval in intervals {
+      any done in account.logs { done.intervals.has(interval) }
+    }
+
+    invariant every day: Int {
+      if not has_loss_on(day, found) {
+        every i in 0..index { is_unbroken(day, account.logs[i].intervals, i > 0) }
+      }
+    }
+
     invariant every done in account.logs[..index] {
       every interval in done.intervals {
         if interval.pulses > 0 { intervals.has(interval) }
@@ -42,26 +72,68 @@ pub fn of_account(account: Account) -> List<Day> {
     }
 
     used = log.intervals.filter(interval => not interval.is_empty())
-    for each in interruptions.find(log.intervals) {
-      // A new meter's log may begin by setting its clock, so the swap is put at its first real
-      // interval.
-      if index > 0 and each.cause is :log_starts and used.first() is some(first) {
-        found.push(interruptions.instant(:meter_swap, first.start))
-      } else {
-        found.push(each)
-      }
-    }
-
+    found.append(interruptions_of(log.intervals, is_replacement: index > 0))
     intervals.append(used)
   }
 
   days(intervals, found)
 }
 
+// A new meter's log may begin by setting its clock, so the swap is put at its first real interval.
+fn interruptions_of(log: [Interval], is_replacement: Bool) -> List<Interruption> {
+  claim every day: Int {
+    if not has_loss_on(day, result) { is_unbroken(day, log, is_replacement) }
+  }
+
+  found = interruptions.find(log)
+  prove every day: Int {
+    if not has_loss_on(day, found) {
+      runs_through(log, day * 86_400, (day + 1) * 86_400, 0)
+        and not starts_inside(log, day * 86_400, (day + 1) * 86_400)
+    }
+  } by {
+    interruptions.losses_follow_the_log(found, log, day * 86_400, (day + 1) * 86_400)
+  }
+
+  if not is_replacement { return found }
+  first = log.first_where(interval => not interval.is_empty()) else return found
+  found.map(each => if each.cause is :log_starts {
+    interruptions.instant(:meter_swap, first.start)
+  } else {
+    each
+  })
+}
+
+// Whether a meter logged through this day with no loss of time, and wasn't fitted during it.
+spec fn is_unbroken(day: Int, log: [Interval], is_replacement: Bool) -> Bool {
+  opaque
+  (start, end) = (day * 86_400, (day + 1) * 86_400)
+  begins_inside = if is_replacement and log.first_where(has_anything) is some(first) {
+    start < first.start < end
+  } else {
+    starts_inside(log, start, end)
+  }
+
+  runs_through(log, start, end, 0) and not begins_inside
+}
+
+spec fn has_loss_on(day: Int, found: [Interruption]) -> Bool {
+  has_loss(found, day * 86_400, (day + 1) * 86_400)
+}
+
 spec fn liters_on(day: Int, intervals: [Interval]) -> Int {
   intervals
     .filter(interval => interval.start / 86_400 == day)
     .sum(interval => interval.pulses * interval.liters_per_pulse)
+}
+
+spec fn is_covered_as_said(day: Day, intervals: [Interval], found: [Interruption]) -> Bool {
+  (start, end) = (day.number * 86_400, (day.number + 1) * 86_400)
+  match day.coverage {
+    :complete => is_all_logged(start, end, intervals) and not has_loss_on(day.number, found)
+    :partial => true
+    :missing => day.liters == 0
+  }
 }
 
 // Lists every day from the first that has an interval to the last.
@@ -75,11 +147,14 @@ fn days(intervals: [Interval], found: [Interruption]) -> List<Day> {
     result.size > 0 and 0 <= interval.start / 86_400 - result[0].number < result.size
   }
 
+  claim every day in result { is_covered_as_said(day, intervals, found) }
+
   by_day = intervals.group_by(interval => interval.start / seconds_per_day)
   numbers = by_day.keys()
   (some(first), some(last)) = (numbers.min(), numbers.max()) else return []
   var listed = List<Day>()
   for number in first..last + 1 {
+    invariant every day in listed { is_covered_as_said(day, intervals, found) }
     invariant listed.size == number - first
     invariant every i in 0..listed.size { listed[i].number == first + i }
 
