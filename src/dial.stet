@@ -1,9 +1,18 @@
 // Compares one meter's intervals with its dial, from each reading to the next.
+import ./clock { Time }
 import ./download { DialLiters, Meter }
-import ./timeline { Interval }
+import ./timeline { Interval, has_anything }
 
 // The intervals log[from..to], and the readings that were taken just before and just after them.
-pub data Period { from: Size, to: Size, opening: DialLiters?, closing: DialLiters?, logged: Int }
+pub data Period {
+  from: Size,
+  to: Size,
+  start: Time,
+  end: Time,
+  opening: DialLiters?,
+  closing: DialLiters?,
+  logged: Int,
+}
 
 pub table Finding | note: Str {
   agrees          | "agrees to within a pulse"
@@ -28,34 +37,80 @@ spec fn liters_in(intervals: [Interval]) -> Int {
   intervals.sum(interval => interval.pulses * interval.liters_per_pulse)
 }
 
+spec fn is_reading(interval: Interval) -> Bool { interval.event is some(:dial_read(_)) }
+
+spec fn shows(interval: Interval, dial: DialLiters?) -> Bool {
+  if interval.event is some(:dial_read(liters)) { dial == liters } else { dial is none }
+}
+
+// A period runs from one reading to the next, or to an end of the log. It starts when its opening
+// reading was taken, even if the entries just after that are missing.
+spec fn is_period_of(period: Period, log: [Interval]) -> Bool {
+  Period { from, to, .. } = period
+  if not (from < to <= log.size) { return false }
+  opens = if from == 0 {
+    period.opening is none and period.start == log[0].start
+  } else {
+    is_reading(log[from - 1])
+      and shows(log[from - 1], period.opening)
+      and period.start == log[from - 1].end
+  }
+
+  closes = (to == log.size or is_reading(log[to - 1]))
+    and shows(log[to - 1], period.closing)
+    and period.end == log[to - 1].end
+  opens
+    and closes
+    and period.logged == liters_in(log[from..to])
+    and every i in from..to - 1 { not is_reading(log[i]) }
+}
+
 // Cuts the log after each reading. This goes by the log's order, so the clock can't affect it.
 pub fn periods(log: [Interval]) -> List<Period> {
   // The periods share out all the water that was logged.
   claim result.sum(period => period.logged) == liters_in(log)
-  claim every period in result {
-    period.from < period.to <= log.size
-      and period.logged == liters_in(log[period.from..period.to])
-      and period.opening == (if period.from == 0 { none } else { reading(log[period.from - 1]) })
-      and period.closing == reading(log[period.to - 1])
-  }
+  claim every period in result { is_period_of(period, log) }
+
+  // They follow one another to the end of the log. All that may be left out is a stretch with no
+  // time and no water, up to the first reading.
+  claim every i in 1..result.size { result[i].from == result[i - 1].to }
+  claim if result.last() is some(last) { last.to == log.size }
+  claim is_blank_start(log, if result.size == 0 { log.size } else { result[0].from })
 
   var found = List<Period>(), from: Size = 0, logged = 0
   for index, interval in log {
     invariant from <= index and logged == liters_in(log[from..index])
     invariant found.sum(period => period.logged) + logged == liters_in(log[..index])
-    invariant if index == log.size { logged == 0 }
+    invariant if index == log.size { from == index }
+    invariant from == 0 or from == log.size or is_reading(log[from - 1])
+    invariant every i in from..index { not is_reading(log[i]) }
+    invariant every period in found { is_period_of(period, log) }
+    invariant every i in 1..found.size { found[i].from == found[i - 1].to }
+    invariant if found.last() is some(last) { last.to == from }
+    invariant is_blank_start(log, if found.size == 0 { from } else { found[0].from })
 
     logged += interval.liters()
     closing = reading(interval)
-    if closing is not none or index == log.size - 1 {
+    if closing is none and index < log.size - 1 { continue }
+
+    // A log that begins with a reading has nothing before it to report.
+    if from > 0 or not log[..index + 1].all(each => each.is_empty()) {
       opening = if from == 0 { none } else { reading(log[from - 1]) }
-      found.push(Period { from, to: index + 1, opening, closing, logged })
-      from = index + 1
-      logged = 0
+      start = if from == 0 { log[0].start } else { log[from - 1].end }
+      found.push(Period { from, to: index + 1, start, end: interval.end, opening, closing, logged })
     }
+
+    from = index + 1
+    logged = 0
   }
 
   found
+}
+
+spec fn is_blank_start(log: [Interval], size: Int) -> Bool {
+  0 <= size <= log.size and every i in 0..size {
+    not has_anything(log[i]) and (i == size - 1 or not is_reading(log[i]))
+  }
 }
 
 // A dial doesn't say how often it rolled over, so this takes the count that comes closest to what
@@ -73,6 +128,14 @@ pub fn balance(meter: Meter, opening: DialLiters, closing: DialLiters, logged: I
   claim result.rollovers >= 0
   claim if result.rollovers > 0 { 2 * result.unlogged <= meter.dial_capacity() }
   claim 2 * result.excess <= meter.dial_capacity()
+
+  // A difference is only called agreement if it's less than a pulse.
+  claim match result.finding {
+    :agrees => result.shown >= 0 and result.unlogged + result.excess < meter.liters_per_pulse
+    :water_lacked => result.unlogged >= meter.liters_per_pulse
+    :excess => result.shown >= 0 and result.excess >= meter.liters_per_pulse
+    :ran_backward => result.shown < 0
+  }
 
   capacity = meter.dial_capacity()
   on_face = closing - opening

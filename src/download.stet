@@ -65,6 +65,7 @@ fn is_name(text: Str) -> Bool {
 
 // The dial returns to zero when it reaches this many liters.
 pub fn Meter.dial_capacity(self) -> Int {
+  claim result == 10.power(@dial_digits)
   claim 10 <= result <= 1_000_000_000_000
 
   10.pow(@dial_digits)

@@ -102,23 +102,11 @@ pub fn reconciliation(files: [File]) -> Sheet {
   accounts.for_each(files, account => {
     for log in account.logs {
       for period in dial.periods(log.intervals) {
-        // A log that begins with a reading has nothing before it to report.
-        if period.opening is none and log.intervals[..period.to].all(each => each.is_empty()) {
-          continue
-        }
-
-        start = if period.from == 0 {
-          log.intervals[0].start
-        } else {
-          log.intervals[period.from - 1].end
-        }
-
-        end = log.intervals[period.to - 1].end
         cells: List<Text> = [
           account.name,
           log.meter.serial,
-          time_text(start),
-          time_text(end),
+          time_text(period.start),
+          time_text(period.end),
           "{period.logged}",
         ]
         report.add_row(cells + balance_cells(log, period))
