@@ -3,6 +3,8 @@ import ./download { Header, Meter, Name }
 import ./join { Joiner }
 import ./timeline { Interval }
 
+part accounts_rules, proofs/accounts
+
 pub data File { name: Text, contents: List<u8> }
 
 pub data MeterLog { meter: Meter, intervals: List<Interval> }
@@ -15,6 +17,7 @@ pub data Refusal { message: Text }
 
 // A file, and the part of a log that it holds.
 type Source { file: read File, header: Header, entry_count: Size }
+  claim header_of(@file) == @header and entry_count_of(@file) == @entry_count
 
 fn Source.holds(self, entry: Int) -> Bool { 0 <= entry - @header.first_entry < @entry_count }
 
@@ -31,21 +34,56 @@ fn Source.hands_over_to(self, next: Source) -> Bool {
 // Visits the accounts in order of name. Intervals take far more memory than their files do, so
 // they're only kept for one account at a time.
 pub fn for_each(files: [File], visit: fn(Account)) {
-  var sources = List<Source>()
-  for file in files {
-    decoded = decode(file)
-    sources.push(Source { file, header: decoded.header, entry_count: decoded.entries.size })
+  // Each file's account is visited once, with each entry of its files exactly once.
+  claim before pass_on(account, _) { has_its_entries(account, files) }
+  claim before pass_on(account, _) {
+    every pass_on(earlier, _) returned _ { earlier.name != account.name }
   }
 
-  sources.sort_by(source => source.header.account[..])
+  claim if succeeds {
+    every file in files {
+      header_of(file) is some(header)
+        and any pass_on(account, _) returned _ { account.name == header.account }
+    }
+  }
+
+  sources = sources_of(files)
   for _, same_meter in by_meter(sources) {
     refuse_shared_entries(same_meter)
     refuse_broken_handovers(same_meter)
   }
 
-  for name, same_account in sources.group_by(source => source.header.account) {
-    visit(Account { name, logs: logs_of(same_account) })
+  accounts = sources.group_by(source => source.header.account)
+  for name, same_account in accounts {
+    invariant every pass_on(earlier, _) returned _ { not _rest.has(earlier.name) }
+    invariant every source in sources {
+      _rest.has(source.header.account)
+        or any pass_on(account, _) returned _ { account.name == source.header.account }
+    }
+
+    prove identical(same_account, sources.filter(source => source.header.account == name))
+    account = Account { name, logs: logs_of(same_account) }
+    proof gathers_its_files(account, same_account, sources, files)
+    pass_on(account, visit)
   }
+}
+
+// A claim can't name the calls of a closure, so they go through here.
+fn pass_on(account: Account, visit: fn(Account)) { visit(account) }
+
+fn sources_of(files: [File]) -> List<Source> {
+  claim if succeeds { are_sources_of(result, files) }
+
+  var sources = List<Source>()
+  for index, file in files {
+    invariant sources.size == index and every i in 0..index { sources[i].file == files[i] }
+
+    decoded = decode(file)
+    sources.push(Source { file, header: decoded.header, entry_count: decoded.entries.size })
+  }
+
+  sources.sort_by(source => source.header.account[..])
+  sources
 }
 
 fn by_meter(sources: [Source]) -> Map<Name, List<Source>> {
@@ -53,6 +91,11 @@ fn by_meter(sources: [Source]) -> Map<Name, List<Source>> {
 }
 
 fn decode(file: File) -> download.Download {
+  claim succeeds == (header_of(file) is not none)
+  claim if succeeds {
+    header_of(file) == result.header and entry_count_of(file) == result.entries.size
+  }
+
   download.decode(file.contents) catch damage {
     fail Refusal { message: "{file.name}: {damage.message}" }
   }
@@ -60,6 +103,12 @@ fn decode(file: File) -> download.Download {
 
 // A meter may pass to another account, but an entry under both would be counted twice.
 fn refuse_shared_entries(same_meter: [Source]) {
+  claim fails == any a in same_meter {
+    any b in same_meter {
+      a.header.account != b.header.account and share_entries(a.file, b.file)
+    }
+  }
+
   for index, source in same_meter {
     for other in same_meter[..index] {
       if source.overlaps(other) and source.header.account != other.header.account {
@@ -85,9 +134,33 @@ fn refuse_broken_handovers(same_meter: [Source]) {
 }
 
 fn logs_of(same_account: [Source]) -> List<MeterLog> {
+  claim if succeeds {
+    every source in same_account { is_taken_in(source, result) }
+  }
+
+  claim if succeeds {
+    every log in result { is_joined_from(log, same_account) }
+  }
+
+  claim if succeeds { has_each_meter_once(result) }
+
   var logs = List<MeterLog>()
-  for _, same_meter in by_meter(same_account) {
+  meters = by_meter(same_account)
+  for serial, same_meter in meters {
+    invariant every source in same_account {
+      _rest.has(source.header.meter.serial) or is_taken_in(source, logs)
+    }
+
+    invariant every log in logs {
+      is_joined_from(log, same_account) and not _rest.has(log.meter.serial)
+    }
+
+    invariant has_each_meter_once(logs)
+
+    prove identical(same_meter, same_account.filter(source => source.header.meter.serial == serial))
     log = log_of(same_meter)
+    prove log.meter.serial == serial
+    prove is_joined_from(log, same_account)
     if not log.intervals.is_empty() { logs.push(log) }
   }
 
@@ -97,6 +170,20 @@ fn logs_of(same_account: [Source]) -> List<MeterLog> {
 }
 
 fn log_of(same_meter: [Source]) -> MeterLog {
+  claim if succeeds {
+    every source in same_meter {
+      is_sound(source.file)
+        and source.header.meter == result.meter
+        and every interval in intervals_of(source.file) { result.intervals.has(interval) }
+    }
+  }
+
+  claim if succeeds {
+    is_in_order(result.intervals) and every interval in result.intervals {
+      any source in same_meter { intervals_of(source.file).has(interval) }
+    }
+  }
+
   meter = same_meter[0].header.meter
   if same_meter.first_where(source => source.header.meter != meter) is some(other) {
     fail disagreement([same_meter[0], other], "its pulse size or its dial")
@@ -104,7 +191,18 @@ fn log_of(same_meter: [Source]) -> MeterLog {
 
   var joiner = Joiner.new()
   intervals = {
-    for source in same_meter { joiner.add(place(source.file)) }
+    for index, source in same_meter {
+      invariant every done in same_meter[..index] {
+        is_sound(done.file) and every interval in intervals_of(done.file) { joiner.holds(interval) }
+      }
+
+      invariant every _, interval in joiner.seen {
+        any done in same_meter { intervals_of(done.file).has(interval) }
+      }
+
+      joiner.add(place(source.file))
+    }
+
     joiner.finish()
   } catch join.Conflict { entry } {
     involved = same_meter.filter(source => source.holds(entry) or source.holds(entry - 1))
@@ -115,6 +213,9 @@ fn log_of(same_meter: [Source]) -> MeterLog {
 }
 
 fn place(file: File) -> List<Interval> {
+  claim succeeds == is_sound(file)
+  claim if succeeds { result == intervals_of(file) }
+
   timeline.place(decode(file)) catch timeline.Misplaced { entry, reason } {
     fail Refusal { message: "{file.name}: entry {entry}: {reason.message}" }
   }

@@ -1,0 +1,60 @@
+// The terms that the claims on `for_each` use. None of this is built.
+part of accounts
+
+// What a file says, by the decoder and the timeline alone.
+spec fn header_of(file: File) -> Header? {
+  opaque
+  if download.decode(file.contents) returns decoded { decoded.header } else { none }
+}
+
+// Whether the file can be read, and each of its entries has a possible time.
+spec fn is_sound(file: File) -> Bool {
+  opaque
+  download.decode(file.contents) returns decoded and timeline.place(decoded) returns _
+}
+
+spec fn intervals_of(file: File) -> [Interval] {
+  opaque
+  if download.decode(file.contents) returns decoded and timeline.place(decoded) returns intervals {
+    intervals
+  } else {
+    []
+  }
+}
+
+// Whether the account has each entry of its files exactly once, and nothing else.
+spec fn has_its_entries(account: Account, files: [File]) -> Bool {
+  opaque
+  nothing_lost = every file in files {
+    if header_of(file) is some(header) and header.account == account.name {
+      is_sound(file) and every interval in intervals_of(file) {
+        any log in account.logs { log.meter == header.meter and log.intervals.has(interval) }
+      }
+    }
+  }
+
+  nothing_added = every log in account.logs {
+    every interval in log.intervals {
+      any file in files {
+        header_of(file) is some(header)
+          and header.account == account.name
+          and header.meter == log.meter
+          and intervals_of(file).has(interval)
+      }
+    }
+  }
+
+  nothing_twice = has_each_meter_once(account.logs)
+    and every log in account.logs { is_in_order(log.intervals) }
+  nothing_lost and nothing_added and nothing_twice
+}
+
+spec fn has_each_meter_once(logs: [MeterLog]) -> Bool {
+  every j in 0..logs.size {
+    every i in 0..j { logs[i].meter.serial != logs[j].meter.serial }
+  }
+}
+
+spec fn is_in_order(log: [Interval]) -> Bool {
+  every i in 1..log.size { log[i - 1].entry < log[i].entry }
+}

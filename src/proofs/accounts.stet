@@ -1,0 +1,59 @@
+// What the helpers of `for_each` claim, and how that adds up to its own claims.
+part of accounts
+
+spec fn entry_count_of(file: File) -> Int {
+  opaque
+  if download.decode(file.contents) returns decoded { decoded.entries.size } else { 0 }
+}
+
+spec fn share_entries(a: File, b: File) -> Bool {
+  (some(first), some(second)) = (header_of(a), header_of(b)) else return false
+  max(first.first_entry, second.first_entry)
+    < min(first.first_entry + entry_count_of(a), second.first_entry + entry_count_of(b))
+}
+
+spec fn are_sources_of(sources: [Source], files: [File]) -> Bool {
+  (every source in sources { files.has(source.file) }) and every file in files {
+    any source in sources { source.file == file }
+  }
+}
+
+// Whether the log has each entry of its meter's sources exactly once, and nothing else.
+spec fn is_joined_from(log: MeterLog, sources: [Source]) -> Bool {
+  opaque
+  nothing_lost = every source in sources {
+    if source.header.meter.serial == log.meter.serial {
+      source.header.meter == log.meter
+        and every interval in intervals_of(source.file) { log.intervals.has(interval) }
+    }
+  }
+
+  nothing_added = every interval in log.intervals {
+    any source in sources {
+      source.header.meter == log.meter and intervals_of(source.file).has(interval)
+    }
+  }
+
+  is_in_order(log.intervals) and nothing_lost and nothing_added
+}
+
+// Whether the source's meter has a log, unless the source has nothing to put in one.
+spec fn is_taken_in(source: Source, logs: [MeterLog]) -> Bool {
+  is_sound(source.file)
+    and (intervals_of(source.file).size == 0
+      or any log in logs { log.meter.serial == source.header.meter.serial })
+}
+
+proof fn gathers_its_files(
+  account: Account,
+  same_account: [Source],
+  sources: [Source],
+  files: [File],
+) {
+  require are_sources_of(sources, files)
+  require identical(same_account, sources.filter(source => source.header.account == account.name))
+  require every source in same_account { is_taken_in(source, account.logs) }
+  require every log in account.logs { is_joined_from(log, same_account) }
+  require has_each_meter_once(account.logs)
+  claim has_its_entries(account, files)
+}
