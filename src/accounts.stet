@@ -1,7 +1,7 @@
 // Sorts files by account and meter, and builds each meter's log from them.
 import ./download { Header, Meter, Name }
 import ./join { Joiner }
-import ./timeline { Interval }
+import ./timeline { Interval, carries_on }
 
 part accounts_rules, proofs/accounts
 
@@ -47,14 +47,21 @@ pub fn for_each(files: [File], visit: fn(Account)) {
     }
   }
 
-  sources = sources_of(files)
-  for _, same_meter in by_meter(sources) {
-    refuse_shared_entries(same_meter)
-    refuse_broken_handovers(same_meter)
-  }
+  // It fails just when a file is damaged or two contradict each other, as they do if they put one
+  // entry under two accounts. Some accounts may have been visited by then.
+  claim succeeds == can_be_trusted(files)
 
+  sources = sources_of(files)
+  refuse_clashes_across_accounts(sources)
   accounts = sources.group_by(source => source.header.account)
   for name, same_account in accounts {
+    invariant every a in sources {
+      _rest.has(a.header.account)
+        or (is_sound(a.file) and every b in sources {
+          a.header.account != b.header.account or not contradict(a.file, b.file)
+        })
+    }
+
     invariant every pass_on(earlier, _) returned _ { not _rest.has(earlier.name) }
     invariant every source in sources {
       _rest.has(source.header.account)
@@ -73,6 +80,9 @@ fn pass_on(account: Account, visit: fn(Account)) { visit(account) }
 
 fn sources_of(files: [File]) -> List<Source> {
   claim if succeeds { are_sources_of(result, files) }
+  claim if fails {
+    any file in files { not is_sound(file) }
+  }
 
   var sources = List<Source>()
   for index, file in files {
@@ -101,6 +111,36 @@ fn decode(file: File) -> download.Download {
   }
 }
 
+fn refuse_clashes_across_accounts(sources: [Source]) {
+  claim if fails { not all_agree(sources) }
+  claim if succeeds {
+    every a in sources {
+      every b in sources { not clash_across_accounts(a, b) }
+    }
+  }
+
+  meters = by_meter(sources)
+  for serial, same_meter in meters {
+    invariant every a in sources {
+      _rest.has(a.header.meter.serial) or every b in sources { not clash_across_accounts(a, b) }
+    }
+
+    prove identical(same_meter, sources.filter(source => source.header.meter.serial == serial))
+    prove every a in same_meter {
+      every b in same_meter {
+        if a.header.account != b.header.account and is_sound(a.file) and is_sound(b.file) {
+          contradict(a.file, b.file) == (share_entries(a.file, b.file) or is_broken_handover(a, b))
+        }
+      }
+    } by {
+      ways_to_clash(a, b)
+    }
+
+    refuse_shared_entries(same_meter)
+    refuse_broken_handovers(same_meter)
+  }
+}
+
 // A meter may pass to another account, but an entry under both would be counted twice.
 fn refuse_shared_entries(same_meter: [Source]) {
   claim fails == any a in same_meter {
@@ -121,6 +161,18 @@ fn refuse_shared_entries(same_meter: [Source]) {
 // Each account's downloads are joined by themselves, so that can't show a clock that jumps where
 // the meter passes from one account to the next.
 fn refuse_broken_handovers(same_meter: [Source]) {
+  claim if succeeds {
+    every a in same_meter {
+      every b in same_meter { not is_broken_handover(a, b) }
+    }
+  }
+
+  claim if fails {
+    any a in same_meter {
+      not is_sound(a.file) or any b in same_meter { is_broken_handover(a, b) }
+    }
+  }
+
   for earlier in same_meter {
     for later in same_meter {
       if earlier.hands_over_to(later)
@@ -134,6 +186,8 @@ fn refuse_broken_handovers(same_meter: [Source]) {
 }
 
 fn logs_of(same_account: [Source]) -> List<MeterLog> {
+  proved require is_one_account(same_account)
+  claim succeeds == all_agree(same_account)
   claim if succeeds {
     every source in same_account { is_taken_in(source, result) }
   }
@@ -156,6 +210,9 @@ fn logs_of(same_account: [Source]) -> List<MeterLog> {
     }
 
     invariant has_each_meter_once(logs)
+    invariant every a in same_account {
+      _rest.has(a.header.meter.serial) or every b in same_account { not contradict(a.file, b.file) }
+    }
 
     prove identical(same_meter, same_account.filter(source => source.header.meter.serial == serial))
     log = log_of(same_meter)
@@ -170,6 +227,8 @@ fn logs_of(same_account: [Source]) -> List<MeterLog> {
 }
 
 fn log_of(same_meter: [Source]) -> MeterLog {
+  proved require is_one_account(same_meter) and is_one_meter(same_meter)
+  claim succeeds == all_agree(same_meter)
   claim if succeeds {
     every source in same_meter {
       is_sound(source.file)

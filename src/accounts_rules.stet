@@ -58,3 +58,24 @@ spec fn has_each_meter_once(logs: [MeterLog]) -> Bool {
 spec fn is_in_order(log: [Interval]) -> Bool {
   every i in 1..log.size { log[i - 1].entry < log[i].entry }
 }
+
+// Whether every file is sound, and no two contradict each other.
+spec fn can_be_trusted(files: [File]) -> Bool {
+  every a in files {
+    is_sound(a) and every b in files { not contradict(a, b) }
+  }
+}
+
+// The rule in NOTES.md for when two downloads contradict each other.
+spec fn contradict(a: File, b: File) -> Bool {
+  opaque
+  (some(first), some(second)) = (header_of(a), header_of(b)) else return false
+  if first.meter.serial != second.meter.serial { return false }
+  if first.account == second.account and first.meter != second.meter { return true }
+  any x in intervals_of(a) {
+    any y in intervals_of(b) {
+      (x.entry == y.entry and (x != y or first.account != second.account))
+        or (x.entry + 1 == y.entry and not carries_on(x, y))
+    }
+  }
+}

@@ -57,3 +57,55 @@ proof fn gathers_its_files(
   require has_each_meter_once(account.logs)
   claim has_its_entries(account, files)
 }
+
+spec fn all_agree(sources: [Source]) -> Bool {
+  every a in sources {
+    is_sound(a.file) and every b in sources { not contradict(a.file, b.file) }
+  }
+}
+
+spec fn is_one_meter(sources: [Source]) -> Bool {
+  every source in sources { source.header.meter.serial == sources[0].header.meter.serial }
+}
+
+spec fn is_one_account(sources: [Source]) -> Bool {
+  every source in sources { source.header.account == sources[0].header.account }
+}
+
+// Whether two sources on different accounts are sound, and yet contradict each other.
+spec fn clash_across_accounts(a: Source, b: Source) -> Bool {
+  a.header.account != b.header.account
+    and is_sound(a.file)
+    and is_sound(b.file)
+    and contradict(a.file, b.file)
+}
+
+spec fn is_broken_handover(a: Source, b: Source) -> Bool {
+  a.hands_over_to(b)
+    and intervals_of(a.file).last() is some(last)
+    and intervals_of(b.file).first() is some(first)
+    and not carries_on(last, first)
+}
+
+proof fn entries_are_numbered(source: Source) {
+  require is_sound(source.file)
+  claim intervals_of(source.file).size == source.entry_count
+  claim every i, interval in intervals_of(source.file) {
+    interval.entry == source.header.first_entry + i
+  }
+}
+
+// Across accounts, there are just two ways to contradict.
+proof fn ways_to_clash(a: Source, b: Source) {
+  require a.header.account != b.header.account, a.header.meter.serial == b.header.meter.serial
+  require is_sound(a.file), is_sound(b.file)
+  claim contradict(a.file, b.file) == (share_entries(a.file, b.file) or is_broken_handover(a, b))
+
+  entries_are_numbered(a)
+  entries_are_numbered(b)
+  shared = max(a.header.first_entry, b.header.first_entry)
+  prove if share_entries(a.file, b.file) {
+    intervals_of(a.file)[shared - a.header.first_entry].entry
+      == intervals_of(b.file)[shared - b.header.first_entry].entry
+  }
+}
