@@ -46,14 +46,14 @@ fn play(steps: Steps, parts: Parts) -> History {
     match step {
       :flow(length, liters) => for _ in 0..length {
         minutes.push(Minute { clock: meter.now, liters, entry: meter.entry_count() })
-        meter.run_minute(liters)
+        meter.run(60, liters)
       }
       :outage(length, liters) => {
         for i in 0..length {
           minutes.push(Minute { clock: meter.now + i * 60, liters, entry: none })
         }
 
-        meter.lose_power(length, length * liters)
+        meter.lose_power(length * 60, length * liters)
       }
       :shift_clock(shift) => meter.set_clock(meter.now + shift * 60)
       :set_interval(length) => meter.set_interval(length)

@@ -18,7 +18,7 @@ fn run_until(edit meter: Simulator, end: Time, demand: Demand) {
   while meter.now < end {
     hour = meter.now / seconds_per_hour
     percent = if 7 <= hour % 24 < 19 { 60 + hour * 37 % 80 } else { 0 }  // This varies by the hour.
-    meter.run_minute(demand.leak + demand.open * percent / 100)
+    meter.run(60, demand.leak + demand.open * percent / 100)
   }
 }
 
@@ -36,7 +36,7 @@ fn brewery() -> List<File> {
   meter.read_dial()
   first_end = meter.entry_count()
   run_until(edit meter, january(5, 9, 20), demand)
-  meter.lose_power(minutes: 130, liters: 15_000)
+  meter.lose_power(seconds: 130 * 60, liters: 15_000)
   run_until(edit meter, january(8), demand)
   meter.read_dial()
   [
@@ -80,7 +80,7 @@ fn school() -> List<File> {
   meter.set_clock(january(2, 12, 3))
   run_until(edit meter, january(3, 15), Demand { open: 20 })
   run_until(edit meter, january(5, 2, 5), leaking)
-  meter.lose_power(minutes: 40, liters: 160)
+  meter.lose_power(seconds: 40 * 60, liters: 160)
   run_until(edit meter, january(6, 9), leaking)
   meter.set_interval(5)
   run_until(edit meter, january(8), leaking)

@@ -9,7 +9,7 @@ type Logged { entry: Entry, start: Time, minutes: Minutes }
 pub type Simulator {
   account: Name,
   meter: Meter,
-  pub readonly now: Time,  // Always a whole minute.
+  pub readonly now: Time,
   minutes: Minutes,
   lifetime_liters: Int,  // The dial shows the last digits of this.
   interval_start: Time,
@@ -24,31 +24,27 @@ pub fn Simulator.new(
   minutes: Minutes,
   dial: Int,
 ) -> Simulator {
-  require now % 60 == 0
-
   Simulator { account, meter, now, minutes, lifetime_liters: dial, interval_start: now }
 }
 
 pub fn Simulator.entry_count(self) -> Size { @log.size }
 
-// Lets one minute pass, in which this much water flows.
-pub fn Simulator.run_minute(edit self, liters: Size) {
+// Lets some of the current minute pass, in which this much water flows.
+pub fn Simulator.run(edit self, seconds: Size, liters: Size) {
+  require 1 <= seconds <= 60 - @now % 60
+
   pulses_before = @lifetime_liters / @meter.liters_per_pulse
   @lifetime_liters += liters
   @interval_pulses += @lifetime_liters / @meter.liters_per_pulse - pulses_before
-  @now += 60
+  @now += seconds
   if @now % (@minutes * 60) == 0 { @close_interval(none, @now) }
 }
 
-pub fn Simulator.set_clock(edit self, to: Time) {
-  require to % 60 == 0
-
-  @close_interval(:clock_set(to), to)
-}
+pub fn Simulator.set_clock(edit self, to: Time) { @close_interval(:clock_set(to), to) }
 
 // The dial is mechanical, so it still counts the water that flows while the power is off.
-pub fn Simulator.lose_power(edit self, minutes: Size, liters: Size) {
-  until = @now + minutes * 60
+pub fn Simulator.lose_power(edit self, seconds: Size, liters: Size) {
+  until = @now + seconds
   @close_interval(:power_lost(until), until)
   @lifetime_liters += liters
 }
