@@ -28,6 +28,8 @@
 - Entries that weren't downloaded count as lost time. If they're too many for their gap, the clock
   may have gone back, so the lost time reaches as far as they could, up to a day on each side. A
   clock that's set back there along with another change can't always be noticed.
+- An account's meters are taken to have served in the order that their logs end. A swap is noted on
+  the day when the new log starts, by the clock as it's set before any time has passed.
 - Nights are judged for each meter, from its earliest interval to its latest. A night that a swap
   falls in isn't judged, and one between two meters' logs isn't listed.
 - A night has the date on which it ends.

@@ -1,6 +1,6 @@
 // Totals an account's use for each day, from its intervals alone. The dial plays no part.
 import ./accounts { Account }
-import ./clock { seconds_per_day }
+import ./clock { Time, seconds_per_day }
 import ./interruptions {
   Cause, Interruption, Span, has_loss, is_all_logged, is_logged, runs_through, starts_inside,
 }
@@ -79,7 +79,6 @@ pub fn of_account(account: Account) -> List<Day> {
   days(intervals, found)
 }
 
-// A new meter's log may begin by setting its clock, so the swap is put at its first real interval.
 fn interruptions_of(log: [Interval], is_replacement: Bool) -> List<Interruption> {
   claim every day: Int {
     if not has_loss_on(day, result) { is_unbroken(day, log, is_replacement) }
@@ -95,21 +94,50 @@ fn interruptions_of(log: [Interval], is_replacement: Bool) -> List<Interruption>
     interruptions.losses_follow_the_log(found, log, day * 86_400, (day + 1) * 86_400)
   }
 
-  if not is_replacement { return found }
-  first = log.first_where(interval => not interval.is_empty()) else return found
-  found.map(each => if each.cause is :log_starts {
-    interruptions.instant(:meter_swap, first.start)
-  } else {
-    each
-  })
+  if not is_replacement or log.is_empty() { return found }
+  swap = interruptions.instant(:meter_swap, fitted_at(log))
+  found.map(each => if each.cause is :log_starts { swap } else { each })
+}
+
+// A new meter's log may begin by setting its clock, so the swap is put after the records that take
+// no time. Time does pass in a power loss, and may have in entries that are missing.
+fn fitted_at(log: [Interval]) -> Time {
+  require not log.is_empty()
+  claim result == after_setup(log)
+
+  var at = log[0].start
+  for index, interval in log {
+    invariant every i in 0..index { is_setup(log, i) }
+    invariant at == if index == 0 { log[0].start } else { log[index - 1].next_start() }
+
+    is_after_gap = interval.entry != log[0].entry + index
+    if is_after_gap or not interval.is_empty() or interval.event is some(:power_lost(_)) { break }
+    at = interval.next_start()
+  }
+
+  at
+}
+
+spec fn is_setup(log: [Interval], i: Int) -> Bool {
+  log.get(i) is some(interval)
+    and interval.entry == log[0].entry + i
+    and not has_anything(interval)
+    and interval.event is not some(:power_lost(_))
+}
+
+spec fn after_setup(log: [Interval]) -> Int {
+  require log.size > 0
+
+  count = range_list(0, log.size).find_where(i => not is_setup(log, i)) else log.size
+  if count == 0 { log[0].start } else { log[count - 1].next_start() }
 }
 
 // Whether a meter logged through this day with no loss of time, and wasn't fitted during it.
 spec fn is_unbroken(day: Int, log: [Interval], is_replacement: Bool) -> Bool {
   opaque
   (start, end) = (day * 86_400, (day + 1) * 86_400)
-  begins_inside = if is_replacement and log.first_where(has_anything) is some(first) {
-    start < first.start < end
+  begins_inside = if is_replacement and log.size > 0 {
+    start < after_setup(log) < end
   } else {
     starts_inside(log, start, end)
   }

@@ -136,6 +136,28 @@ test "the day of a swap is partial, even if the old meter logged all of it" with
   })
 }
 
+test "a swap is noted on its own day, even if the new meter's first counts are lost"
+    with scenarios {
+  removed = download_of(at(0), counts(9, 1))
+  reading = record(at(10), :dial_read(0))
+  fitted = download_of(at(10), reading, serial: "M-2")
+  later = download_of(at(30), counts(18, 1), first_entry: 21, serial: "M-2")
+  unpowered = download_of(
+    at(10),
+    reading + record(at(10), :power_lost(at(30))) + counts(18, 1),
+    serial: "M-2",
+  )
+  with_files([removed, fitted, later, unpowered], () => {
+    for (files, cause) in [("0 1 2", "entries not downloaded"), ("0 3", "power loss")] {
+      expect run_command("daily --csv {files}") == prints("""
+        account,date,liters,logged,coverage,note
+        MILL,2027-01-01,90,09:00:00,partial,log ends; meter swap; {cause}
+        MILL,2027-01-02,180,18:00:00,partial,{cause}
+        """)
+    }
+  })
+}
+
 test "a log that starts in an hour that passes twice lacks some of the first pass" with scenarios {
   entries = record(at(0, 40), :clock_set(at(0)), 1) + counts(24, 1)
   with_files([download_of(at(0, 30), entries)], () => {
