@@ -1,7 +1,8 @@
 // Works out the reports on a generated district from the record of what happened there, and
 // compares them with the reports on its files.
-import ./clock { date_text, time_text }
-import ./district { Gaps, Service, Tick }
+import ./clock { date_text, duration_text, time_text }
+import ./district { Service, Tick }
+import ./nights { Hour, Hours }
 import ./reports
 import ./sheet { Sheet }
 
@@ -72,4 +73,146 @@ fn dial_rows(service: Service) -> List<Text> {
   }
 
   rows
+}
+
+// A day or a night.
+data Window { start: Int, end: Int }
+
+fn Window.has(self, tick: Tick) -> Bool { @start <= tick.clock < @end }
+
+// Whether some of this time is in the window. An instant at the window's very edge isn't.
+fn Window.meets(self, from: Int, to: Int) -> Bool { @start < to and from < @end }
+
+// Whether these ticks, which are all in the window, have each of its seconds between them.
+fn Window.is_filled_by(self, ticks: [Tick]) -> Bool {
+  var seconds_by_minute = List.filled((@end - @start) / 60, 0)
+  for tick in ticks {
+    seconds_by_minute[(tick.clock - @start) / 60] |= ((1 << tick.seconds) - 1) << (tick.clock % 60)
+  }
+
+  seconds_by_minute.all(seconds => seconds == (1 << 60) - 1)
+}
+
+// The notes on how time was lost in a window, where these meters served one after another.
+fn losses(window: Window, services: [Service]) -> List<Text> {
+  var notes = List<Text>()
+  if window.meets(services[0].start, services[0].start) { notes.push("log starts") }
+  if services.any(each => window.meets(each.end, each.end)) { notes.push("log ends") }
+  if services[1..].any(each => window.meets(each.start, each.start)) { notes.push("meter swap") }
+  if services.any(each => each.lost.any(tick => window.has(tick))) {
+    notes.push("entries not downloaded")
+  }
+
+  if services.any(each => each.outages.any(outage => window.meets(outage.from, outage.to))) {
+    notes.push("power loss")
+  }
+
+  notes
+}
+
+// A correction that jumps right over a window isn't noted, unless nothing was logged there.
+fn corrections(window: Window, services: [Service], ticks: [Tick]) -> List<Text> {
+  noted = services.flat_map(each => each.corrections).filter(jump => {
+    (low, high) = (min(jump.from, jump.to), max(jump.from, jump.to))
+    window.meets(low, high) and (ticks.is_empty() or window.start < low or high < window.end)
+  })
+
+  var notes = List<Text>()
+  if noted.any(jump => jump.to > jump.from) { notes.push("clock set forward") }
+  if noted.any(jump => jump.to < jump.from) { notes.push("clock set back") }
+  notes
+}
+
+test "each day has the water of all its account's meters, whatever entries are missing" (
+  seed: u64,
+) {
+  generated = district.generate(seed, :any_entries)
+  expect lines(reports.daily_use(generated.files)).map(up_to_coverage)
+    == daily_rows(generated.services).map(up_to_coverage)
+}
+
+fn up_to_coverage(row: Text) -> Text { row.split(',').list()[..4].join(",") }
+
+test "each day's coverage and notes say what was lost in it" (seed: u64) {
+  generated = district.generate(seed, :only_counts)
+  expect lines(reports.daily_use(generated.files)) == daily_rows(generated.services)
+}
+
+fn daily_rows(all_services: [Service]) -> List<Text> {
+  var rows = List<Text>()
+  for services in all_services.chunks_by(service => service.account) {
+    known = services.flat_map(service => service.known)
+    (first, last) = clock_range(known) else continue
+    for day in first / 86_400..=last / 86_400 {
+      window = Window { start: day * 86_400, end: (day + 1) * 86_400 }
+      ticks = known.filter(tick => window.has(tick))
+      liters = services.sum(each => liters_of(each.known.filter(tick => window.has(tick)), each))
+      lost = losses(window, services)
+      coverage = if lost.is_empty() and window.is_filled_by(ticks) { "complete" } else { "partial" }
+      logged = duration_text(ticks.sum(tick => tick.seconds))
+      use = if ticks.is_empty() { ",00:00:00,missing" } else { "{liters},{logged},{coverage}" }
+      note = (lost + corrections(window, services, ticks)).join("; ")
+      rows.push("{services[0].account},{date_text(day)},{use},{note}")
+    }
+  }
+
+  rows
+}
+
+fn clock_range(ticks: [Tick]) -> (Int, Int)? {
+  clocks = ticks.map(tick => tick.clock)
+  (try clocks.min(), try clocks.max())
+}
+
+test "each meter's nights have the verdicts that their seconds call for" (
+  seed: u64,
+  from: Hour,
+  to: Hour,
+) {
+  if from == to { return }
+  generated = district.generate(seed, :only_counts)
+  hours = Hours { from, to }
+  expected = generated.services.flat_map(service => night_rows(service, hours))
+  expect lines(reports.night_flow(generated.files, hours, list_all: true)) == expected
+  expect lines(reports.night_flow(generated.files, hours, list_all: false))
+    == expected.filter(row => not row.contains(",stopped,"))
+}
+
+fn night_rows(service: Service, hours: Hours) -> List<Text> {
+  var rows = List<Text>()
+  (first, last) = clock_range(service.known) else return []
+  for day in first / 86_400..=last / 86_400 + 1 {
+    end = day * 86_400 + hours.to * 3600
+    window = Window { start: end - (hours.to - hours.from).floor_mod(24) * 3600, end }
+    if end <= first or last < window.start { continue }
+    ticks = service.known.filter(tick => window.has(tick))
+    lost = losses(window, [service])
+    flow = if not lost.is_empty() or not window.is_filled_by(ticks) {
+      "not judged"
+    } else if has_dry_run(ticks) {
+      "stopped"
+    } else {
+      "continuous"
+    }
+
+    liters = if ticks.is_empty() { "" } else { "{liters_of(ticks, service)}" }
+    note = (lost + corrections(window, [service], ticks)).join("; ")
+    rows.push("{service.account},{service.meter.serial},{date_text(day)},{flow},{liters},{note}")
+  }
+
+  rows
+}
+
+// A stop only shows in entries that have no pulse at all, and has to last an interval length.
+fn has_dry_run(ticks: [Tick]) -> Bool {
+  wet = Set.of(ticks.filter(tick => tick.pulses > 0).map(tick => tick.entry))
+  for dry in ticks.split_where(tick => wet.has(tick.entry)) {
+    var seconds = 0
+    for tick in dry {
+      seconds += tick.seconds
+      if seconds >= tick.minutes * 60 { return true }
+    }
+  }
+
+  false
 }
