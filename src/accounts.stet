@@ -248,27 +248,51 @@ fn log_of(same_meter: [Source]) -> MeterLog {
     fail disagreement([same_meter[0], other], "its pulse size or its dial")
   }
 
-  var joiner = Joiner.new()
-  intervals = {
-    for index, source in same_meter {
-      invariant every done in same_meter[..index] {
-        is_sound(done.file) and every interval in intervals_of(done.file) { joiner.holds(interval) }
-      }
+  prove every a in same_meter {
+    every b in same_meter { contradict(a.file, b.file) == clash_in_log(a.file, b.file) }
+  } by {
+    way_to_clash_in_one_log(a, b)
+  }
 
-      invariant every _, interval in joiner.seen {
-        any done in same_meter { intervals_of(done.file).has(interval) }
-      }
-
-      joiner.add(place(source.file))
-    }
-
-    joiner.finish()
-  } catch join.Conflict { entry } {
+  intervals = joined(same_meter) catch join.Conflict { entry } {
     involved = same_meter.filter(source => source.holds(entry) or source.holds(entry - 1))
     fail disagreement(involved, "entry {entry}")
   }
 
   MeterLog { meter, intervals }
+}
+
+fn joined(same_meter: [Source]) -> List<Interval> {
+  claim succeeds == every a in same_meter {
+    is_sound(a.file) and every b in same_meter { not clash_in_log(a.file, b.file) }
+  }
+
+  claim if succeeds {
+    every source in same_meter {
+      every interval in intervals_of(source.file) { result.has(interval) }
+    }
+  }
+
+  claim if succeeds {
+    is_in_order(result) and every interval in result {
+      any source in same_meter { intervals_of(source.file).has(interval) }
+    }
+  }
+
+  var joiner = Joiner.new()
+  for index, source in same_meter {
+    invariant every done in same_meter[..index] {
+      is_sound(done.file) and every interval in intervals_of(done.file) { joiner.holds(interval) }
+    }
+
+    invariant every _, interval in joiner.seen {
+      any done in same_meter { intervals_of(done.file).has(interval) }
+    }
+
+    joiner.add(place(source.file))
+  }
+
+  joiner.finish()
 }
 
 fn place(file: File) -> List<Interval> {

@@ -46,6 +46,10 @@ test "a refusal names the files that are at fault" {
     message: "the downloads of meter M-1 disagree about entry 2: file0, file2",
   }
 
+  expect totals([first, later, download_of(at(4), counts(1, 1), first_entry: 3)]) fails Refusal {
+    message: "the downloads of meter M-1 disagree about entry 3: file0, file2",
+  }
+
   var rescaled = later
   rescaled.header.meter.liters_per_pulse = 100
   expect totals([first, rescaled]) fails Refusal {

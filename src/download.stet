@@ -72,6 +72,19 @@ pub fn Meter.dial_capacity(self) -> Int {
 }
 
 pub fn decode(file: [u8]) -> Download {
+  // No file is accepted with a wrong checksum, or with a reading that its dial couldn't show.
+  claim if succeeds {
+    file.size >= 8 and file.be32(file.size - 4) == crc.crc32(0, file[..file.size - 4])
+  }
+
+  claim if succeeds {
+    every entry in result.entries {
+      if entry.record?.event is some(:dial_read(liters)) {
+        liters < result.header.meter.dial_capacity()
+      }
+    }
+  }
+
   var input = cursor.new(checked_contents(file))
   {
     header = read_header(edit input)

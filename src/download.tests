@@ -96,6 +96,24 @@ test "a field that's out of range is refused, even with a good checksum" {
   expect decode(with_checksum(example_file()[..55])) fails Damage.cut_short
 }
 
+test "each field's limits are just where FORMAT.md puts them" {
+  expect decode(patched(48, [0xFE, 0xFF])).entries[0] == Entry { pulses: 65_279 }
+  expect decode(patched(56, [0xFE, 0xFF])).entries[1].pulses == 65_279
+  expect decode(patched(36, [0, 1])).header.meter.liters_per_pulse == 1
+  expect decode(patched(91, u64(1_000_000).be_bytes())) fails Damage.bad_reading
+
+  var no_entries = copy example_file()[..48]
+  no_entries[38] = 1
+  expect decode(with_checksum(no_entries)).header.meter.dial_digits == 1
+
+  minutes = each(0..256)
+  if minutes is 1..=6 | 10 | 12 | 15 | 20 | 30 | 60 {
+    expect decode(patched(39, [u8(minutes)])).header.minutes == minutes
+  } else {
+    expect decode(patched(39, [u8(minutes)])) fails Damage.bad_minutes
+  }
+}
+
 test "any file that's accepted holds nothing that was skipped" (position: u8, byte: u8) {
   file = patched(Int(position) % (example_file().size - 4), [byte])
   download = decode(file) catch _ { return }

@@ -51,6 +51,20 @@ test "missing entries that don't fit in their gap may have been in the window" {
   expect not has_window(through + log_of(at(6), counts(1, 1), first_entry: 7))
 }
 
+test "missing entries reach a day past their gap at most, even if the clock went back in it" {
+  (stopped, resumed) = each((1, 5), (5, 1))
+  log = log_of(at(stopped - 1), counts(1, 1)) + log_of(at(resumed), counts(1, 1), first_entry: 100)
+  expect find(log)[1]
+    == Interruption { cause: :not_downloaded, span: Span { start: at(1 - 24), end: at(5 + 24) } }
+}
+
+test "a correction over exactly the whole window is only noted if nothing was logged there" {
+  window = Span { start: at(1), end: at(4) }
+  log = log_of(at(1), counts(3, 1) + record(at(4), :clock_set(at(1))) + counts(3, 1))
+  expect causes_in(window, log, find(log)).is_empty()
+  expect causes_in(window, [], find(log)) == [Cause.clock_back]
+}
+
 test "each interruption has its cause and its span" {
   entries = record(at(1, 5), :clock_set(at(1)))
     + record(at(1), :clock_set(at(2)))

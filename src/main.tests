@@ -54,6 +54,18 @@ test "a run that's refused prints no figures" with scenarios {
   })
 }
 
+test "no report prints an early account's figures before it refuses a later one" with scenarios {
+  command = each("intervals", "daily", "dial", "nights --all")
+  good = download_of(at(0), counts(9, 1), serial: "G", account: "A")
+  misplaced = download_of(at(0), record(at(5), :dial_read(0)))
+  with_files([good, misplaced], () => {
+    expect run_command("{command} 0 1") == CommandResult {
+      exit_code: 1,
+      stderr: "meters: 1: entry 0: its time is outside the interval that its position implies\n",
+    }
+  })
+}
+
 test "a reader that goes away ends the tool with 141" with scenarios {
   with_files([download_of(at(0), counts(1, 1))], () => {
     process = start_command("intervals 0")
@@ -235,6 +247,10 @@ test "a dial period starts at its reading, even if the entries after that are mi
     expect run_command("dial --csv 0 1") == prints("""
       account,meter,from,to,logged,dial,unlogged,excess,note
       MILL,M-1,2027-01-01 00:00:00,2027-01-01 06:00:00,20,500,480,0,intervals lack water
+      """)
+    expect run_command("dial 0 1") == prints("""
+      account  meter  from                 to                   logged  dial  unlogged  excess  note
+      MILL     M-1    2027-01-01 00:00:00  2027-01-01 06:00:00      20   500       480       0  intervals lack water
       """)
   })
 }

@@ -95,6 +95,20 @@ proof fn entries_are_numbered(source: Source) {
   }
 }
 
+// Whether the files differ about an entry, or about the clock between two in a row.
+spec fn clash_in_log(a: File, b: File) -> Bool {
+  any x in intervals_of(a) {
+    any y in intervals_of(b) {
+      (x.entry == y.entry and x != y) or (x.entry + 1 == y.entry and not carries_on(x, y))
+    }
+  }
+}
+
+proof fn way_to_clash_in_one_log(a: Source, b: Source) {
+  require a.header.account == b.header.account, a.header.meter == b.header.meter
+  claim contradict(a.file, b.file) == clash_in_log(a.file, b.file)
+}
+
 // Across accounts, there are just two ways to contradict.
 proof fn ways_to_clash(a: Source, b: Source) {
   require a.header.account != b.header.account, a.header.meter.serial == b.header.meter.serial
