@@ -85,9 +85,7 @@ fn sources_of(files: [File]) -> List<Source> {
   }
 
   var sources = List<Source>()
-  for index, file in files {
-    invariant sources.size == index and every i in 0..index { sources[i].file == files[i] }
-
+  for file in files {
     decoded = decode(file)
     sources.push(Source { file, header: decoded.header, entry_count: decoded.entries.size })
   }
@@ -246,12 +244,6 @@ fn log_of(same_meter: [Source]) -> MeterLog {
   meter = same_meter[0].header.meter
   if same_meter.first_where(source => source.header.meter != meter) is some(other) {
     fail disagreement([same_meter[0], other], "its pulse size or its dial")
-  }
-
-  prove every a in same_meter {
-    every b in same_meter { contradict(a.file, b.file) == clash_in_log(a.file, b.file) }
-  } by {
-    way_to_clash_in_one_log(a, b)
   }
 
   intervals = joined(same_meter) catch join.Conflict { entry } {

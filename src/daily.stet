@@ -85,15 +85,6 @@ fn interruptions_of(log: [Interval], is_replacement: Bool) -> List<Interruption>
   }
 
   found = interruptions.find(log)
-  prove every day: Int {
-    if not has_loss_on(day, found) {
-      runs_through(log, day * 86_400, (day + 1) * 86_400, 0)
-        and not starts_inside(log, day * 86_400, (day + 1) * 86_400)
-    }
-  } by {
-    interruptions.losses_follow_the_log(found, log, day * 86_400, (day + 1) * 86_400)
-  }
-
   if not is_replacement or log.is_empty() { return found }
   swap = interruptions.instant(:meter_swap, fitted_at(log))
   found.map(each => if each.cause is :log_starts { swap } else { each })

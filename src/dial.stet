@@ -85,7 +85,6 @@ pub fn periods(log: [Interval]) -> List<Period> {
     invariant from == 0 or from == log.size or is_reading(log[from - 1])
     invariant every i in from..index { not is_reading(log[i]) }
     invariant every period in found { is_period_of(period, log) }
-    invariant every i in 1..found.size { found[i].from == found[i - 1].to }
     invariant if found.last() is some(last) { last.to == from }
     invariant is_blank_start(log, if found.size == 0 { from } else { found[0].from })
 

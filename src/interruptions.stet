@@ -226,7 +226,7 @@ fn covers(intervals: [Interval], window: Span) -> Bool {
     if interval.start <= reached { reached = max(reached, interval.end) }
   }
 
+  // The second at `reached` is the first that has no interval.
   prove not is_logged(reached, intervals)
-
   reached >= window.end
 }

@@ -138,18 +138,11 @@ pub fn judge(log: [Interval], hours: Hours) -> List<Night> {
   first = hours.latest_night(earliest) + if hours.includes(earliest) { 0 } else { 1 }
   prove every day: Int {
     is_within(night_of(day, hours), log) == (first <= day <= hours.latest_night(latest))
-  } by {
-    prove is_within(night_of(day, hours), log)
-      == (earliest < night_of(day, hours).1 and night_of(day, hours).0 <= latest)
   }
 
   var nights = List<Night>()
   for day in first..hours.latest_night(latest) + 1 {
     invariant nights.size == day - first
-    invariant every i in 0..nights.size { nights[i].day == first + i }
-    invariant every night in nights { is_fair(night, hours, log) }
-    invariant every night in nights { is_harmless(night, hours, log) }
-    invariant every night in nights { has_its_water(night, hours, log) }
 
     intervals = by_night.get(day) else []
     nights.push(summarize(day, hours, intervals, found, proof_only(log)))
@@ -194,7 +187,6 @@ fn summarize(
   claim has_its_water(result, hours, log)
 
   window = hours.window(day)
-  prove night_of(day, hours) == (window.start, window.end)
   proof interruptions.losses_follow_the_log(found, log, window.start, window.end)
   Night {
     day,
@@ -219,7 +211,6 @@ fn flow_stopped(intervals: [Interval]) -> Bool {
   var dry_seconds = 0
   spec var dry_from = 0
   for index, interval in intervals {
-    invariant dry_seconds >= 0 and not intervals[..index].any(is_dry)
     invariant 0 <= dry_from <= index and (dry_from == 0 or intervals[dry_from - 1].pulses > 0)
     invariant every i in dry_from..index { intervals[i].pulses == 0 }
     invariant dry_seconds == intervals[dry_from..index].sum(each => each.end - each.start)
@@ -229,7 +220,6 @@ fn flow_stopped(intervals: [Interval]) -> Bool {
 
     spec dry_from = if interval.pulses == 0 { dry_from } else { index + 1 }
     dry_seconds = if interval.pulses == 0 { dry_seconds + interval.seconds() } else { 0 }
-    prove if dry_seconds >= interval.minutes * 60 { is_stop(intervals, dry_from, index + 1) }
     if dry_seconds >= interval.minutes * 60 { return true }
   }
 

@@ -139,6 +139,8 @@ fn end_of(entry: Entry, start: Time, minutes: Minutes) -> Time {
 
   length = minutes * 60
   full_end = start - start % length + length
+
+  // This holds because each of the twelve lengths divides an hour.
   prove is_within_an_hour(start, full_end) by { cases minutes }
   record = entry.record else return Time.of(full_end) else fail Reason.clock_overflows
   if not (start <= record.at < full_end) { fail Reason.outside_interval }

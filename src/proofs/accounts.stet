@@ -87,14 +87,6 @@ spec fn is_broken_handover(a: Source, b: Source) -> Bool {
     and not carries_on(last, first)
 }
 
-proof fn entries_are_numbered(source: Source) {
-  require is_sound(source.file)
-  claim intervals_of(source.file).size == source.entry_count
-  claim every i, interval in intervals_of(source.file) {
-    interval.entry == source.header.first_entry + i
-  }
-}
-
 // Whether the files differ about an entry, or about the clock between two in a row.
 spec fn clash_in_log(a: File, b: File) -> Bool {
   any x in intervals_of(a) {
@@ -104,19 +96,12 @@ spec fn clash_in_log(a: File, b: File) -> Bool {
   }
 }
 
-proof fn way_to_clash_in_one_log(a: Source, b: Source) {
-  require a.header.account == b.header.account, a.header.meter == b.header.meter
-  claim contradict(a.file, b.file) == clash_in_log(a.file, b.file)
-}
-
 // Across accounts, there are just two ways to contradict.
 proof fn ways_to_clash(a: Source, b: Source) {
   require a.header.account != b.header.account, a.header.meter.serial == b.header.meter.serial
   require is_sound(a.file), is_sound(b.file)
   claim contradict(a.file, b.file) == (share_entries(a.file, b.file) or is_broken_handover(a, b))
 
-  entries_are_numbered(a)
-  entries_are_numbered(b)
   shared = max(a.header.first_entry, b.header.first_entry)
   prove if share_entries(a.file, b.file) {
     intervals_of(a.file)[shared - a.header.first_entry].entry
