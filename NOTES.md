@@ -8,7 +8,11 @@
   and a meter, and a swap is a new meter on the same account, with its own log and its own dial.
 - **When is night?** Midnight to 05:00 by the meter's clock, unless the user gives other hours.
 - **Does a clock that's set forward leave intervals missing?** No water is lost, but part of the
-  night has no interval. The safer reading is taken: that night isn't judged, however small the jump.
+  night has no interval. The safer reading is taken: that night isn't judged, however small the
+  jump.
+- **Can a meter leave an account and come back to it?** It's accepted, and each entry is counted
+  once. But the first account sees the time away as entries that weren't downloaded, so `dial` shows
+  the other account's water there as `unlogged`.
 
 ## Rules that must always hold
 1. Every pulse is counted exactly once, even when downloads overlap or the clock moves backward.
@@ -21,8 +25,8 @@
 
 ## Other rules
 - A clock correction doesn't move earlier intervals. They stay on the day that the clock showed.
-- A day is `complete` if every second has an interval and no time was lost in it, `missing` if it has
-  no interval, and otherwise `partial`. A missing day has blank liters, not 0.
+- A day is `complete` if every second has an interval and no time was lost in it, `missing` if it
+  has no interval, and otherwise `partial`. A missing day has blank liters, not 0.
 - An hour that passes twice has to be logged both times, or its day is partial and its night isn't
   judged. A power loss has the same effect, even one of 0 seconds.
 - Entries that weren't downloaded count as lost time. If they're too many for their gap, the clock
@@ -31,10 +35,12 @@
 - An account's meters are taken to have served in the order that their logs end. A swap is noted on
   the day when the new log starts, by the clock as it's set before any time has passed.
 - Nights are judged for each meter, from its earliest interval to its latest. A night that a swap
-  falls in isn't judged, and one between two meters' logs isn't listed.
+  falls in, by that meter's clock, isn't judged, and one between two meters' logs isn't listed.
 - A night has the date on which it ends.
 - The flow has stopped if intervals in a row have no pulse for one full interval length. So a leak
   of less than a pulse per interval looks like a stop, and a stop within an interval isn't seen.
+  Only the night's own intervals are looked at, so if the clock is set back into a night that had
+  ended, the last of its first pass and the first of its second are in a row.
 - A dial is only compared with its own meter. Water that flows between one meter's last reading and
   the next meter's first is unknown. Water before the first reading or after the last gets a row
   with no comparison.

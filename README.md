@@ -37,25 +37,47 @@ A year of 15-minute counts from 1,000 meters takes about 3 seconds and 150 MB fo
 follows the longest history: ten years of one-minute counts from one meter take about 1 GB.
 
 ## What's proved
-- Each entry of an accepted download becomes one interval, with all its pulses. It begins where the
-  entry before left the clock, and doesn't run past midnight.
-- A meter's joined log has every entry of its downloads exactly once, and nothing else.
-- A day's liters are those of the intervals that began on it, from all the account's meters, with
-  nothing from the dial. Every day with water is listed once.
-- The dial's periods add up to all the water that was logged. `unlogged` and `excess` are exactly
-  the difference from the dial's advance, given the number of rollovers that's assumed.
-- A night is only judged if every second of it has an interval, no logged power loss falls in it,
-  and it's outside the time between downloads that have entries missing between them. It's never
-  called continuous if one of its full intervals has no pulse.
-- No command changes or removes an existing file.
+The proofs start from what the decoder reads in each file, and stop at the figures, before those are
+put in rows and printed.
+
+- **Intervals.** Each entry of an accepted download becomes one interval, with all its pulses. It
+  begins and ends as FORMAT.md says, and doesn't run past the hour.
+- **Accounts.** Unless the run is refused, each account is handled once, and has every entry of its
+  files exactly once, under the right meter, and nothing else. That holds for any number of meters
+  and any order of files.
+- **Refusals.** The files are refused just when one can't be decoded or placed in time, or two
+  contradict each other as NOTES.md defines it. So no entry is charged to two accounts. No file is
+  accepted with a wrong checksum, or with a reading that its dial couldn't show.
+- **Days.** A day's liters are those of the intervals that began on it, from all the account's
+  meters, with nothing from the dial. Every day with water is listed once, and a `missing` day has
+  none. A day is only `complete` if every second of it has an interval, no log starts or ends in it,
+  and it has no power loss and no time between downloads that have entries missing between them. A
+  replacement meter's log is taken to start once its clock has been set.
+- **The dial.** Its periods run from each reading to the next, have those readings' times, and add
+  up to all the water that was logged. Only a start with no time and no water in it is left out.
+  `unlogged` and `excess` are exactly the difference from the dial's advance, given the number of
+  rollovers that's assumed, and they're only called agreement if that's less than a pulse.
+- **Nights.** Every night from a meter's earliest interval to its latest is worked out once, with
+  the liters of the intervals that began in it. It's only judged if every second of it has an
+  interval, the log doesn't start or end in it, and it has no power loss and no time between
+  downloads that have entries missing between them. If all that holds, it is judged, unless entries
+  are missing within a day of it. A judged night is `stopped` just when some of its intervals in a
+  row have no pulse for a full interval length, and is otherwise `continuous`.
+- **Files.** No command changes or removes an existing file.
 
 ## What's only tested
-- Reading the file format, refusing damaged files, and accepting good ones.
-- Where in the day an interval ends, and where each kind of record leaves the clock.
-- Sorting files by account and meter, passing one step's results to the next, and printing them.
-- A day's `coverage`, the notes, that a night of unbroken flow is in fact pointed out, and allowing
-  for a clock that was set back in entries that weren't downloaded.
+- Reading each field of a file, refusing other kinds of damage, and accepting good files. A refusal
+  for one entry's time is proved right, but accepting a whole download's times is only tested.
+- Handing each account to the steps above, putting their figures in rows, choosing which nights to
+  show, and printing. That includes printing nothing when a run is refused, and which files it
+  names.
+- The order of accounts and meters, which decides which meter is taken for the replacement.
+- That a day with nothing lost is in fact called `complete`, its `logged` time, and the notes.
+- Allowing for a clock that was set back in entries that weren't downloaded.
 
-The main tests run a simulated meter through generated histories, and compare the reports with a
-plain record of each minute. A script writes ten years of files with no help from the program, and
-checks every report on them. No file from a real meter has been tried.
+The main tests run simulated meters through generated histories, and compare the reports with a
+plain record of what happened. One kind has a single meter, whole minutes and any gaps. The other
+has several accounts, swaps, meters that change accounts, different pulse sizes and events at any
+second. It checks liters and the dial whatever is missing, but coverage, notes and nights only where
+no record is among the missing entries. A script writes ten years of files with no help from the
+program, and checks every report on them. No file from a real meter has been tried.
