@@ -291,3 +291,17 @@ test "a night in which the meter is swapped isn't judged" with scenarios {
     },
   )
 }
+
+test "a night between two meters' logs is listed as not judged" with scenarios {
+  // The old meter is removed on the first evening, and the new one is fitted on the third morning.
+  removed = download_of(at(0), counts(20, 0))
+  fitted = download_of(at(58), counts(24, 1), serial: "M-2")
+  with_files([removed, fitted], () => {
+    expect run_command("nights --csv 0 1") == prints("""
+      account,meter,night,flow,liters,note
+      MILL,,2027-01-02,not judged,,meter swap
+      MILL,,2027-01-03,not judged,,meter swap
+      MILL,M-2,2027-01-04,continuous,50,
+      """)
+  })
+}
