@@ -1,5 +1,7 @@
-// Judges whether the flow through one meter ever stopped during each night.
+// Judges whether the flow through a meter ever stopped during each night.
+import ./accounts { Account, MeterLog }
 import ./clock { Time, seconds_per_day, seconds_per_hour }
+import ./download { Name }
 import ./interruptions { Cause, Interruption, Span, is_all_logged, runs_through, starts_inside }
 import ./timeline { Interval, has_anything }
 
@@ -20,6 +22,9 @@ pub data Night {
   liters: Int?,         // This is none if it has no intervals at all.
   causes: List<Cause>,  // What interrupted it.
 }
+
+// A night of an account, and the serial number of the meter whose log it's within, if there is one.
+pub data AccountNight { serial: Name?, night: Night }
 
 fn Hours.start_offset(self) -> Int {
   (if @from > @to { @from - 24 } else { @from }) * seconds_per_hour
@@ -110,11 +115,43 @@ spec fn has_its_water(night: Night, hours: Hours, log: [Interval]) -> Bool {
     and liters == intervals.sum(interval => interval.pulses * interval.liters_per_pulse)
 }
 
+spec fn has_interval_before(time: Int, log: [Interval]) -> Bool {
+  any interval in log { has_anything(interval) and interval.start < time }
+}
+
+spec fn has_interval_from(time: Int, log: [Interval]) -> Bool {
+  any interval in log { has_anything(interval) and time <= interval.start }
+}
+
 // Whether the log has an interval that began before this night ended, and one that began once it
 // had begun.
 spec fn is_within(night: (Int, Int), log: [Interval]) -> Bool {
-  (any interval in log { has_anything(interval) and interval.start < night.1 })
-    and any interval in log { has_anything(interval) and night.0 <= interval.start }
+  has_interval_before(night.1, log) and has_interval_from(night.0, log)
+}
+
+// The same, where the two intervals may be in different logs.
+spec fn is_within_account(night: (Int, Int), logs: [MeterLog]) -> Bool {
+  (any log in logs { has_interval_before(night.1, log.intervals) })
+    and any log in logs { has_interval_from(night.0, log.intervals) }
+}
+
+pub fn of_account(account: Account, hours: Hours) -> List<AccountNight> {
+  // No night from the account's earliest interval to its latest is left out, since it would be
+  // taken for a quiet one.
+  claim every day: Int {
+    if is_within_account(night_of(day, hours), account.logs) {
+      any each in result { each.night.day == day }
+    }
+  }
+
+  var listed = List<AccountNight>()
+  for log in account.logs {
+    for night in judge(log.intervals, hours) {
+      listed.push(AccountNight { serial: log.meter.serial, night })
+    }
+  }
+
+  listed
 }
 
 // Lists every night from the log's earliest interval to its latest.

@@ -138,18 +138,17 @@ pub fn night_flow(files: [File], hours: Hours, list_all: Bool) -> Sheet {
   ])
 
   accounts.for_each(files, account => {
-    for log in account.logs {
-      for night in nights.judge(log.intervals, hours) {
-        if night.verdict is :stopped and not list_all { continue }
-        report.add_row([
-          account.name,
-          log.meter.serial,
-          date_text(night.day),
-          night.verdict.text,
-          if night.liters is some(liters) { "{liters}" } else { "" },
-          causes_text(night.causes),
-        ])
-      }
+    for each in nights.of_account(account, hours) {
+      night = each.night
+      if night.verdict is :stopped and not list_all { continue }
+      report.add_row([
+        account.name,
+        if each.serial is some(serial) { serial } else { "" },
+        date_text(night.day),
+        night.verdict.text,
+        if night.liters is some(liters) { "{liters}" } else { "" },
+        causes_text(night.causes),
+      ])
     }
   })
 
