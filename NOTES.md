@@ -35,7 +35,8 @@
 - An account's meters are taken to have served in the order that their logs end. A swap is noted on
   the day when the new log starts, by the clock as it's set before any time has passed.
 - Nights are judged for each meter, from its earliest interval to its latest. A night that a swap
-  falls in, by that meter's clock, isn't judged, and one between two meters' logs isn't listed.
+  falls in, by that meter's clock, isn't judged. Nor is one between two meters' logs, which is listed
+  with no meter. An account's nights are listed in order of date.
 - A night has the date on which it ends.
 - The flow has stopped if intervals in a row have no pulse for one full interval length. So a leak
   of less than a pulse per interval looks like a stop, and a stop within an interval isn't seen.

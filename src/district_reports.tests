@@ -164,7 +164,7 @@ fn clock_range(ticks: [Tick]) -> (Int, Int)? {
   (try clocks.min(), try clocks.max())
 }
 
-test "each meter's nights have the verdicts that their seconds call for" (
+test "each account's nights have the verdicts that their seconds call for" (
   seed: u64,
   from: Hour,
   to: Hour,
@@ -172,35 +172,51 @@ test "each meter's nights have the verdicts that their seconds call for" (
   if from == to { return }
   generated = district.generate(seed, :only_counts)
   hours = Hours { from, to }
-  expected = generated.services.flat_map(service => night_rows(service, hours))
+  var expected = List<Text>()
+  for services in generated.services.chunks_by(service => service.account) {
+    expected.append(night_rows(services, hours))
+  }
+
   expect lines(reports.night_flow(generated.files, hours, list_all: true)) == expected
   expect lines(reports.night_flow(generated.files, hours, list_all: false))
     == expected.filter(row => not row.contains(",stopped,"))
 }
 
-fn night_rows(service: Service, hours: Hours) -> List<Text> {
+fn night_rows(services: [Service], hours: Hours) -> List<Text> {
   var rows = List<Text>()
-  (first, last) = clock_range(service.known) else return []
+  known = services.flat_map(service => service.known)
+  (first, last) = clock_range(known) else return []
   for day in first / 86_400..=last / 86_400 + 1 {
     end = day * 86_400 + hours.to * 3600
     window = Window { start: end - (hours.to - hours.from).floor_mod(24) * 3600, end }
-    if end <= first or last < window.start { continue }
-    ticks = service.known.filter(tick => window.has(tick))
-    lost = losses(window, [service])
-    flow = if not lost.is_empty() or not window.is_filled_by(ticks) {
-      "not judged"
-    } else if has_dry_run(ticks) {
-      "stopped"
-    } else {
-      "continuous"
+    serving = services.filter(service => window.is_within(service.known))
+    for service in serving { rows.push(night_row(service, day, window)) }
+    if serving.is_empty() and window.is_within(known) {
+      rows.push("{services[0].account},,{date_text(day)},not judged,,meter swap")
     }
-
-    liters = if ticks.is_empty() { "" } else { "{liters_of(ticks, service)}" }
-    note = (lost + corrections(window, [service], ticks)).join("; ")
-    rows.push("{service.account},{service.meter.serial},{date_text(day)},{flow},{liters},{note}")
   }
 
   rows
+}
+
+fn Window.is_within(self, ticks: [Tick]) -> Bool {
+  ticks.any(tick => tick.clock < @end) and ticks.any(tick => @start <= tick.clock)
+}
+
+fn night_row(service: Service, day: Int, window: Window) -> Text {
+  ticks = service.known.filter(tick => window.has(tick))
+  lost = losses(window, [service])
+  flow = if not lost.is_empty() or not window.is_filled_by(ticks) {
+    "not judged"
+  } else if has_dry_run(ticks) {
+    "stopped"
+  } else {
+    "continuous"
+  }
+
+  liters = if ticks.is_empty() { "" } else { "{liters_of(ticks, service)}" }
+  note = (lost + corrections(window, [service], ticks)).join("; ")
+  "{service.account},{service.meter.serial},{date_text(day)},{flow},{liters},{note}"
 }
 
 // A stop only shows in entries that have no pulse at all, and has to last an interval length.

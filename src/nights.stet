@@ -135,27 +135,103 @@ spec fn is_within_account(night: (Int, Int), logs: [MeterLog]) -> Bool {
     and any log in logs { has_interval_from(night.0, log.intervals) }
 }
 
+// Lists the nights of all the account's meters, and those between their logs, in order of date.
 pub fn of_account(account: Account, hours: Hours) -> List<AccountNight> {
   // No night from the account's earliest interval to its latest is left out, since it would be
-  // taken for a quiet one.
+  // taken for a quiet one. Nor is any meter's.
   claim every day: Int {
     if is_within_account(night_of(day, hours), account.logs) {
       any each in result { each.night.day == day }
     }
   }
 
+  claim every log in account.logs { lists_nights_of(log, result, hours) }
+  claim every each in result { is_right_for(account.logs, each, hours) }
+
   var listed = List<AccountNight>()
-  for log in account.logs {
-    for night in judge(log.intervals, hours) {
-      listed.push(AccountNight { serial: log.meter.serial, night })
+  for index, log in account.logs {
+    invariant every done in account.logs[..index] { lists_nights_of(done, listed, hours) }
+    invariant every each in listed { is_right_for(account.logs, each, hours) }
+
+    own = judge(log.intervals, hours).map(night => AccountNight { serial: log.meter.serial, night })
+    prove every day: Int {
+      if is_within(night_of(day, hours), log.intervals) {
+        own[day - own[0].night.day].night.day == day
+      }
     }
+
+    prove lists_nights_of(log, own, hours)
+    listed.append(own)
   }
 
+  metered = Set.of(listed.map(each => each.night.day))
+  (first, last) = nights_spanned(account.logs.flat_map(log => starts_in(log.intervals)), hours)
+  prove every day: Int {
+    if is_within_account(night_of(day, hours), account.logs) { first <= day <= last }
+  }
+
+  for day in first..last + 1 {
+    invariant every log in account.logs { lists_nights_of(log, listed, hours) }
+    invariant every each in listed { is_right_for(account.logs, each, hours) }
+    invariant every done: Int {
+      if first <= done < day or metered.has(done) {
+        any each in listed { each.night.day == done }
+      }
+    }
+
+    if metered.has(day) { continue }
+    night = Night { day, verdict: :not_judged, liters: none, causes: [:meter_swap] }
+    listed.push(AccountNight { serial: none, night })
+  }
+
+  listed.sort_by(each => each.night.day)
   listed
 }
 
+spec fn lists_nights_of(log: MeterLog, listed: [AccountNight], hours: Hours) -> Bool {
+  every day: Int {
+    if is_within(night_of(day, hours), log.intervals) {
+      any each in listed { each.night.day == day and each.serial == log.meter.serial }
+    }
+  }
+}
+
+// A night has what its own meter's log calls for. It only has no meter if it's within no log.
+spec fn is_right_for(logs: [MeterLog], each: AccountNight, hours: Hours) -> Bool {
+  night = each.night
+  if each.serial is some(serial) {
+    any log in logs {
+      log.meter.serial == serial
+        and is_fair(night, hours, log.intervals)
+        and has_its_water(night, hours, log.intervals)
+    }
+  } else {
+    night.verdict is :not_judged
+      and night.liters is none
+      and every log in logs { not is_within(night_of(night.day, hours), log.intervals) }
+  }
+}
+
+fn starts_in(log: [Interval]) -> List<Time> {
+  log.filter(interval => not interval.is_empty()).map(interval => interval.start)
+}
+
+// The days of the first night that ends after the earliest time, and of the last that has begun by
+// the latest. If there's no such night, the first is after the last.
+fn nights_spanned(times: [Time], hours: Hours) -> (Int, Int) {
+  claim every day: Int {
+    (start, end) = night_of(day, hours)
+    (result.0 <= day <= result.1)
+      == ((any time in times { time < end }) and any time in times { start <= time })
+  }
+
+  (some(earliest), some(latest)) = (times.min(), times.max()) else return (0, -1)
+  first = hours.latest_night(earliest) + if hours.includes(earliest) { 0 } else { 1 }
+  (first, hours.latest_night(latest))
+}
+
 // Lists every night from the log's earliest interval to its latest.
-pub fn judge(log: [Interval], hours: Hours) -> List<Night> {
+fn judge(log: [Interval], hours: Hours) -> List<Night> {
   // Each night within the log is listed once, in order, and no other.
   claim every i in 0..result.size { result[i].day == result[0].day + i }
   claim every day: Int {
@@ -170,15 +246,13 @@ pub fn judge(log: [Interval], hours: Hours) -> List<Night> {
 
   found = interruptions.find(log)
   by_night = group_by_night(log, hours)
-  starts = log.filter(interval => not interval.is_empty()).map(interval => interval.start)
-  (some(earliest), some(latest)) = (starts.min(), starts.max()) else return []
-  first = hours.latest_night(earliest) + if hours.includes(earliest) { 0 } else { 1 }
+  (first, last) = nights_spanned(starts_in(log), hours)
   prove every day: Int {
-    is_within(night_of(day, hours), log) == (first <= day <= hours.latest_night(latest))
+    is_within(night_of(day, hours), log) == (first <= day <= last)
   }
 
   var nights = List<Night>()
-  for day in first..hours.latest_night(latest) + 1 {
+  for day in first..last + 1 {
     invariant nights.size == day - first
 
     intervals = by_night.get(day) else []
