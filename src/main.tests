@@ -305,3 +305,33 @@ test "a night between two meters' logs is listed as not judged" with scenarios {
       """)
   })
 }
+
+test "a meter that comes back to an account doesn't bring the other account's water"
+    with scenarios {
+  // M-1 spends the second day at ZOO, while MILL has another meter.
+  before = record(at(0), :dial_read(0)) + counts(24, 1) + record(at(24), :dial_read(240))
+  after = record(at(48), :dial_read(24_240)) + counts(24, 1) + record(at(72), :dial_read(24_480))
+  downloads = [
+    download_of(at(0), before),
+    download_of(at(24), counts(24, 100), first_entry: 26, account: "ZOO"),
+    download_of(at(48), after, first_entry: 50),
+    download_of(at(24), counts(24, 2), serial: "M-2"),
+  ]
+  with_files(downloads, () => {
+    expect run_command("dial --csv 0 1 2 3") == prints("""
+      account,meter,from,to,logged,dial,unlogged,excess,note
+      MILL,M-1,2027-01-01 00:00:00,2027-01-02 00:00:00,240,240,0,0,agrees to within a pulse
+      MILL,M-2,2027-01-02 00:00:00,2027-01-03 00:00:00,480,,,,no reading before
+      MILL,M-1,2027-01-03 00:00:00,2027-01-04 00:00:00,240,240,0,0,agrees to within a pulse
+      ZOO,M-1,2027-01-02 00:00:00,2027-01-03 00:00:00,24000,,,,no reading before
+      """)
+    expect run_command("nights --csv 0 1 2 3") == prints("""
+      account,meter,night,flow,liters,note
+      MILL,M-1,2027-01-01,continuous,50,
+      MILL,M-2,2027-01-02,continuous,100,
+      MILL,M-1,2027-01-03,continuous,50,
+      ZOO,M-1,2027-01-02,continuous,5000,
+      """)
+    expect run_command("daily --csv 0 1 2 3").stdout.contains("2027-01-02,480,24:00:00,complete,")
+  })
+}
