@@ -40,6 +40,12 @@ pub fn for_each(files: [File], visit: fn(Account)) {
     every pass_on(earlier, _) returned _ { earlier.name != account.name }
   }
 
+  // What a meter logged for another account is never taken for a gap in this one's log, where the
+  // dial would show it as this account's water.
+  claim before pass_on(account, _) {
+    every log in account.logs { spans_no_other_account(log, account.name, files) }
+  }
+
   claim if succeeds {
     every file in files {
       header_of(file) is some(header)

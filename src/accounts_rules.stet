@@ -49,6 +49,24 @@ spec fn has_its_entries(account: Account, files: [File]) -> Bool {
   nothing_lost and nothing_added and nothing_twice
 }
 
+// Whether a file puts this entry of the meter's log under some other account.
+spec fn is_elsewhere(entry: Int, serial: Name, account: Name, files: [File]) -> Bool {
+  any file in files {
+    header_of(file) is some(header)
+      and header.meter.serial == serial
+      and header.account != account
+      and 0 <= entry - header.first_entry < entry_count_of(file)
+  }
+}
+
+spec fn spans_no_other_account(log: MeterLog, account: Name, files: [File]) -> Bool {
+  every i in 1..log.intervals.size {
+    every entry in log.intervals[i - 1].entry + 1..log.intervals[i].entry {
+      not is_elsewhere(entry, log.meter.serial, account, files)
+    }
+  }
+}
+
 spec fn has_each_meter_once(logs: [MeterLog]) -> Bool {
   every j in 0..logs.size {
     every i in 0..j { logs[i].meter.serial != logs[j].meter.serial }

@@ -1,5 +1,6 @@
-// Generates a district: a few accounts, whose meters are swapped or passed on to the next account,
-// and have different pulse sizes. Beside the files, it keeps a record of what really happened.
+// Generates a district: a few accounts, whose meters are swapped, passed on to the next account or
+// brought back, and have different pulse sizes. Beside the files, it keeps a record of what really
+// happened.
 import random { Rng }
 import ./accounts { File }
 import ./clock { Minutes, Time }
@@ -57,6 +58,13 @@ pub fn generate(seed: u64, gaps: Gaps) -> District {
       now = device.simulator.now + rng.between(-1, 1) * duration(edit rng)
       removed = device
     }
+  }
+
+  // The last meter may go back and forth between its account and the first.
+  var traveler = removed else panic("every account has a meter")
+  accounts = [copy services[0].account, copy services[services.size - 1].account]
+  for trip in 0..if accounts[0] == accounts[1] { 0 } else { rng.below(4) } {
+    services.push(serve(edit rng, edit traveler, accounts[trip % 2], gaps, edit files))
   }
 
   services.sort_by(service => (service.account[..], service.end, service.meter.serial[..]))
