@@ -10,9 +10,10 @@
 - **Does a clock that's set forward leave intervals missing?** No water is lost, but part of the
   night has no interval. The safer reading is taken: that night isn't judged, however small the
   jump.
-- **Can a meter leave an account and come back to it?** It's accepted, and each entry is counted
-  once. But the first account sees the time away as entries that weren't downloaded, so `dial` shows
-  the other account's water there as `unlogged`.
+- **Can a meter leave an account and come back to it?** It's accepted, and each stay is a log of its
+  own, as after a swap. That takes one of the other account's files from the time away in the same
+  run. Without one, it looks like entries that weren't downloaded, and `dial` shows the other
+  account's water as `unlogged`.
 
 ## Rules that must always hold
 1. Every pulse is counted exactly once, even when downloads overlap or the clock moves backward.

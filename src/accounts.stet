@@ -3,13 +3,14 @@ import ./download { Header, Meter, Name }
 import ./join { Joiner }
 import ./timeline { Interval, carries_on }
 
-part accounts_rules, proofs/accounts
+part accounts_rules, accounts_stays, proofs/accounts
 
 pub data File { name: Text, contents: List<u8> }
 
 pub data MeterLog { meter: Meter, intervals: List<Interval> }
 
-// An account has several logs if its meter was swapped. They're in the order that they end.
+// An account has several logs if its meter was swapped, or left for another account and came back.
+// They're in the order that they end.
 pub data Account { name: Name, logs: List<MeterLog> }
 
 // The files can't be trusted. The message names the ones at fault.
@@ -59,6 +60,7 @@ pub fn for_each(files: [File], visit: fn(Account)) {
 
   sources = sources_of(files)
   refuse_clashes_across_accounts(sources)
+  meters = by_meter(sources)
   accounts = sources.group_by(source => source.header.account)
   for name, same_account in accounts {
     invariant every a in sources {
@@ -75,8 +77,10 @@ pub fn for_each(files: [File], visit: fn(Account)) {
     }
 
     prove identical(same_account, sources.filter(source => source.header.account == name))
-    account = Account { name, logs: logs_of(same_account) }
-    proof gathers_its_files(account, same_account, sources, files)
+    logs = logs_of(same_account)
+    proof gathers_its_files(logs, name, same_account, sources, files)
+    account = Account { name, logs: stays_of(logs, name, meters, proof_only(files)) }
+    proof keeps_its_entries(account, logs, files)
     pass_on(account, visit)
   }
 }
@@ -225,8 +229,6 @@ fn logs_of(same_account: [Source]) -> List<MeterLog> {
     if not log.intervals.is_empty() { logs.push(log) }
   }
 
-  // A new meter's clock may not have been set when its log begins, so its end is a better guide.
-  logs.sort_by(log => (log.intervals[log.intervals.size - 1].end, log.meter.serial[..]))
   logs
 }
 

@@ -7,6 +7,11 @@ spec fn header_of(file: File) -> Header? {
   if download.decode(file.contents) returns decoded { decoded.header } else { none }
 }
 
+spec fn entry_count_of(file: File) -> Int {
+  opaque
+  if download.decode(file.contents) returns decoded { decoded.entries.size } else { 0 }
+}
+
 // Whether the file can be read, and each of its entries has a possible time.
 spec fn is_sound(file: File) -> Bool {
   opaque
@@ -25,32 +30,61 @@ spec fn intervals_of(file: File) -> [Interval] {
 // Whether the account has each entry of its files exactly once, and nothing else.
 spec fn has_its_entries(account: Account, files: [File]) -> Bool {
   opaque
+  nothing_twice = are_kept_apart(account.logs, account.name, files)
+    and every log in account.logs { is_in_order(log.intervals) }
+  have_just_its_entries(account.logs, account.name, files) and nothing_twice
+}
+
+spec fn have_just_its_entries(logs: [MeterLog], account: Name, files: [File]) -> Bool {
+  opaque
   nothing_lost = every file in files {
-    if header_of(file) is some(header) and header.account == account.name {
+    if header_of(file) is some(header) and header.account == account {
       is_sound(file) and every interval in intervals_of(file) {
-        any log in account.logs { log.meter == header.meter and log.intervals.has(interval) }
+        any log in logs { log.meter == header.meter and log.intervals.has(interval) }
       }
     }
   }
 
-  nothing_added = every log in account.logs {
+  nothing_added = every log in logs {
     every interval in log.intervals {
       any file in files {
         header_of(file) is some(header)
-          and header.account == account.name
+          and header.account == account
           and header.meter == log.meter
           and intervals_of(file).has(interval)
       }
     }
   }
 
-  nothing_twice = has_each_meter_once(account.logs)
-    and every log in account.logs { is_in_order(log.intervals) }
-  nothing_lost and nothing_added and nothing_twice
+  nothing_lost and nothing_added
+}
+
+// A meter only has two logs on an account if another account's entry lies between them. So they
+// share no entry, and no log is cut without a reason.
+spec fn are_kept_apart(logs: [MeterLog], account: Name, files: [File]) -> Bool {
+  every j in 0..logs.size {
+    every i in 0..j { are_apart(logs[i], logs[j], account, files) }
+  }
+}
+
+spec fn are_apart(a: MeterLog, b: MeterLog, account: Name, files: [File]) -> Bool {
+  a.meter.serial != b.meter.serial
+    or is_earlier_stay(a, b, account, files)
+    or is_earlier_stay(b, a, account, files)
+}
+
+spec fn is_earlier_stay(a: MeterLog, b: MeterLog, account: Name, files: [File]) -> Bool {
+  opaque
+  any entry: Int {
+    is_elsewhere(entry, a.meter.serial, account, files)
+      and (every interval in a.intervals { interval.entry < entry })
+      and every interval in b.intervals { entry < interval.entry }
+  }
 }
 
 // Whether a file puts this entry of the meter's log under some other account.
 spec fn is_elsewhere(entry: Int, serial: Name, account: Name, files: [File]) -> Bool {
+  opaque
   any file in files {
     header_of(file) is some(header)
       and header.meter.serial == serial
@@ -60,16 +94,11 @@ spec fn is_elsewhere(entry: Int, serial: Name, account: Name, files: [File]) -> 
 }
 
 spec fn spans_no_other_account(log: MeterLog, account: Name, files: [File]) -> Bool {
+  opaque
   every i in 1..log.intervals.size {
     every entry in log.intervals[i - 1].entry + 1..log.intervals[i].entry {
       not is_elsewhere(entry, log.meter.serial, account, files)
     }
-  }
-}
-
-spec fn has_each_meter_once(logs: [MeterLog]) -> Bool {
-  every j in 0..logs.size {
-    every i in 0..j { logs[i].meter.serial != logs[j].meter.serial }
   }
 }
 

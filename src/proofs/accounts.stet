@@ -1,11 +1,6 @@
 // What the helpers of `for_each` claim, and how that adds up to its own claims.
 part of accounts
 
-spec fn entry_count_of(file: File) -> Int {
-  opaque
-  if download.decode(file.contents) returns decoded { decoded.entries.size } else { 0 }
-}
-
 spec fn share_entries(a: File, b: File) -> Bool {
   (some(first), some(second)) = (header_of(a), header_of(b)) else return false
   max(first.first_entry, second.first_entry)
@@ -44,18 +39,85 @@ spec fn is_taken_in(source: Source, logs: [MeterLog]) -> Bool {
       or any log in logs { log.meter.serial == source.header.meter.serial })
 }
 
+spec fn has_each_meter_once(logs: [MeterLog]) -> Bool {
+  every j in 0..logs.size {
+    every i in 0..j { logs[i].meter.serial != logs[j].meter.serial }
+  }
+}
+
 proof fn gathers_its_files(
-  account: Account,
+  logs: [MeterLog],
+  account: Name,
   same_account: [Source],
   sources: [Source],
   files: [File],
 ) {
   require are_sources_of(sources, files)
-  require identical(same_account, sources.filter(source => source.header.account == account.name))
-  require every source in same_account { is_taken_in(source, account.logs) }
-  require every log in account.logs { is_joined_from(log, same_account) }
-  require has_each_meter_once(account.logs)
+  require identical(same_account, sources.filter(source => source.header.account == account))
+  require every source in same_account { is_taken_in(source, logs) }
+  require every log in logs { is_joined_from(log, same_account) }
+  claim have_just_its_entries(logs, account, files)
+  claim every log in logs { is_in_order(log.intervals) }
+}
+
+spec fn is_part_of(stay: MeterLog, log: MeterLog) -> Bool {
+  opaque
+  stay.meter == log.meter and every interval in stay.intervals { log.intervals.has(interval) }
+}
+
+spec fn is_shared_out(log: MeterLog, stays: [MeterLog]) -> Bool {
+  every interval in log.intervals {
+    any stay in stays { stay.meter == log.meter and stay.intervals.has(interval) }
+  }
+}
+
+spec fn is_stay(stay: MeterLog, account: Name, files: [File]) -> Bool {
+  is_in_order(stay.intervals) and spans_no_other_account(stay, account, files)
+}
+
+spec fn are_stays_of(stays: [MeterLog], logs: [MeterLog], account: Name, files: [File]) -> Bool {
+  (every log in logs { is_shared_out(log, stays) })
+    and (every stay in stays {
+      is_stay(stay, account, files) and any log in logs { is_part_of(stay, log) }
+    })
+    and are_kept_apart(stays, account, files)
+}
+
+spec fn is_held(entry: Int, sources: [Source]) -> Bool {
+  opaque
+  any source in sources { source.holds(entry) }
+}
+
+spec fn has_between(sources: [Source], before: Interval, after: Interval) -> Bool {
+  any entry in before.entry + 1..after.entry { is_held(entry, sources) }
+}
+
+proof fn entries_rise(log: [Interval]) {
+  require is_in_order(log)
+  claim every j in 0..log.size {
+    every i in 0..j { log[i].entry < log[j].entry }
+  }
+}
+
+proof fn keeps_its_entries(account: Account, logs: [MeterLog], files: [File]) {
+  require have_just_its_entries(logs, account.name, files)
+  require are_stays_of(account.logs, logs, account.name, files)
   claim has_its_entries(account, files)
+}
+
+// Whether each meter is listed with the sources of just its own files.
+spec fn are_meters_of(meters: Map<Name, List<Source>>, files: [File]) -> Bool {
+  opaque
+  (every serial, same_meter in meters {
+    every source in same_meter {
+      source.header.meter.serial == serial and files.has(source.file)
+    }
+  })
+    and every file in files {
+      header_of(file) is some(header)
+        and meters.get(header.meter.serial) is some(same_meter)
+        and any source in same_meter { source.file == file }
+    }
 }
 
 spec fn all_agree(sources: [Source]) -> Bool {
