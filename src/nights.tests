@@ -50,3 +50,12 @@ test "a night that spans midnight has the date of its morning" {
   expect judge(log_of(at(20), counts(10, 1)), Hours { from: 22, to: 3 })
     == [Night { day: first_day + 1, verdict: :continuous, liters: 50, causes: [] }]
 }
+
+test "dry scraps with water between them aren't a stop, though the water flowed after the night" {
+  // The night ends with a dry half hour, and has another when the clock is set back into it.
+  first_pass = counts(3, 5) + record(at(3, 30), :dial_read(0), 5) + counts(1, 0)
+  second_pass = counts(1, 0) + counts(1, 5)
+  (pulses, expected) = each((5, Verdict.continuous), (0, Verdict.stopped))
+  set_back = record(at(4, 30), :clock_set(at(3, 30)), pulses)
+  expect verdicts(first_pass + set_back + second_pass) == [expected]
+}
