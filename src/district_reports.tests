@@ -208,7 +208,7 @@ fn night_row(service: Service, day: Int, window: Window) -> Text {
   lost = losses(window, [service])
   flow = if not lost.is_empty() or not window.is_filled_by(ticks) {
     "not judged"
-  } else if has_dry_run(ticks) {
+  } else if has_dry_run(service.known, window) {
     "stopped"
   } else {
     "continuous"
@@ -219,12 +219,13 @@ fn night_row(service: Service, day: Int, window: Window) -> Text {
   "{service.account},{service.meter.serial},{date_text(day)},{flow},{liters},{note}"
 }
 
-// A stop only shows in entries that have no pulse at all, and has to last an interval length.
-fn has_dry_run(ticks: [Tick]) -> Bool {
+// A stop only shows in entries that have no pulse at all, and has to last an interval length within
+// the window. Water ends it, even outside the window.
+fn has_dry_run(ticks: [Tick], window: Window) -> Bool {
   wet = Set.of(ticks.filter(tick => tick.pulses > 0).map(tick => tick.entry))
   for dry in ticks.split_where(tick => wet.has(tick.entry)) {
     var seconds = 0
-    for tick in dry {
+    for tick in dry.filter(each => window.has(each)) {
       seconds += tick.seconds
       if seconds >= tick.minutes * 60 { return true }
     }

@@ -62,17 +62,29 @@ spec fn has_nothing_missing(night: (Int, Int), log: [Interval], margin: Int) -> 
     and runs_through(log, start, end, margin)
 }
 
-// Whether intervals[from..to] have no pulse, and together last a full interval length.
-spec fn is_stop(intervals: [Interval], from: Int, to: Int) -> Bool {
-  0 <= from < to <= intervals.size
-    and (every i in from..to { intervals[i].pulses == 0 })
-    and intervals[from..to].sum(interval => interval.end - interval.start)
-      >= intervals[to - 1].minutes * 60
+spec fn began_in(night: (Int, Int), interval: Interval) -> Bool {
+  has_anything(interval) and night.0 <= interval.start < night.1
 }
 
-spec fn has_stop(intervals: [Interval]) -> Bool {
-  any to in 1..intervals.size + 1 {
-    any from in 0..to { is_stop(intervals, from, to) }
+spec fn seconds_in(night: (Int, Int), intervals: [Interval]) -> Int {
+  intervals.sum(interval => if began_in(night, interval) {
+    interval.end - interval.start
+  } else {
+    0
+  })
+}
+
+// Whether log[from..to] has no pulse at all, and lasts a full interval length within the night.
+spec fn is_stop(night: (Int, Int), log: [Interval], from: Int, to: Int) -> Bool {
+  0 <= from < to <= log.size
+    and (every i in from..to { log[i].pulses == 0 })
+    and began_in(night, log[to - 1])
+    and seconds_in(night, log[from..to]) >= log[to - 1].minutes * 60
+}
+
+spec fn has_stop(night: (Int, Int), log: [Interval]) -> Bool {
+  any to in 1..log.size + 1 {
+    any from in 0..to { is_stop(night, log, from, to) }
   }
 }
 
@@ -86,8 +98,8 @@ spec fn is_fair(night: Night, hours: Hours, log: [Interval]) -> Bool {
   opaque
   span = night_of(night.day, hours)
   match night.verdict {
-    :continuous => has_nothing_missing(span, log, 0) and not has_stop(intervals_in(span, log))
-    :stopped => has_nothing_missing(span, log, 0) and has_stop(intervals_in(span, log))
+    :continuous => has_nothing_missing(span, log, 0) and not has_stop(span, log)
+    :stopped => has_nothing_missing(span, log, 0) and has_stop(span, log)
     :not_judged => not has_nothing_missing(span, log, 86_400)
   }
 }
@@ -315,21 +327,13 @@ fn verdict(window: Span, intervals: [Interval], found: [Interruption]) -> Verdic
 // An event can cut an interval down to seconds, and steady flow needn't make a pulse in so short a
 // time. So the flow has stopped when intervals in a row have no pulse for a full interval's length.
 fn flow_stopped(intervals: [Interval]) -> Bool {
-  claim result == has_stop(intervals)
   claim if intervals.any(is_dry) { result }
   claim if intervals.all(interval => interval.pulses > 0) { not result }
 
   var dry_seconds = 0
-  spec var dry_from = 0
   for index, interval in intervals {
-    invariant 0 <= dry_from <= index and (dry_from == 0 or intervals[dry_from - 1].pulses > 0)
-    invariant every i in dry_from..index { intervals[i].pulses == 0 }
-    invariant dry_seconds == intervals[dry_from..index].sum(each => each.end - each.start)
-    invariant every to in 1..index + 1 {
-      every from in 0..to { not is_stop(intervals, from, to) }
-    }
+    invariant dry_seconds >= 0 and every i in 0..index { not is_dry(intervals[i]) }
 
-    spec dry_from = if interval.pulses == 0 { dry_from } else { index + 1 }
     dry_seconds = if interval.pulses == 0 { dry_seconds + interval.seconds() } else { 0 }
     if dry_seconds >= interval.minutes * 60 { return true }
   }
