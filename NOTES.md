@@ -41,8 +41,8 @@
 - A night has the date on which it ends.
 - The flow has stopped if intervals in a row have no pulse for one full interval length. So a leak
   of less than a pulse per interval looks like a stop, and a stop within an interval isn't seen.
-  Only the night's own intervals are looked at, so if the clock is set back into a night that had
-  ended, the last of its first pass and the first of its second are in a row.
+  If the clock leaves a night and is set back into it, only the night's own seconds count toward a
+  stop, and a pulse in between ends it.
 - A dial is only compared with its own meter. Water that flows between one meter's last reading and
   the next meter's first is unknown. Water before the first reading or after the last gets a row
   with no comparison.

@@ -82,10 +82,12 @@ spec fn is_stop(night: (Int, Int), log: [Interval], from: Int, to: Int) -> Bool 
     and seconds_in(night, log[from..to]) >= log[to - 1].minutes * 60
 }
 
+spec fn has_stop_at(night: (Int, Int), log: [Interval], to: Int) -> Bool {
+  any from in 0..to { is_stop(night, log, from, to) }
+}
+
 spec fn has_stop(night: (Int, Int), log: [Interval]) -> Bool {
-  any to in 1..log.size + 1 {
-    any from in 0..to { is_stop(night, log, from, to) }
-  }
+  any to in 1..log.size + 1 { has_stop_at(night, log, to) }
 }
 
 spec fn is_dry(interval: Interval) -> Bool {
@@ -258,6 +260,7 @@ fn judge(log: [Interval], hours: Hours) -> List<Night> {
 
   found = interruptions.find(log)
   by_night = group_by_night(log, hours)
+  stops = nights_with_a_stop(log, hours)
   (first, last) = nights_spanned(starts_in(log), hours)
   prove every day: Int {
     is_within(night_of(day, hours), log) == (first <= day <= last)
@@ -268,7 +271,7 @@ fn judge(log: [Interval], hours: Hours) -> List<Night> {
     invariant nights.size == day - first
 
     intervals = by_night.get(day) else []
-    nights.push(summarize(day, hours, intervals, found, proof_only(log)))
+    nights.push(summarize(day, hours, intervals, found, stops.has(day), proof_only(log)))
   }
 
   nights
@@ -300,10 +303,12 @@ fn summarize(
   hours: Hours,
   intervals: [Interval],
   found: [Interruption],
+  flow_stopped: Bool,
   log: ProofOnly<List<Interval>>,
 ) -> Night {
   proved require identical(intervals, intervals_in(night_of(day, hours), log))
   proved require interruptions.are_losses_of(found, log)
+  proved require flow_stopped == has_stop(night_of(day, hours), log)
   claim result.day == day
   claim is_fair(result, hours, log)
   claim is_harmless(result, hours, log)
@@ -311,32 +316,76 @@ fn summarize(
 
   window = hours.window(day)
   proof interruptions.losses_follow_the_log(found, log, window.start, window.end)
+  proof stops_are_dry(night_of(day, hours), log)
   Night {
     day,
-    verdict: verdict(window, intervals, found),
+    verdict: verdict(window, intervals, found, flow_stopped),
     liters: if intervals.is_empty() { none } else { intervals.sum(interval => interval.liters()) },
     causes: interruptions.causes_in(window, intervals, found),
   }
 }
 
-fn verdict(window: Span, intervals: [Interval], found: [Interruption]) -> Verdict {
+fn verdict(
+  window: Span,
+  intervals: [Interval],
+  found: [Interruption],
+  flow_stopped: Bool,
+) -> Verdict {
   if not interruptions.is_complete(window, intervals, found) { return :not_judged }
-  if flow_stopped(intervals) { :stopped } else { :continuous }
+  if flow_stopped { :stopped } else { :continuous }
 }
 
 // An event can cut an interval down to seconds, and steady flow needn't make a pulse in so short a
-// time. So the flow has stopped when intervals in a row have no pulse for a full interval's length.
-fn flow_stopped(intervals: [Interval]) -> Bool {
-  claim if intervals.any(is_dry) { result }
-  claim if intervals.all(interval => interval.pulses > 0) { not result }
+// time. So the flow has stopped when a night has a full interval's length with no pulse. This goes
+// through the whole log, since the clock can leave a night and come back after water has flowed.
+fn nights_with_a_stop(log: [Interval], hours: Hours) -> Set<Int> {
+  claim every day: Int { result.has(day) == has_stop(night_of(day, hours), log) }
 
-  var dry_seconds = 0
-  for index, interval in intervals {
-    invariant dry_seconds >= 0 and every i in 0..index { not is_dry(intervals[i]) }
+  // The seconds of each night that have passed since the last pulse.
+  var dry_seconds = Map<Int, Int>(), stops = Set<Int>()
+  spec var dry_from = 0
+  for index, interval in log {
+    invariant 0 <= dry_from <= index and (dry_from == 0 or log[dry_from - 1].pulses > 0)
+    invariant every i in dry_from..index { log[i].pulses == 0 }
+    invariant every day: Int {
+      (dry_seconds.get(day) else 0) == seconds_in(night_of(day, hours), log[dry_from..index])
+    }
 
-    dry_seconds = if interval.pulses == 0 { dry_seconds + interval.seconds() } else { 0 }
-    if dry_seconds >= interval.minutes * 60 { return true }
+    invariant every day: Int {
+      stops.has(day) == any to in 1..index + 1 { has_stop_at(night_of(day, hours), log, to) }
+    }
+
+    proof longest_stretch_decides(log, dry_from, index + 1, hours)
+    if interval.pulses > 0 {
+      dry_seconds.clear()
+      spec dry_from = index + 1
+    } else if not interval.is_empty() and hours.includes(interval.start) {
+      day = hours.latest_night(interval.start)
+      seconds = (dry_seconds.get(day) else 0) + interval.seconds()
+      dry_seconds[day] = seconds
+      if seconds >= interval.minutes * 60 { stops.add(day) }
+    }
   }
 
-  false
+  stops
+}
+
+proof fn longest_stretch_decides(log: [Interval], from: Int, to: Int, hours: Hours) {
+  require 0 <= from < to <= log.size, from == 0 or log[from - 1].pulses > 0
+  require every i in from..to - 1 { log[i].pulses == 0 }
+  claim every day: Int {
+    night = night_of(day, hours)
+    has_stop_at(night, log, to)
+      == (log[to - 1].pulses == 0
+        and began_in(night, log[to - 1])
+        and seconds_in(night, log[from..to]) >= log[to - 1].minutes * 60)
+  }
+}
+
+proof fn stops_are_dry(night: (Int, Int), log: [Interval]) {
+  claim every i in 0..log.size {
+    if began_in(night, log[i]) and is_dry(log[i]) { has_stop(night, log) }
+  } by {
+    prove if began_in(night, log[i]) and is_dry(log[i]) { is_stop(night, log, i, i + 1) }
+  }
 }
