@@ -335,3 +335,19 @@ test "a meter that comes back to an account doesn't bring the other account's wa
     expect run_command("daily --csv 0 1 2 3").stdout.contains("2027-01-02,480,24:00:00,complete,")
   })
 }
+
+test "a whole day or night that passes twice says that the clock was set back" with scenarios {
+  entries = counts(48, 1) + record(at(48), :clock_set(at(24))) + counts(24, 1)
+  with_files([download_of(at(0), entries)], () => {
+    expect run_command("daily --csv 0") == prints("""
+      account,date,liters,logged,coverage,note
+      MILL,2027-01-01,240,24:00:00,complete,
+      MILL,2027-01-02,480,48:00:00,complete,clock set back
+      """)
+    expect run_command("nights --csv 0") == prints("""
+      account,meter,night,flow,liters,note
+      MILL,M-1,2027-01-01,continuous,50,
+      MILL,M-1,2027-01-02,continuous,100,clock set back
+      """)
+  })
+}
