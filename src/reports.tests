@@ -156,6 +156,23 @@ test "a night is judged by what happened in its minutes" (
   }
 }
 
+test "a night with a minute that passed twice says that the clock was set back" (
+  shift: Shift,
+  later: Steps,
+) {
+  // These nights last an hour, so that a correction can jump right over one.
+  first: List<Step> = [:flow(600, 1), :shift_clock(-shift.abs()), :flow(90, 1)]
+  history = play(first + later.first_items(17), [(0, 10)])
+  by_hour = history.known.group_by(minute => minute.clock / 3600)
+  for hour, minutes in by_hour {
+    if Set.of(minutes.map(minute => minute.clock)).size == minutes.size { continue }
+    hours = Hours { from: hour % 24, to: (hour + 1) % 24 }
+    listed = rows(night_flow(history.files, hours, list_all: true))
+    date = date_text((hour + 1) / 24)
+    expect listed.any(row => row[2] == date and row[5].contains("clock set back"))
+  }
+}
+
 fn longest_dry_run(minutes: [Minute]) -> Int {
   var run = 0, longest = 0
   for minute in minutes {
