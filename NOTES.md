@@ -30,6 +30,8 @@
   has no interval, and otherwise `partial`. A missing day has blank liters, not 0.
 - An hour that passes twice has to be logged both times, or its day is partial and its night isn't
   judged. A power loss has the same effect, even one of 0 seconds.
+- A correction that jumps right over a day or a night is only noted there if nothing was logged in
+  it, or if it set the clock back and some of that time was logged twice.
 - Entries that weren't downloaded count as lost time. If they're too many for their gap, the clock
   may have gone back, so the lost time reaches as far as they could, up to a day on each side. A
   clock that's set back there along with another change can't always be noticed.

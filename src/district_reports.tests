@@ -83,15 +83,17 @@ fn Window.has(self, tick: Tick) -> Bool { @start <= tick.clock < @end }
 // Whether some of this time is in the window. An instant at the window's very edge isn't.
 fn Window.meets(self, from: Int, to: Int) -> Bool { @start < to and from < @end }
 
-// Whether these ticks, which are all in the window, have each of its seconds between them.
-fn Window.is_filled_by(self, ticks: [Tick]) -> Bool {
+// How many of the window's seconds these ticks have between them. They're all in the window.
+fn Window.seconds_with(self, ticks: [Tick]) -> Int {
   var seconds_by_minute = List.filled((@end - @start) / 60, 0)
   for tick in ticks {
     seconds_by_minute[(tick.clock - @start) / 60] |= ((1 << tick.seconds) - 1) << (tick.clock % 60)
   }
 
-  seconds_by_minute.all(seconds => seconds == (1 << 60) - 1)
+  seconds_by_minute.sum(seconds => Int(u64(seconds).count_ones()))
 }
+
+fn Window.is_filled_by(self, ticks: [Tick]) -> Bool { @seconds_with(ticks) == @end - @start }
 
 // The notes on how time was lost in a window, where these meters served one after another.
 fn losses(window: Window, services: [Service]) -> List<Text> {
@@ -110,11 +112,14 @@ fn losses(window: Window, services: [Service]) -> List<Text> {
   notes
 }
 
-// A correction that jumps right over a window isn't noted, unless nothing was logged there.
+// A correction that jumps right over a window isn't noted, unless nothing was logged there, or it
+// set the clock back and something was logged twice.
 fn corrections(window: Window, services: [Service], ticks: [Tick]) -> List<Text> {
+  is_repeated = window.seconds_with(ticks) < ticks.sum(tick => tick.seconds)
   noted = services.flat_map(each => each.corrections).filter(jump => {
     (low, high) = (min(jump.from, jump.to), max(jump.from, jump.to))
-    window.meets(low, high) and (ticks.is_empty() or window.start < low or high < window.end)
+    shows = ticks.is_empty() or (is_repeated and jump.to < jump.from)
+    window.meets(low, high) and (shows or window.start < low or high < window.end)
   })
 
   var notes = List<Text>()

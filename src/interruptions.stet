@@ -180,18 +180,33 @@ fn caused_by_event(interval: Interval) -> Interruption? {
   }
 }
 
-// What to tell a reader about a window that has these intervals. A clock that's corrected from a
-// wrong year jumps over windows that were logged as usual, and isn't mentioned in those.
+// What to tell a reader about a window that has these intervals.
 pub fn causes_in(
   window: Span,
   intervals: [Interval],
   interruptions: [Interruption],
 ) -> List<Cause> {
-  noted = interruptions.filter(
-    each => each.span.overlaps(window)
-      and (each.cause.loses_time or intervals.is_empty() or not each.span.contains(window))
-  )
-  Cause.all.filter(cause => noted.any(each => each.cause == cause))
+  touching = interruptions.filter(each => each.span.overlaps(window))
+  Cause.all.filter(cause => {
+    spans = touching.filter(each => each.cause == cause).map(each => each.span)
+    not spans.is_empty()
+      and (spans.any(span => not span.contains(window)) or leaves_a_mark(cause, intervals))
+  })
+}
+
+// Whether something that spans a whole window shows in its intervals. A clock that's corrected from
+// a wrong year jumps over windows that were logged as usual, and isn't mentioned in those.
+fn leaves_a_mark(cause: Cause, intervals: [Interval]) -> Bool {
+  cause.loses_time or intervals.is_empty() or (cause is :clock_back and repeats_time(intervals))
+}
+
+fn repeats_time(intervals: [Interval]) -> Bool {
+  in_order = intervals.sorted_by(each => (each.start, each.end))
+  for i in 1..in_order.size {
+    if in_order[i].start < in_order[i - 1].end { return true }
+  }
+
+  false
 }
 
 pub spec fn is_logged(second: Int, intervals: [Interval]) -> Bool {
