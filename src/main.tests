@@ -351,3 +351,15 @@ test "a whole day or night that passes twice says that the clock was set back" w
       """)
   })
 }
+
+test "a swap at midnight is noted on the day that begins" with scenarios {
+  fitted = download_of(at(48), counts(24, 1), serial: "M-2")
+  with_files([download_of(at(0), counts(24, 1)), fitted], () => {
+    expect run_command("daily --csv 0 1") == prints("""
+      account,date,liters,logged,coverage,note
+      MILL,2027-01-01,240,24:00:00,complete,
+      MILL,2027-01-02,,00:00:00,missing,
+      MILL,2027-01-03,240,24:00:00,complete,meter swap
+      """)
+  })
+}
