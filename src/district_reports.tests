@@ -100,7 +100,7 @@ fn losses(window: Window, services: [Service]) -> List<Text> {
   var notes = List<Text>()
   if window.meets(services[0].start, services[0].start) { notes.push("log starts") }
   if services.any(each => window.meets(each.end, each.end)) { notes.push("log ends") }
-  if services[1..].any(each => window.meets(each.start, each.start)) { notes.push("meter swap") }
+  if services[1..].any(each => window.start <= each.start < window.end) { notes.push("meter swap") }
   if services.any(each => each.lost.any(tick => window.has(tick))) {
     notes.push("entries not downloaded")
   }
@@ -153,7 +153,11 @@ fn daily_rows(all_services: [Service]) -> List<Text> {
       ticks = known.filter(tick => window.has(tick))
       liters = services.sum(each => liters_of(each.known.filter(tick => window.has(tick)), each))
       lost = losses(window, services)
-      coverage = if lost.is_empty() and window.is_filled_by(ticks) { "complete" } else { "partial" }
+
+      // A swap at midnight is noted, but loses no time.
+      is_swapped = services[1..].any(each => window.meets(each.start, each.start))
+      is_unbroken = not is_swapped and lost.all(note => note == "meter swap")
+      coverage = if is_unbroken and window.is_filled_by(ticks) { "complete" } else { "partial" }
       logged = duration_text(ticks.sum(tick => tick.seconds))
       use = if ticks.is_empty() { ",00:00:00,missing" } else { "{liters},{logged},{coverage}" }
       note = (lost + corrections(window, services, ticks)).join("; ")

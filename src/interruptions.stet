@@ -186,12 +186,17 @@ pub fn causes_in(
   intervals: [Interval],
   interruptions: [Interruption],
 ) -> List<Cause> {
-  touching = interruptions.filter(each => each.span.overlaps(window))
+  touching = interruptions.filter(each => each.touches(window))
   Cause.all.filter(cause => {
     spans = touching.filter(each => each.cause == cause).map(each => each.span)
     not spans.is_empty()
       and (spans.any(span => not span.contains(window)) or leaves_a_mark(cause, intervals))
   })
+}
+
+// A swap at midnight costs neither day any time, but is still noted on the one that begins.
+fn Interruption.touches(self, window: Span) -> Bool {
+  @span.overlaps(window) or (@cause is :meter_swap and @span.start == window.start)
 }
 
 // Whether something that spans a whole window shows in its intervals. A clock that's corrected from
