@@ -49,5 +49,13 @@ expect_text err "isn't a meter profile"
 expect_exit 2 "$PROGRAM" intervals missing
 expect_text err 'no such file or folder'
 
+# No command loses its output in silence, or with any code but 2.
+if [ -w /dev/full ]; then
+  for arguments in 'sample samples' 'daily samples/school.wmp'; do
+    expect_exit 2 sh -c "\"\$PROGRAM\" $arguments > /dev/full"
+    expect_text err 'the disk is full'
+  done
+fi
+
 expect_exit 0 "$PROGRAM" --help
 expect_text out usage
