@@ -47,11 +47,13 @@ fn print(report: Sheet, csv: Bool) {
 // so that the command can be run again.
 fn write_samples(folder: cli.File) {
   io.make_folders(folder.path())
-  for file in samples.files() {
-    path: Path = "{folder.path()}/{file.name}"
-    if not io.exists(path) or io.read(path) != file.contents { io.save_new(path, file.contents) }
-    Console.print(file.name)
-  }
+  io.with_stdout(
+    write => for file in samples.files() {
+      path: Path = "{folder.path()}/{file.name}"
+      if not io.exists(path) or io.read(path) != file.contents { io.save_new(path, file.contents) }
+      write("{file.name}\n")
+    }
+  )
 }
 
 fn run(command: Command) {
