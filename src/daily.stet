@@ -31,9 +31,18 @@ pub fn of_account(account: Account) -> List<Day> {
     }
   }
 
-  // A missing day is printed with no liters, so it mustn't have any.
+  // A missing day is printed with no liters, so it mustn't have any. A day that was logged and had
+  // no water isn't missing, and one that wasn't logged at all isn't shown as 0 liters.
   claim every day in result {
     if day.coverage is :missing { day.liters == 0 }
+  }
+
+  claim every day in result {
+    (day.coverage is :missing) == every log in account.logs {
+      every interval in log.intervals {
+        not (has_anything(interval) and interval.start / 86_400 == day.number)
+      }
+    }
   }
 
   // A day is only complete if each of its seconds has an interval, and no meter lost time in it.
@@ -52,7 +61,7 @@ pub fn of_account(account: Account) -> List<Day> {
   var intervals = List<Interval>(), found = List<Interruption>()
   for index, log in account.logs {
     invariant every interval in intervals {
-      any done in account.logs { done.intervals.has(interval) }
+      has_anything(interval) and any done in account.logs { done.intervals.has(interval) }
     }
 
     invariant every day: Int {
@@ -63,7 +72,7 @@ pub fn of_account(account: Account) -> List<Day> {
 
     invariant every done in account.logs[..index] {
       every interval in done.intervals {
-        if interval.pulses > 0 { intervals.has(interval) }
+        if has_anything(interval) { intervals.has(interval) }
       }
     }
 
@@ -148,10 +157,12 @@ spec fn liters_on(day: Int, intervals: [Interval]) -> Int {
 
 spec fn is_covered_as_said(day: Day, intervals: [Interval], found: [Interruption]) -> Bool {
   (start, end) = (day.number * 86_400, (day.number + 1) * 86_400)
+  has_interval = any interval in intervals { interval.start / 86_400 == day.number }
   match day.coverage {
-    :complete => is_all_logged(start, end, intervals) and not has_loss_on(day.number, found)
-    :partial => true
-    :missing => day.liters == 0
+    :complete =>
+      has_interval and is_all_logged(start, end, intervals) and not has_loss_on(day.number, found)
+    :partial => has_interval
+    :missing => not has_interval and day.liters == 0
   }
 }
 
