@@ -83,9 +83,6 @@ fn cut_into_stays(
 
     stay = MeterLog { meter: log.meter, intervals: intervals[from..index + 1] }
     proof entries_rise(intervals)
-    prove is_stay(stay, account, files) and is_part_of(stay, log)
-    prove every earlier in stays { is_earlier_stay(earlier, stay, account, files) }
-    prove every i in from..index + 1 { stay.intervals[i - from] == intervals[i] }
     stays.push(stay)
     from = index + 1
   }

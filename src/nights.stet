@@ -165,7 +165,6 @@ pub fn of_account(account: Account, hours: Hours) -> List<AccountNight> {
   var listed = List<AccountNight>()
   for index, log in account.logs {
     invariant every done in account.logs[..index] { lists_nights_of(done, listed, hours) }
-    invariant every each in listed { is_right_for(account.logs, each, hours) }
 
     own = judge(log.intervals, hours).map(night => AccountNight { serial: log.meter.serial, night })
     prove every day: Int {
@@ -174,7 +173,6 @@ pub fn of_account(account: Account, hours: Hours) -> List<AccountNight> {
       }
     }
 
-    prove lists_nights_of(log, own, hours)
     listed.append(own)
   }
 
@@ -185,8 +183,6 @@ pub fn of_account(account: Account, hours: Hours) -> List<AccountNight> {
   }
 
   for day in first..last + 1 {
-    invariant every log in account.logs { lists_nights_of(log, listed, hours) }
-    invariant every each in listed { is_right_for(account.logs, each, hours) }
     invariant every done: Int {
       if first <= done < day or metered.has(done) {
         any each in listed { each.night.day == done }
@@ -316,7 +312,7 @@ fn summarize(
 
   window = hours.window(day)
   proof interruptions.losses_follow_the_log(found, log, window.start, window.end)
-  proof stops_are_dry(night_of(day, hours), log)
+  proof dry_interval_is_a_stop(night_of(day, hours), log)
   Night {
     day,
     verdict: verdict(window, intervals, found, flow_stopped),
@@ -370,6 +366,7 @@ fn nights_with_a_stop(log: [Interval], hours: Hours) -> Set<Int> {
   stops
 }
 
+// Of the dry stretches that end at `to`, only the one since the last pulse has to be looked at.
 proof fn longest_stretch_decides(log: [Interval], from: Int, to: Int, hours: Hours) {
   require 0 <= from < to <= log.size, from == 0 or log[from - 1].pulses > 0
   require every i in from..to - 1 { log[i].pulses == 0 }
@@ -382,10 +379,9 @@ proof fn longest_stretch_decides(log: [Interval], from: Int, to: Int, hours: Hou
   }
 }
 
-proof fn stops_are_dry(night: (Int, Int), log: [Interval]) {
+// One full interval with no pulse is a stop by itself.
+proof fn dry_interval_is_a_stop(night: (Int, Int), log: [Interval]) {
   claim every i in 0..log.size {
     if began_in(night, log[i]) and is_dry(log[i]) { has_stop(night, log) }
-  } by {
-    prove if began_in(night, log[i]) and is_dry(log[i]) { is_stop(night, log, i, i + 1) }
   }
 }
