@@ -1,6 +1,26 @@
 # Notes
 
 ## Open questions about the spec
+- **How far back can a clock have been set in entries that weren't downloaded?** It's allowed for up
+  to a day, and only if the entries are too many for their gap. So rule 4 has an exception: if the
+  clock went back further, or the power also failed there, a night that passed twice can be called
+  `continuous`, and its day `complete`, on the one pass that was downloaded. The only sure way out
+  is to judge no night of a meter that has any entries missing.
+- **Can a dial turn more than halfway while nothing is logged?** It's assumed not to. If it does,
+  a rollover can be missed. With 6 digits, 630,000 liters logged and 630,000 not downloaded, `dial`
+  shows an `excess` of 370,000 and nothing `unlogged`. The alternatives are to guess the rollovers
+  from the usual flow, or to give no figure for such a period.
+- **Do entry numbers ever restart, or wrap after 2^32?** It's assumed that they don't, so the files
+  from after a restart need a run of their own. Mixed runs are only refused if numbers collide.
+  Otherwise the log is put in the wrong order, and `dial` compares the wrong readings. Downloads
+  that overlap across a wrap are counted twice.
+- **Can two meters serve one account at once?** It's assumed that they take turns. Their water is
+  added up either way, but a day can be `complete` though only one of them was downloaded for it.
+  And a power loss in one, even a spare on the shelf, makes the other's days `partial`. The
+  alternative is to be told when each meter served.
+- **How short a stop counts?** A full interval length, so rule 5 leaves out shorter ones. If a
+  reading at 02:01 leaves 59 dry minutes of an hourly interval, the night is still `continuous`.
+  Counting shorter stops would hide more slow leaks.
 - **What do the real files look like?** The spec gives no layout, so this project defines one. It
   assumes that a meter numbers the entries of its log, and that a download says where in the log it
   begins. Overlaps are found by those numbers, since times repeat when the clock moves backward.
@@ -33,8 +53,7 @@
 - A correction that jumps right over a day or a night is only noted there if nothing was logged in
   it, or if it set the clock back and some of that time was logged twice.
 - Entries that weren't downloaded count as lost time. If they're too many for their gap, the clock
-  may have gone back, so the lost time reaches as far as they could, up to a day on each side. A
-  clock that's set back there along with another change can't always be noticed.
+  may have gone back, so the lost time reaches as far as they could, up to a day on each side.
 - An account's meters are taken to have served in the order that their logs end. A swap is noted on
   the day when the new log starts, by the clock as it's set before any time has passed.
 - Nights are judged for each meter, from its earliest interval to its latest. A night that a swap
@@ -53,5 +72,5 @@
 - A difference of less than one pulse is shown, and called agreement.
 - Downloads of one meter contradict each other if they differ about an entry, about the clock where
   they meet, or, within an account, about the pulse size or the dial's digits. They also do if they
-  put one entry under two accounts. A meter whose entry numbers restart needs a run of its own.
+  put one entry under two accounts. The clock in a download with no entries isn't compared.
 - `sample` keeps a file that already has the right contents, and fails on one that has others.

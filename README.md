@@ -27,8 +27,8 @@ Give the files in any order, from any number of accounts. Every report takes `--
 
 `dial` has a row from each reading to the next, in liters. `unlogged` is water that the dial shows
 but the intervals lack, and `excess` is the reverse. Neither is ever added to a day. `nights` lists
-the nights that are `continuous`, and those that are `not judged` because part of them is missing.
-`--all` adds those when the flow `stopped`.
+the nights that are `continuous`, and those that are `not judged` because some or all of the night
+is missing. `--all` adds those when the flow `stopped`.
 
 It exits with 1, and prints no report, if a file is damaged or downloads contradict each other. It
 exits with 2 for a wrong command line, or if it can't read or write.
@@ -44,25 +44,27 @@ put in rows and printed.
   begins and ends as FORMAT.md says, and doesn't run past the hour.
 - **Accounts.** Unless the run is refused, each account is handled once, and has every entry of its
   files exactly once, under the right meter, and nothing else. That holds for any number of meters
-  and any order of files.
+  and any order of files. A meter's log is cut just where it has entries under another account, so
+  its dial is never compared across those.
 - **Refusals.** The files are refused just when one can't be decoded or placed in time, or two
   contradict each other as NOTES.md defines it. So no entry is charged to two accounts. No file is
   accepted with a wrong checksum, or with a reading that its dial couldn't show.
 - **Days.** A day's liters are those of the intervals that began on it, from all the account's
-  meters, with nothing from the dial. Every day with water is listed once, and a `missing` day has
-  none. A day is only `complete` if every second of it has an interval, no log starts or ends in it,
-  and it has no power loss and no time between downloads that have entries missing between them. A
-  replacement meter's log is taken to start once its clock has been set.
+  meters, with nothing from the dial. Every day with water is listed once. A day is `missing` just
+  when it has no interval. It's only `complete` if every second of it has an interval, no log starts
+  or ends in it, and it has no power loss and no time between downloads that have entries missing
+  between them. A replacement meter's log is taken to start once its clock has been set.
 - **The dial.** Its periods run from each reading to the next, have those readings' times, and add
   up to all the water that was logged. Only a start with no time and no water in it is left out.
   `unlogged` and `excess` are exactly the difference from the dial's advance, given the number of
   rollovers that's assumed, and they're only called agreement if that's less than a pulse.
-- **Nights.** Every night from a meter's earliest interval to its latest is worked out once, with
-  the liters of the intervals that began in it. It's only judged if every second of it has an
-  interval, the log doesn't start or end in it, and it has no power loss and no time between
-  downloads that have entries missing between them. If all that holds, it is judged, unless entries
-  are missing within a day of it. A judged night is `stopped` just when some of its intervals in a
-  row have no pulse for a full interval length, and is otherwise `continuous`.
+- **Nights.** No night from an account's earliest interval to its latest is left out, and one
+  between two meters' logs is never judged. Each meter's night has the liters of the intervals that
+  began in it. It's only judged if every second of it has an interval, the log doesn't start or end
+  in it, and it has no power loss and no time between downloads that have entries missing between
+  them. If all that holds, it is judged, unless entries are missing within a day of it. A judged
+  night is `stopped` just when a stretch of the log with no pulse spends a full interval length in
+  it, and is otherwise `continuous`.
 - **Files.** No command changes or removes an existing file.
 
 ## What's only tested
@@ -71,13 +73,14 @@ put in rows and printed.
 - Handing each account to the steps above, putting their figures in rows, choosing which nights to
   show, and printing. That includes printing nothing when a run is refused, and which files it
   names.
-- The order of accounts and meters, which decides which meter is taken for the replacement.
+- The order of accounts, nights and meters. The last decides which meter is the replacement.
 - That a day with nothing lost is in fact called `complete`, its `logged` time, and the notes.
-- Allowing for a clock that was set back in entries that weren't downloaded.
+- Allowing for a clock that was set back in entries that weren't downloaded. That can't always be
+  noticed, and nor can every rollover of a dial: see the open questions in NOTES.md.
 
 The main tests run simulated meters through generated histories, and compare the reports with a
 plain record of what happened. One kind has a single meter, whole minutes and any gaps. The other
-has several accounts, swaps, meters that change accounts, different pulse sizes and events at any
-second. It checks liters and the dial whatever is missing, but coverage, notes and nights only where
-no record is among the missing entries. A script writes ten years of files with no help from the
-program, and checks every report on them. No file from a real meter has been tried.
+has several accounts, swaps, meters that change accounts and come back, different pulse sizes and
+events at any second. It checks liters and the dial whatever is missing, but coverage, notes and
+nights only where no record is among the missing entries. A script writes ten years of files with no
+help from the program, and checks every report on them. No file from a real meter has been tried.
