@@ -18,9 +18,13 @@
   added up either way, but a day can be `complete` though only one of them was downloaded for it.
   And a power loss in one, even a spare on the shelf, makes the other's days `partial`. The
   alternative is to be told when each meter served.
+- **Whose clock says when a swap was?** Each meter's own. If the old meter logs until 05:00 and the
+  new one's clock starts at 04:00, that night has two rows: the old meter's is judged, and the new
+  one's isn't. The alternative is to judge neither.
 - **How short a stop counts?** A full interval length, so rule 5 leaves out shorter ones. If a
   reading at 02:01 leaves 59 dry minutes of an hourly interval, the night is still `continuous`.
-  Counting shorter stops would hide more slow leaks.
+  Counting shorter stops would hide more slow leaks. Those of less than a pulse per interval are
+  hidden already, and a longer minimum would show them.
 - **What do the real files look like?** The spec gives no layout, so this project defines one. It
   assumes that a meter numbers the entries of its log, and that a download says where in the log it
   begins. Overlaps are found by those numbers, since times repeat when the clock moves backward.
@@ -57,8 +61,8 @@
 - An account's meters are taken to have served in the order that their logs end. A swap is noted on
   the day when the new log starts, by the clock as it's set before any time has passed.
 - Nights are judged for each meter, from its earliest interval to its latest. A night that a swap
-  falls in, by that meter's clock, isn't judged. Nor is one between two meters' logs, which is listed
-  with no meter. An account's nights are listed in order of date.
+  falls in, by that meter's clock, isn't judged. Nor is one between two meters' logs, which is
+  listed with no meter. An account's nights are listed in order of date.
 - A night has the date on which it ends.
 - The flow has stopped if intervals in a row have no pulse for one full interval length. So a leak
   of less than a pulse per interval looks like a stop, and a stop within an interval isn't seen.
