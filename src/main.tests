@@ -363,3 +363,82 @@ test "a swap at midnight is noted on the day that begins" with scenarios {
       """)
   })
 }
+
+test "a clock that's set 2 seconds forward each night doesn't hide a leak" with scenarios {
+  var entries = List<download.Entry>()
+  for day in 0..30 {
+    sync = record(at(day * 24 + 2), :clock_set(at(day * 24 + 2, 0, 2)))
+    entries.append(counts(8, 20) + sync + counts(88, 20))
+  }
+
+  dates = List.filled_by(30, day => "2027-01-{(day + 1).zero_pad(2)}")
+  nights = dates.map(date => "MILL,M-1,{date},continuous,4000,clock set forward").join("\n")
+  days = dates.map(date => "MILL,{date},19200,23:59:58,complete,clock set forward").join("\n")
+  with_files([download_of(at(0), entries, minutes: 15)], () => {
+    expect run_command("nights --csv 0") == prints("account,meter,night,flow,liters,note\n{nights}")
+    expect run_command("daily --csv 0")
+      == prints("account,date,liters,logged,coverage,note\n{days}")
+  })
+}
+
+test "the school's three skipped minutes spoil neither its day nor its night" with scenarios {
+  with_files([], () => {
+    expect run_command("sample s").exit_code == 0
+    expect run_command("daily --csv s/school.wmp") == prints("""
+      account,date,liters,logged,coverage,note
+      SCHOOL,2027-01-01,14280,24:00:00,complete,
+      SCHOOL,2027-01-02,13440,23:57:00,complete,clock set forward
+      SCHOOL,2027-01-03,15840,24:00:00,complete,
+      SCHOOL,2027-01-04,19680,24:00:00,complete,
+      SCHOOL,2027-01-05,19700,23:20:00,partial,power loss
+      SCHOOL,2027-01-06,20040,24:00:00,complete,
+      SCHOOL,2027-01-07,20220,24:00:00,complete,
+      """)
+    expect run_command("nights --from 11 --to 13 --csv s/school.wmp") == prints("""
+      account,meter,night,flow,liters,note
+      SCHOOL,S-330,2027-01-01,continuous,2760,
+      SCHOOL,S-330,2027-01-02,continuous,1920,clock set forward
+      SCHOOL,S-330,2027-01-03,continuous,2220,
+      SCHOOL,S-330,2027-01-04,continuous,2880,
+      SCHOOL,S-330,2027-01-05,continuous,3060,
+      SCHOOL,S-330,2027-01-06,continuous,3240,
+      SCHOOL,S-330,2027-01-07,continuous,2460,
+      """)
+  })
+}
+
+test "2 seconds that weren't downloaded still spoil a night" with scenarios {
+  before = download_of(at(0), counts(50, 20), first_entry: 772)
+  after = download_of(at(50, 0, 2), counts(22, 20), first_entry: 823)
+  with_files([before, after], () => {
+    expect run_command("nights --csv 0 1") == prints("""
+      account,meter,night,flow,liters,note
+      MILL,M-1,2027-01-01,continuous,1000,
+      MILL,M-1,2027-01-02,continuous,1000,
+      MILL,M-1,2027-01-03,not judged,1000,entries not downloaded
+      """)
+  })
+}
+
+test "a night isn't judged if a new meter's clock is first set to just after it began"
+    with scenarios {
+  fitted = download_of(0, record(0, :clock_set(at(24, 10))) + counts(24, 1), serial: "M-2")
+  with_files([download_of(at(0), counts(24, 1)), fitted], () => {
+    expect run_command("nights --csv 0 1") == prints("""
+      account,meter,night,flow,liters,note
+      MILL,M-1,2027-01-01,continuous,50,
+      MILL,M-2,2027-01-02,not judged,50,clock set forward
+      """)
+  })
+}
+
+test "a night with no water isn't continuous, though a skip leaves it too short for a stop"
+    with scenarios {
+  entries = counts(2, 0) + record(at(2), :clock_set(at(2, 0, 2))) + counts(3, 0)
+  with_files([download_of(at(0), entries)], () => {
+    expect run_command("nights --csv --from 2 --to 3 0") == prints("""
+      account,meter,night,flow,liters,note
+      MILL,M-1,2027-01-01,not judged,0,clock set forward
+      """)
+  })
+}
