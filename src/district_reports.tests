@@ -83,17 +83,31 @@ fn Window.has(self, tick: Tick) -> Bool { @start <= tick.clock < @end }
 // Whether some of this time is in the window. An instant at the window's very edge isn't.
 fn Window.meets(self, from: Int, to: Int) -> Bool { @start < to and from < @end }
 
-// How many of the window's seconds these ticks have between them. They're all in the window.
-fn Window.seconds_with(self, ticks: [Tick]) -> Int {
-  var seconds_by_minute = List.filled((@end - @start) / 60, 0)
+// The window's seconds that none of these ticks has. The ticks are all in the window.
+fn Window.seconds_without(self, ticks: [Tick]) -> List<Int> {
+  var bits_by_minute = List.filled((@end - @start) / 60, 0), without = List<Int>()
   for tick in ticks {
-    seconds_by_minute[(tick.clock - @start) / 60] |= ((1 << tick.seconds) - 1) << (tick.clock % 60)
+    bits_by_minute[(tick.clock - @start) / 60] |= ((1 << tick.seconds) - 1) << (tick.clock % 60)
   }
 
-  seconds_by_minute.sum(seconds => Int(u64(seconds).count_ones()))
+  for minute, bits in bits_by_minute {
+    if bits == (1 << 60) - 1 { continue }
+    for second in 0..60 {
+      if (bits & (1 << second)) == 0 { without.push(@start + minute * 60 + second) }
+    }
+  }
+
+  without
 }
 
-fn Window.is_filled_by(self, ticks: [Tick]) -> Bool { @seconds_with(ticks) == @end - @start }
+// The ticks may lack less than their shortest interval length, if the clock skipped all of that.
+fn Window.is_filled_by(self, ticks: [Tick], services: [Service]) -> Bool {
+  shortest = ticks.map(tick => tick.minutes).min() else return false
+  jumps = services.flat_map(each => each.corrections)
+  lacking = @seconds_without(ticks)
+  lacking.size < shortest * 60
+    and lacking.all(second => jumps.any(jump => jump.from <= second < jump.to))
+}
 
 // The notes on how time was lost in a window, where these meters served one after another.
 fn losses(window: Window, services: [Service]) -> List<Text> {
@@ -115,7 +129,8 @@ fn losses(window: Window, services: [Service]) -> List<Text> {
 // A correction that jumps right over a window isn't noted, unless nothing was logged there, or it
 // set the clock back and something was logged twice.
 fn corrections(window: Window, services: [Service], ticks: [Tick]) -> List<Text> {
-  is_repeated = window.seconds_with(ticks) < ticks.sum(tick => tick.seconds)
+  distinct_seconds = window.end - window.start - window.seconds_without(ticks).size
+  is_repeated = distinct_seconds < ticks.sum(tick => tick.seconds)
   noted = services.flat_map(each => each.corrections).filter(jump => {
     (low, high) = (min(jump.from, jump.to), max(jump.from, jump.to))
     shows = ticks.is_empty() or (is_repeated and jump.to < jump.from)
@@ -157,7 +172,12 @@ fn daily_rows(all_services: [Service]) -> List<Text> {
       // A swap at midnight is noted, but loses no time.
       is_swapped = services[1..].any(each => window.meets(each.start, each.start))
       is_unbroken = not is_swapped and lost.all(note => note == "meter swap")
-      coverage = if is_unbroken and window.is_filled_by(ticks) { "complete" } else { "partial" }
+      coverage = if is_unbroken and window.is_filled_by(ticks, services) {
+        "complete"
+      } else {
+        "partial"
+      }
+
       logged = duration_text(ticks.sum(tick => tick.seconds))
       use = if ticks.is_empty() { ",00:00:00,missing" } else { "{liters},{logged},{coverage}" }
       note = (lost + corrections(window, services, ticks)).join("; ")
@@ -215,12 +235,14 @@ fn Window.is_within(self, ticks: [Tick]) -> Bool {
 fn night_row(service: Service, day: Int, window: Window) -> Text {
   ticks = service.known.filter(tick => window.has(tick))
   lost = losses(window, [service])
-  flow = if not lost.is_empty() or not window.is_filled_by(ticks) {
+  flow = if not lost.is_empty() or not window.is_filled_by(ticks, [service]) {
     "not judged"
   } else if has_dry_run(service.known, window) {
     "stopped"
-  } else {
+  } else if ticks.any(tick => tick.pulses > 0) {
     "continuous"
+  } else {
+    "not judged"
   }
 
   liters = if ticks.is_empty() { "" } else { "{liters_of(ticks, service)}" }

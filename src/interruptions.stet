@@ -222,6 +222,19 @@ pub spec fn is_all_logged(start: Int, end: Int, intervals: [Interval]) -> Bool {
   every second in start..end { is_logged(second, intervals) }
 }
 
+// Whether a correction in the log set the clock forward over this second.
+pub spec fn is_skipped(second: Int, log: [Interval]) -> Bool {
+  any interval in log {
+    interval.event is some(:clock_set(to)) and interval.end <= second < to
+  }
+}
+
+// Whether the seconds that these intervals lack add up to less than the shortest of their lengths.
+pub spec fn lacks_little(start: Int, end: Int, intervals: [Interval]) -> Bool {
+  unlogged = range_list(start, end).count(second => not is_logged(second, intervals))
+  intervals.size > 0 and every interval in intervals { unlogged < interval.minutes * 60 }
+}
+
 // It isn't enough for every second to have an interval. When the clock is set back, an hour can be
 // logged on one pass and lost on the other.
 pub fn is_complete(window: Span, intervals: [Interval], interruptions: [Interruption]) -> Bool {

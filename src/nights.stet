@@ -2,7 +2,9 @@
 import ./accounts { Account, MeterLog }
 import ./clock { Time, seconds_per_day, seconds_per_hour }
 import ./download { Name }
-import ./interruptions { Cause, Interruption, Span, is_all_logged, runs_through, starts_inside }
+import ./interruptions {
+  Cause, Interruption, Span, is_logged, is_skipped, lacks_little, runs_through, starts_inside,
+}
 import ./timeline { Interval, has_anything }
 
 pub type Hour = Int where 0 <= it <= 23
@@ -54,10 +56,13 @@ spec fn intervals_in(night: (Int, Int), log: [Interval]) -> [Interval] {
   log.filter(interval => has_anything(interval) and night.0 <= interval.start < night.1)
 }
 
-// With a margin, missing entries have to be that many seconds clear of the night.
+// A few seconds that the clock skipped aren't missing. With a margin, missing entries have to be
+// that many seconds clear of the night.
 spec fn has_nothing_missing(night: (Int, Int), log: [Interval], margin: Int) -> Bool {
   (start, end) = night
-  is_all_logged(start, end, intervals_in(night, log))
+  intervals = intervals_in(night, log)
+  (every second in start..end { is_logged(second, intervals) or is_skipped(second, log) })
+    and lacks_little(start, end, intervals)
     and not starts_inside(log, start, end)
     and runs_through(log, start, end, margin)
 }
@@ -94,15 +99,21 @@ spec fn is_dry(interval: Interval) -> Bool {
   interval.pulses == 0 and interval.end - interval.start == interval.minutes * 60
 }
 
+spec fn has_pulse(night: (Int, Int), log: [Interval]) -> Bool {
+  any interval in log { night.0 <= interval.start < night.1 and interval.pulses > 0 }
+}
+
 // What the log has to show for a night to get its verdict. Within a day of missing entries, a
 // night may be judged or not.
 spec fn is_fair(night: Night, hours: Hours, log: [Interval]) -> Bool {
   opaque
   span = night_of(night.day, hours)
   match night.verdict {
-    :continuous => has_nothing_missing(span, log, 0) and not has_stop(span, log)
+    :continuous =>
+      has_nothing_missing(span, log, 0) and has_pulse(span, log) and not has_stop(span, log)
     :stopped => has_nothing_missing(span, log, 0) and has_stop(span, log)
     :not_judged => not has_nothing_missing(span, log, 86_400)
+      or not (has_pulse(span, log) or has_stop(span, log))
   }
 }
 

@@ -23,8 +23,9 @@ type Steps = List<Step> where it.size <= 20
 type Tenth = Int where 0 <= it <= 10
 type Parts = List<(Tenth, Tenth)> where it.size <= 5
 
-// One minute of real time. `entry` is where its water was logged, if the power was on.
-data Minute { clock: Int, liters: Int, entry: Int? }
+// One minute of real time. `entry` is where its water was logged, if the power was on, and `length`
+// is the interval length at the time.
+data Minute { clock: Int, liters: Int, entry: Int?, length: Int }
 
 data History {
   files: List<File>,
@@ -39,24 +40,38 @@ const start = at(22)
 fn play(steps: Steps, parts: Parts) -> History {
   model = Meter { serial: "M-1", liters_per_pulse: 1, dial_digits: 6 }
   var meter = Simulator("MILL", model, start, 15, dial: 999_000), minutes = List<Minute>()
-  var changes = List<(Int, Step)>()
+  var changes = List<(Int, Step)>(), interval_length = 15
   meter.read_dial()
   for step in steps {
     if step is not (:flow(_, _) | :read_dial) { changes.push((meter.entry_count(), step)) }
     match step {
       :flow(length, liters) => for _ in 0..length {
-        minutes.push(Minute { clock: meter.now, liters, entry: meter.entry_count() })
+        minutes.push(Minute {
+          clock: meter.now,
+          liters,
+          entry: meter.entry_count(),
+          length: interval_length,
+        })
+
         meter.run(60, liters)
       }
       :outage(length, liters) => {
         for i in 0..length {
-          minutes.push(Minute { clock: meter.now + i * 60, liters, entry: none })
+          minutes.push(Minute {
+            clock: meter.now + i * 60,
+            liters,
+            entry: none,
+            length: interval_length,
+          })
         }
 
         meter.lose_power(length * 60, length * liters)
       }
       :shift_clock(shift) => meter.set_clock(meter.now + shift * 60)
-      :set_interval(length) => meter.set_interval(length)
+      :set_interval(length) => {
+        meter.set_interval(length)
+        interval_length = length
+      }
       :read_dial => meter.read_dial()
     }
   }
@@ -135,7 +150,11 @@ test "a night is judged by what happened in its minutes" (
     end = day * 86_400 + to * 3600
     begin = end - (to - from).floor_mod(24) * 3600
     minutes = history.known.filter(minute => begin <= minute.clock < end)
-    is_whole = Set.of(minutes.map(minute => minute.clock)).size * 60 == end - begin
+
+    // A minute that's neither known nor lost, while the log ran, was skipped by the clock.
+    skipped = (end - begin) / 60 - Set.of(minutes.map(minute => minute.clock)).size
+    is_whole = minutes.map(minute => minute.length).min() is some(shortest)
+      and skipped < shortest
       and not history.lost.any(minute => begin <= minute.clock < end)
       and not (begin < start < end or begin < history.ends_at < end)
     flow = listed.first_where(row => row[2] == date_text(day)).map(row => "{row[3]}")
@@ -147,6 +166,9 @@ test "a night is judged by what happened in its minutes" (
       expect flow == "not judged"
     } else if minutes.all(minute => minute.liters > 0) {
       expect flow == "continuous"
+    } else if minutes.all(minute => minute.liters == 0) and minutes.size < 60 {
+      // This can be too short for a stop, but it's no leak.
+      expect flow == if has_full_length(minutes) { "stopped" } else { "not judged" }
     } else if minutes.all(minute => minute.liters == 0) or longest_dry_run(minutes) >= 180 {
       expect flow == "stopped"
     } else {
@@ -171,6 +193,15 @@ test "a night with a minute that passed twice says that the clock was set back" 
     date = date_text((hour + 1) / 24)
     expect listed.any(row => row[2] == date and row[5].contains("clock set back"))
   }
+}
+
+// Whether these minutes, from the first, ever add up to the interval length at the time.
+fn has_full_length(minutes: [Minute]) -> Bool {
+  for index, minute in minutes {
+    if index + 1 >= minute.length { return true }
+  }
+
+  false
 }
 
 fn longest_dry_run(minutes: [Minute]) -> Int {
@@ -215,4 +246,38 @@ test "a damaged file with a good checksum is reported on or refused" (position: 
       == total
     _ = night_flow(files[2..], Hours { from: 22, to: 5 }, list_all: true)
   } catch accounts.Refusal(_) {}
+}
+
+// Lets a liter flow in each minute, or part of one, until the clock shows `end`.
+fn leak_until(edit meter: Simulator, end: Int) {
+  while meter.now < end { meter.run(min(60 - meter.now % 60, end - meter.now), 1) }
+}
+
+type SecondOfHour = Int where 0 <= it < 3600
+
+test "a leak is found unless the night's skips add up to an interval length" (
+  length: Minutes,
+  when: SecondOfHour,
+  share: SecondOfHour,
+) {
+  // Two corrections share the skipped seconds, which are just under or just at the limit.
+  skipped = length * 60 - each(1, 0)
+  model = Meter { serial: "M-1", liters_per_pulse: 1, dial_digits: 6 }
+  var meter = Simulator("MILL", model, at(0), length, dial: 0)
+  leak_until(edit meter, at(0, 0, when))
+  meter.set_clock(meter.now + share % skipped)
+  leak_until(edit meter, at(3, 0, when))
+  meter.set_clock(meter.now + skipped - share % skipped)
+  leak_until(edit meter, at(24))
+
+  files = [File { name: "all", contents: meter.file(0, meter.entry_count()) }]
+  (flow, coverage) = if skipped < length * 60 {
+    ("continuous", "complete")
+  } else {
+    ("not judged", "partial")
+  }
+
+  expect rows(night_flow(files, Hours { from: 0, to: 5 }, list_all: true))[0][3] == flow
+  expect rows(daily_use(files))[0][3..].join(",")
+    == "{duration_text(86_400 - skipped)},{coverage},clock set forward"
 }
