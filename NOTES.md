@@ -1,6 +1,9 @@
 # Notes
 
 ## Open questions about the spec
+- **What is a dry night that's too short for a stop?** Take a one-hour night with hourly counts, no
+  water and 2 skipped seconds. Those add nothing to a stop, so it would be `continuous` with 0
+  liters, against rule 5. It's `not judged`. The alternative is `stopped`.
 - **How far back can a clock have been set in entries that weren't downloaded?** It's allowed for up
   to a day, and only if the entries are too many for their gap. So rule 4 has an exception: if the
   clock went back further, or the power also failed there, a night that passed twice can be called
@@ -31,9 +34,6 @@
 - **How does a meter swap show?** The spec lists no record for it. Here each file names an account
   and a meter, and a swap is a new meter on the same account, with its own log and its own dial.
 - **When is night?** Midnight to 05:00 by the meter's clock, unless the user gives other hours.
-- **Does a clock that's set forward leave intervals missing?** No water is lost, but part of the
-  night has no interval. The safer reading is taken: that night isn't judged, however small the
-  jump.
 - **Can a meter leave an account and come back to it?** It's accepted, and each stay is a log of its
   own, as after a swap. That takes one of the other account's files from the time away in the same
   run. Without one, it looks like entries that weren't downloaded, and `dial` shows the other
@@ -44,7 +44,8 @@
 2. Water is put on the day when the meter's clock says that it flowed.
 3. Water that the dial shows but the intervals lack is reported separately, and never spread across
    days.
-4. A night with missing intervals is never judged to show continuous flow.
+4. A night with missing intervals is never judged to show continuous flow. One in which power was
+   lost or entries weren't downloaded is never judged, however short the gap.
 5. A night when the flow stopped is never judged to show continuous flow.
 6. A damaged file, or downloads that contradict each other, never turn into figures.
 
@@ -52,6 +53,9 @@
 - A clock correction doesn't move earlier intervals. They stay on the day that the clock showed.
 - A day is `complete` if every second has an interval and no time was lost in it, `missing` if it
   has no interval, and otherwise `partial`. A missing day has blank liters, not 0.
+- Seconds with no interval don't count against a day or a night if downloaded forward corrections
+  skipped them all, and together they're less than the shortest interval length that it was logged
+  with. They add nothing to `logged` or to a stop, and the note `clock set forward` stays.
 - An hour that passes twice has to be logged both times, or its day is partial and its night isn't
   judged. A power loss has the same effect, even one of 0 seconds.
 - A correction that jumps right over a day or a night is only noted there if nothing was logged in
@@ -61,8 +65,9 @@
 - An account's meters are taken to have served in the order that their logs end. A swap is noted on
   the day when the new log starts, by the clock as it's set before any time has passed.
 - Nights are judged for each meter, from its earliest interval to its latest. A night that a swap
-  falls in, by that meter's clock, isn't judged. Nor is one between two meters' logs, which is
-  listed with no meter. An account's nights are listed in order of date.
+  falls in, by that meter's clock, isn't judged, however little of it the setting of that clock
+  skipped. Nor is one between two meters' logs, which is listed with no meter. An account's nights
+  are listed in order of date.
 - A night has the date on which it ends.
 - The flow has stopped if intervals in a row have no pulse for one full interval length. So a leak
   of less than a pulse per interval looks like a stop, and a stop within an interval isn't seen.

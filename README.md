@@ -28,7 +28,8 @@ Give the files in any order, from any number of accounts. Every report takes `--
 `dial` has a row from each reading to the next, in liters. `unlogged` is water that the dial shows
 but the intervals lack, and `excess` is the reverse. Neither is ever added to a day. `nights` lists
 the nights that are `continuous`, and those that are `not judged` because some or all of the night
-is missing. `--all` adds those when the flow `stopped`.
+is missing. `--all` adds those when the flow `stopped`. A clock that's set forward by less than an
+interval, as in a nightly sync, spoils neither a day nor a night.
 
 It exits with 1, and prints no report, if a file is damaged or downloads contradict each other. It
 exits with 2 for a wrong command line, or if it can't read or write.
@@ -51,20 +52,23 @@ put in rows and printed.
   accepted with a wrong checksum, or with a reading that its dial couldn't show.
 - **Days.** A day's liters are those of the intervals that began on it, from all the account's
   meters, with nothing from the dial. Every day with water is listed once. A day is `missing` just
-  when it has no interval. It's only `complete` if every second of it has an interval, no log starts
-  or ends in it, and it has no power loss and no time between downloads that have entries missing
-  between them. A replacement meter's log is taken to start once its clock has been set.
+  when it has no interval. It's only `complete` if it's covered, no log starts or ends in it, and it
+  has no power loss and no time between downloads that have entries missing between them. Covered
+  means that a forward correction skipped any seconds that have no interval, and that together
+  they're less than its shortest interval length. A replacement meter's log is taken to start once
+  its clock has been set.
 - **The dial.** Its periods run from each reading to the next, have those readings' times, and add
   up to all the water that was logged. Only a start with no time and no water in it is left out.
   `unlogged` and `excess` are exactly the difference from the dial's advance, given the number of
   rollovers that's assumed, and they're only called agreement if that's less than a pulse.
 - **Nights.** No night from an account's earliest interval to its latest is left out, and one
   between two meters' logs is never judged. Each meter's night has the liters of the intervals that
-  began in it. It's only judged if every second of it has an interval, the log doesn't start or end
-  in it, and it has no power loss and no time between downloads that have entries missing between
-  them. If all that holds, it is judged, unless entries are missing within a day of it. A judged
-  night is `stopped` just when a stretch of the log with no pulse spends a full interval length in
-  it, and is otherwise `continuous`.
+  began in it. It's only judged if it's covered, the log doesn't start or end in it, the meter
+  wasn't swapped in during it, and it has no power loss and no time between downloads that have
+  entries missing between them. If all that holds, it is judged, unless entries are missing within a
+  day of it, or it has neither a pulse nor a stop. A judged night is `stopped` just when a stretch
+  of the log with no pulse spends a full interval length in it. Otherwise it's `continuous`, and has
+  a pulse.
 - **Files.** No command changes or removes an existing file.
 
 ## What's only tested

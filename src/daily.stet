@@ -1,8 +1,9 @@
 // Totals an account's use for each day, from its intervals alone. The dial plays no part.
-import ./accounts { Account }
-import ./clock { Time, seconds_per_day }
+import ./accounts { Account, MeterLog }
+import ./clock { seconds_per_day }
 import ./interruptions {
-  Cause, Interruption, Span, has_loss, is_all_logged, is_logged, runs_through, starts_inside,
+  Cause, Interruption, Span, after_setup, are_skips_of, fitted_at, has_loss, has_skip, is_logged,
+  is_logged_or_skipped, is_skipped, lacks_little, runs_through, starts_inside,
 }
 import ./timeline { Interval, has_anything }
 
@@ -45,16 +46,13 @@ pub fn of_account(account: Account) -> List<Day> {
     }
   }
 
-  // A day is only complete if each of its seconds has an interval, and no meter lost time in it.
+  // A day is only complete if each of its seconds has an interval, but for a few that a clock
+  // skipped, and no meter lost time in it.
   claim every day in result {
     if day.coverage is :complete {
-      (start, end) = (day.number * 86_400, (day.number + 1) * 86_400)
-      (every second in start..end {
-        any log in account.logs { is_logged(second, log.intervals) }
-      })
-        and every i in 0..account.logs.size {
-          is_unbroken(day.number, account.logs[i].intervals, i > 0)
-        }
+      is_filled(day.number, account.logs) and every i in 0..account.logs.size {
+        is_unbroken(day.number, account.logs[i].intervals, i > 0)
+      }
     }
   }
 
@@ -67,6 +65,12 @@ pub fn of_account(account: Account) -> List<Day> {
     invariant every day: Int {
       if not has_loss_on(day, found) {
         every i in 0..index { is_unbroken(day, account.logs[i].intervals, i > 0) }
+      }
+    }
+
+    invariant every second: Int {
+      if has_skip(found, second) {
+        any done in account.logs { is_skipped(second, done.intervals) }
       }
     }
 
@@ -85,7 +89,42 @@ pub fn of_account(account: Account) -> List<Day> {
     intervals.append(used)
   }
 
-  days(intervals, found)
+  listed = days(intervals, found)
+  prove every day in listed {
+    if day.coverage is :complete { is_filled(day.number, account.logs) }
+  } by {
+    fills_the_day(day, intervals, found, account.logs)
+  }
+
+  listed
+}
+
+// What holds of all the meters' intervals in one list also holds of their logs.
+proof fn fills_the_day(day: Day, intervals: [Interval], found: [Interruption], logs: [MeterLog]) {
+  require is_covered_as_said(day, intervals, found)
+  require every interval in intervals {
+    any log in logs { log.intervals.has(interval) }
+  }
+
+  require every log in logs {
+    every interval in log.intervals {
+      if has_anything(interval) { intervals.has(interval) }
+    }
+  }
+
+  require every second: Int {
+    if has_skip(found, second) {
+      any log in logs { is_skipped(second, log.intervals) }
+    }
+  }
+
+  claim if day.coverage is :complete { is_filled(day.number, logs) }
+
+  (start, end) = (day.number * 86_400, (day.number + 1) * 86_400)
+  own = intervals.filter(interval => interval.start / 86_400 == day.number)
+  prove range_list(start, end)
+      .count(second => every log in logs { not is_logged(second, log.intervals) })
+    <= range_list(start, end).count(second => not is_logged(second, own))
 }
 
 fn interruptions_of(log: [Interval], is_replacement: Bool) -> List<Interruption> {
@@ -93,43 +132,33 @@ fn interruptions_of(log: [Interval], is_replacement: Bool) -> List<Interruption>
     if not has_loss_on(day, result) { is_unbroken(day, log, is_replacement) }
   }
 
+  claim are_skips_of(result, log)
+
   found = interruptions.find(log)
   if not is_replacement or log.is_empty() { return found }
   swap = interruptions.instant(:meter_swap, fitted_at(log))
   found.map(each => if each.cause is :log_starts { swap } else { each })
 }
 
-// A new meter's log may begin by setting its clock, so the swap is put after the records that take
-// no time. Time does pass in a power loss, and may have in entries that are missing.
-fn fitted_at(log: [Interval]) -> Time {
-  require not log.is_empty()
-  claim result == after_setup(log)
-
-  var at = log[0].start
-  for index, interval in log {
-    invariant every i in 0..index { is_setup(log, i) }
-    invariant at == if index == 0 { log[0].start } else { log[index - 1].next_start() }
-
-    is_after_gap = interval.entry != log[0].entry + index
-    if is_after_gap or not interval.is_empty() or interval.event is some(:power_lost(_)) { break }
-    at = interval.next_start()
+// Whether a clock skipped each second of the day that no meter logged, and those seconds add up to
+// less than any interval length that the day was logged with.
+spec fn is_filled(day: Int, logs: [MeterLog]) -> Bool {
+  (start, end) = (day * 86_400, (day + 1) * 86_400)
+  all_skipped = every second in start..end {
+    any log in logs {
+      is_logged(second, log.intervals) or is_skipped(second, log.intervals)
+    }
   }
 
-  at
-}
-
-spec fn is_setup(log: [Interval], i: Int) -> Bool {
-  log.get(i) is some(interval)
-    and interval.entry == log[0].entry + i
-    and not has_anything(interval)
-    and interval.event is not some(:power_lost(_))
-}
-
-spec fn after_setup(log: [Interval]) -> Int {
-  require log.size > 0
-
-  count = range_list(0, log.size).find_where(i => not is_setup(log, i)) else log.size
-  if count == 0 { log[0].start } else { log[count - 1].next_start() }
+  unlogged = range_list(start, end)
+    .count(second => every log in logs { not is_logged(second, log.intervals) })
+  all_skipped and every log in logs {
+    every interval in log.intervals {
+      if has_anything(interval) and interval.start / 86_400 == day {
+        unlogged < interval.minutes * 60
+      }
+    }
+  }
 }
 
 // Whether a meter logged through this day with no loss of time, and wasn't fitted during it.
@@ -159,8 +188,14 @@ spec fn is_covered_as_said(day: Day, intervals: [Interval], found: [Interruption
   (start, end) = (day.number * 86_400, (day.number + 1) * 86_400)
   has_interval = any interval in intervals { interval.start / 86_400 == day.number }
   match day.coverage {
-    :complete =>
-      has_interval and is_all_logged(start, end, intervals) and not has_loss_on(day.number, found)
+    :complete => has_interval
+      and is_logged_or_skipped(start, end, intervals, found)
+      and lacks_little(
+        start,
+        end,
+        intervals.filter(interval => interval.start / 86_400 == day.number),
+      )
+      and not has_loss_on(day.number, found)
     :partial => has_interval
     :missing => not has_interval and day.liters == 0
   }

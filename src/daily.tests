@@ -1,4 +1,5 @@
 import ./accounts { MeterLog }
+import ./clock { Time }
 import ./helpers { at, counts, download_of, log_of }
 
 fn log_from(start: Time, serial: Str) -> MeterLog {

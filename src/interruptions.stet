@@ -1,6 +1,6 @@
 // Finds where a meter's log doesn't run smoothly, and whether a stretch of time was fully logged.
-import ./clock { seconds_per_day }
-import ./timeline { Interval }
+import ./clock { Time, seconds_per_day }
+import ./timeline { Interval, has_anything }
 
 // Clock time from `start` up to `end`. If they're equal, it's an instant.
 pub data Span { start: Int, end: Int }
@@ -123,6 +123,7 @@ pub spec fn starts_inside(log: [Interval], start: Int, end: Int) -> Bool {
 
 pub fn find(log: [Interval]) -> List<Interruption> {
   claim are_losses_of(result, log)
+  claim are_skips_of(result, log)
 
   var found = List<Interruption>()
   for index, interval in log {
@@ -136,6 +137,39 @@ pub fn find(log: [Interval]) -> List<Interruption> {
   }
 
   found
+}
+
+// A new meter's log may begin by setting its clock, so the swap is put after the records that take
+// no time. Time does pass in a power loss, and may have in entries that are missing.
+pub fn fitted_at(log: [Interval]) -> Time {
+  require not log.is_empty()
+  claim result == after_setup(log)
+
+  var at = log[0].start
+  for index, interval in log {
+    invariant every i in 0..index { is_setup(log, i) }
+    invariant at == if index == 0 { log[0].start } else { log[index - 1].next_start() }
+
+    is_after_gap = interval.entry != log[0].entry + index
+    if is_after_gap or not interval.is_empty() or interval.event is some(:power_lost(_)) { break }
+    at = interval.next_start()
+  }
+
+  at
+}
+
+spec fn is_setup(log: [Interval], i: Int) -> Bool {
+  log.get(i) is some(interval)
+    and interval.entry == log[0].entry + i
+    and not has_anything(interval)
+    and interval.event is not some(:power_lost(_))
+}
+
+pub spec fn after_setup(log: [Interval]) -> Int {
+  require log.size > 0
+
+  count = range_list(0, log.size).find_where(i => not is_setup(log, i)) else log.size
+  if count == 0 { log[0].start } else { log[count - 1].next_start() }
 }
 
 pub fn instant(cause: Cause, at: Int) -> Interruption {
@@ -218,8 +252,24 @@ pub spec fn is_logged(second: Int, intervals: [Interval]) -> Bool {
   any interval in intervals { interval.start <= second < interval.end }
 }
 
-pub spec fn is_all_logged(start: Int, end: Int, intervals: [Interval]) -> Bool {
-  every second in start..end { is_logged(second, intervals) }
+pub spec fn has_skip(found: [Interruption], second: Int) -> Bool {
+  any each in found {
+    each.cause is :clock_forward and each.span.start <= second < each.span.end
+  }
+}
+
+// Every second that the log skips has been found, and no other.
+pub spec fn are_skips_of(found: [Interruption], log: [Interval]) -> Bool {
+  every second: Int { has_skip(found, second) == is_skipped(second, log) }
+}
+
+pub spec fn is_logged_or_skipped(
+  start: Int,
+  end: Int,
+  intervals: [Interval],
+  found: [Interruption],
+) -> Bool {
+  every second in start..end { is_logged(second, intervals) or has_skip(found, second) }
 }
 
 // Whether a correction in the log set the clock forward over this second.
@@ -236,30 +286,74 @@ pub spec fn lacks_little(start: Int, end: Int, intervals: [Interval]) -> Bool {
 }
 
 // It isn't enough for every second to have an interval. When the clock is set back, an hour can be
-// logged on one pass and lost on the other.
+// logged on one pass and lost on the other. But a small step forward doesn't count against a
+// window.
 pub fn is_complete(window: Span, intervals: [Interval], interruptions: [Interruption]) -> Bool {
   claim result
-    == (is_all_logged(window.start, window.end, intervals)
+    == (is_logged_or_skipped(window.start, window.end, intervals, interruptions)
+      and lacks_little(window.start, window.end, intervals)
       and not has_loss(interruptions, window.start, window.end))
 
-  covers(intervals, window)
-    and not interruptions.any(each => each.cause.loses_time and each.span.overlaps(window))
-}
-
-fn covers(intervals: [Interval], window: Span) -> Bool {
-  claim result == is_all_logged(window.start, window.end, intervals)
-
-  var reached = window.start
-  in_order = intervals.sorted_by(each => each.start)
-  for index, interval in in_order {
-    invariant reached >= window.start
-    invariant every second in window.start..reached { is_logged(second, intervals) }
-    invariant every i in 0..index { in_order[i].end <= reached or reached < in_order[i].start }
-
-    if interval.start <= reached { reached = max(reached, interval.end) }
+  if interruptions.any(each => each.cause.loses_time and each.span.overlaps(window)) {
+    return false
   }
 
-  // The second at `reached` is the first that has no interval.
-  prove not is_logged(reached, intervals)
-  reached >= window.end
+  logged = intervals.map(each => Span { start: each.start, end: each.end })
+  unlogged = window.seconds_outside(logged)
+  if intervals.is_empty() or intervals.any(each => unlogged >= each.minutes * 60) { return false }
+  if unlogged == 0 { return true }
+  skips = interruptions.filter(each => each.cause is :clock_forward and each.span.overlaps(window))
+  window.seconds_outside(logged + skips.map(each => each.span)) == 0
+}
+
+spec fn is_in_any(second: Int, spans: [Span]) -> Bool {
+  any span in spans { span.start <= second < span.end }
+}
+
+spec fn count_outside(start: Int, end: Int, spans: [Span]) -> Int {
+  range_list(start, end).count(second => not is_in_any(second, spans))
+}
+
+// How many of this span's seconds are in none of the others.
+fn Span.seconds_outside(self, others: [Span]) -> Int {
+  require @start <= @end
+  claim result == count_outside(@start, @end, others)
+  claim (result == 0) == every second in @start..@end { is_in_any(second, others) }
+
+  var reached = @start, outside = 0
+  in_order = others.sorted_by(each => each.start)
+  for index, other in in_order {
+    invariant @start <= reached <= @end and outside == count_outside(@start, reached, others)
+    invariant every i in 0..index { min(in_order[i].end, @end) <= reached }
+
+    resumes = other.start.clamp(reached, @end)
+    proof count_goes_on(@start, reached, resumes, others)
+    proof count_goes_on(@start, resumes, other.end.clamp(resumes, @end), others)
+    outside += resumes - reached
+    reached = other.end.clamp(resumes, @end)
+  }
+
+  proof count_goes_on(@start, reached, @end, others)
+  proof none_outside(@start, @end, others)
+  outside + @end - reached
+}
+
+// A stretch that's outside all the spans adds its length to the count, and one inside adds nothing.
+proof fn count_goes_on(start: Int, from: Int, to: Int, spans: [Span]) {
+  require start <= from <= to
+  decreases to - from
+
+  spec added = count_outside(start, to, spans) - count_outside(start, from, spans)
+  claim if (every second in from..to { not is_in_any(second, spans) }) { added == to - from }
+  claim if (every second in from..to { is_in_any(second, spans) }) { added == 0 }
+
+  if from < to { count_goes_on(start, from, to - 1, spans) }
+}
+
+proof fn none_outside(start: Int, end: Int, spans: [Span]) {
+  decreases end - start
+  claim (count_outside(start, end, spans) == 0)
+    == every second in start..end { is_in_any(second, spans) }
+
+  if start < end { none_outside(start, end - 1, spans) }
 }

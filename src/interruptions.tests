@@ -18,9 +18,31 @@ test "a power loss only matters if it's inside the window" {
   expect not has_window(log_of(at(1), record(at(1, 30), :power_lost(at(1, 30))) + counts(3, 1)))
 }
 
-test "a clock that's set back loses no time, and one that's set forward does" {
+test "a clock that's set back loses no time, and one that's set forward has to skip an interval" {
   expect has_window(log_of(at(1), record(at(1, 30), :clock_set(at(1))) + counts(3, 1)))
-  expect not has_window(log_of(at(1), record(at(1, 30), :clock_set(at(1, 31))) + counts(3, 1)))
+  expect has_window(log_of(at(1), record(at(1, 30), :clock_set(at(2, 29, 59))) + counts(2, 1)))
+  expect not has_window(log_of(at(1), record(at(1, 30), :clock_set(at(2, 30))) + counts(2, 1)))
+}
+
+test "a skip only counts where it's in the window and isn't logged on another pass" {
+  expect has_window(log_of(at(-9), record(at(-9), :clock_set(at(1, 59))) + counts(3, 1)))
+  there_and_back = record(at(1), :clock_set(at(9))) + record(at(9), :clock_set(at(1, 59)))
+  expect has_window(log_of(at(1), there_and_back + counts(3, 1)))
+}
+
+test "skips are measured against the shortest interval length in the window" {
+  (skipped, expected) = each((299, true), (300, false))
+  skip = record(at(1), :clock_set(at(1, 0, skipped))) + counts(2, 1)
+  expect has_window(log_of(at(1), skip + record(at(3), :interval_set(5)) + counts(12, 1)))
+    == expected
+}
+
+test "a skip excuses no second that it didn't skip" {
+  // The log starts after the window, and is set back to a second after the window began.
+  set_back = record(at(5), :clock_set(at(1, 0, 1))) + counts(1, 1)
+  expect not has_window(
+    log_of(at(5), set_back + record(at(2), :clock_set(at(2, 0, 1))) + counts(2, 1))
+  )
 }
 
 test "a clock that falls back to 1970 and is put right spoils no earlier window" {

@@ -3,7 +3,8 @@ import ./accounts { Account, MeterLog }
 import ./clock { Time, seconds_per_day, seconds_per_hour }
 import ./download { Name }
 import ./interruptions {
-  Cause, Interruption, Span, is_logged, is_skipped, lacks_little, runs_through, starts_inside,
+  Cause, Interruption, Span, after_setup, is_logged, is_skipped, lacks_little, runs_through,
+  starts_inside,
 }
 import ./timeline { Interval, has_anything }
 
@@ -103,11 +104,21 @@ spec fn has_pulse(night: (Int, Int), log: [Interval]) -> Bool {
   any interval in log { night.0 <= interval.start < night.1 and interval.pulses > 0 }
 }
 
+// When this log's meter took over from another, unless it's the account's first.
+spec fn swap_time(logs: [MeterLog], index: Int) -> Int? {
+  if 0 < index < logs.size and logs[index].intervals.size > 0 {
+    after_setup(logs[index].intervals)
+  } else {
+    none
+  }
+}
+
 // What the log has to show for a night to get its verdict. Within a day of missing entries, a
 // night may be judged or not.
-spec fn is_fair(night: Night, hours: Hours, log: [Interval]) -> Bool {
+spec fn is_fair(night: Night, hours: Hours, log: [Interval], swapped_at: Int?) -> Bool {
   opaque
   span = night_of(night.day, hours)
+  if swapped_at is some(time) and span.0 < time < span.1 { return night.verdict is :not_judged }
   match night.verdict {
     :continuous =>
       has_nothing_missing(span, log, 0) and has_pulse(span, log) and not has_stop(span, log)
@@ -177,7 +188,10 @@ pub fn of_account(account: Account, hours: Hours) -> List<AccountNight> {
   for index, log in account.logs {
     invariant every done in account.logs[..index] { lists_nights_of(done, listed, hours) }
 
-    own = judge(log.intervals, hours).map(night => AccountNight { serial: log.meter.serial, night })
+    is_replacement = index > 0 and not log.intervals.is_empty()
+    swapped_at: Int? = if is_replacement { interruptions.fitted_at(log.intervals) } else { none }
+    own = judge(log.intervals, hours, swapped_at)
+      .map(night => AccountNight { serial: log.meter.serial, night })
     prove every day: Int {
       if is_within(night_of(day, hours), log.intervals) {
         own[day - own[0].night.day].night.day == day
@@ -221,9 +235,9 @@ spec fn lists_nights_of(log: MeterLog, listed: [AccountNight], hours: Hours) -> 
 spec fn is_right_for(logs: [MeterLog], each: AccountNight, hours: Hours) -> Bool {
   night = each.night
   if each.serial is some(serial) {
-    any log in logs {
+    any index, log in logs {
       log.meter.serial == serial
-        and is_fair(night, hours, log.intervals)
+        and is_fair(night, hours, log.intervals, swap_time(logs, index))
         and has_its_water(night, hours, log.intervals)
     }
   } else {
@@ -252,7 +266,7 @@ fn nights_spanned(times: [Time], hours: Hours) -> (Int, Int) {
 }
 
 // Lists every night from the log's earliest interval to its latest.
-fn judge(log: [Interval], hours: Hours) -> List<Night> {
+fn judge(log: [Interval], hours: Hours, swapped_at: Int? = none) -> List<Night> {
   // Each night within the log is listed once, in order, and no other.
   claim every i in 0..result.size { result[i].day == result[0].day + i }
   claim every day: Int {
@@ -261,7 +275,7 @@ fn judge(log: [Interval], hours: Hours) -> List<Night> {
   }
 
   // Each has the verdict and the liters that its intervals call for.
-  claim every night in result { is_fair(night, hours, log) }
+  claim every night in result { is_fair(night, hours, log, swapped_at) }
   claim every night in result { is_harmless(night, hours, log) }
   claim every night in result { has_its_water(night, hours, log) }
 
@@ -278,7 +292,9 @@ fn judge(log: [Interval], hours: Hours) -> List<Night> {
     invariant nights.size == day - first
 
     intervals = by_night.get(day) else []
-    nights.push(summarize(day, hours, intervals, found, stops.has(day), proof_only(log)))
+    nights.push(
+      summarize(day, hours, intervals, found, swapped_at, stops.has(day), proof_only(log))
+    )
   }
 
   nights
@@ -310,14 +326,15 @@ fn summarize(
   hours: Hours,
   intervals: [Interval],
   found: [Interruption],
+  swapped_at: Int?,
   flow_stopped: Bool,
   log: ProofOnly<List<Interval>>,
 ) -> Night {
   proved require identical(intervals, intervals_in(night_of(day, hours), log))
-  proved require interruptions.are_losses_of(found, log)
+  proved require interruptions.are_losses_of(found, log) and interruptions.are_skips_of(found, log)
   proved require flow_stopped == has_stop(night_of(day, hours), log)
   claim result.day == day
-  claim is_fair(result, hours, log)
+  claim is_fair(result, hours, log, swapped_at)
   claim is_harmless(result, hours, log)
   claim has_its_water(result, hours, log)
 
@@ -326,7 +343,7 @@ fn summarize(
   proof dry_interval_is_a_stop(night_of(day, hours), log)
   Night {
     day,
-    verdict: verdict(window, intervals, found, flow_stopped),
+    verdict: verdict(window, intervals, found, swapped_at, flow_stopped),
     liters: if intervals.is_empty() { none } else { intervals.sum(interval => interval.liters()) },
     causes: interruptions.causes_in(window, intervals, found),
   }
@@ -336,10 +353,16 @@ fn verdict(
   window: Span,
   intervals: [Interval],
   found: [Interruption],
+  swapped_at: Int?,
   flow_stopped: Bool,
 ) -> Verdict {
+  // What a new meter's clock skips as it's first set is time that passed before it was fitted.
+  if swapped_at is some(time) and window.start < time < window.end { return :not_judged }
   if not interruptions.is_complete(window, intervals, found) { return :not_judged }
-  if flow_stopped { :stopped } else { :continuous }
+  if flow_stopped { return :stopped }
+
+  // A skip can leave a night too short to hold a stop, even if it's dry from end to end.
+  if intervals.any(interval => interval.pulses > 0) { :continuous } else { :not_judged }
 }
 
 // An event can cut an interval down to seconds, and steady flow needn't make a pulse in so short a

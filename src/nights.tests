@@ -25,10 +25,17 @@ test "an hour that passes twice has to have flow both times" {
   expect verdicts(counts(2, 1) + counts(1, 0) + set_back + counts(2, 1)) == [Verdict.stopped]
 }
 
-test "a night that lacks even a second isn't judged" {
-  event: download.Event = each(:power_lost(at(2, 30, 1)), :clock_set(at(2, 30, 1)))
+test "a night that loses even a second isn't judged" {
+  event: download.Event = :power_lost(at(2, 30, each(0, 1)))
   expect verdicts(counts(2, 1) + record(at(2, 30), event, 1) + counts(3, 1)) == [Verdict.not_judged]
   expect verdicts(counts(3, 1)) == [Verdict.not_judged]
+}
+
+test "a skipped second leaves a night judged, and adds nothing to a stop" {
+  skip = counts(2, 1) + record(at(2), :clock_set(at(2, 0, 1)))
+  expect verdicts(skip + counts(3, 1)) == [Verdict.continuous]
+  expect verdicts(skip + counts(1, 0) + counts(2, 1)) == [Verdict.continuous]
+  expect verdicts(skip + counts(2, 0) + counts(1, 1)) == [Verdict.stopped]
 }
 
 test "a night that's lost altogether is listed, and has no liters" {

@@ -166,10 +166,10 @@ test "a night is judged by what happened in its minutes" (
       expect flow == "not judged"
     } else if minutes.all(minute => minute.liters > 0) {
       expect flow == "continuous"
-    } else if minutes.all(minute => minute.liters == 0) and minutes.size < 60 {
-      // This can be too short for a stop, but it's no leak.
+    } else if minutes.all(minute => minute.liters == 0) {
+      // A skip can leave a dry night too short for a stop, but it's no leak.
       expect flow == if has_full_length(minutes) { "stopped" } else { "not judged" }
-    } else if minutes.all(minute => minute.liters == 0) or longest_dry_run(minutes) >= 180 {
+    } else if longest_dry_run(minutes) >= 180 {
       expect flow == "stopped"
     } else {
       // Whether a shorter stop shows depends on how it falls across the intervals.
