@@ -442,3 +442,74 @@ test "a night with no water isn't continuous, though a skip leaves it too short 
       """)
   })
 }
+
+test "a day that lacks one of two meters side by side is partial" with scenarios {
+  longer = download_of(at(0), counts(120, 20))
+  with_files([longer, download_of(at(0), counts(72, 10), serial: "M-2")], () => {
+    expect run_command("daily --csv 0 1") == prints("""
+      account,date,liters,logged,coverage,note
+      MILL,2027-01-01,7200,48:00:00,complete,
+      MILL,2027-01-02,7200,48:00:00,complete,
+      MILL,2027-01-03,7200,48:00:00,complete,
+      MILL,2027-01-04,4800,24:00:00,partial,meter missing
+      MILL,2027-01-05,4800,24:00:00,partial,meter missing
+      """)
+  })
+}
+
+test "meters that only share two days of water aren't side by side" with scenarios {
+  shorter = download_of(at(0), counts(48, 10) + counts(24, 0), serial: "M-2")
+  with_files([download_of(at(0), counts(120, 20)), shorter], () => {
+    expect run_command("daily --csv 0 1") == prints("""
+      account,date,liters,logged,coverage,note
+      MILL,2027-01-01,7200,48:00:00,complete,meter swap
+      MILL,2027-01-02,7200,48:00:00,complete,
+      MILL,2027-01-03,4800,48:00:00,complete,
+      MILL,2027-01-04,4800,24:00:00,complete,
+      MILL,2027-01-05,4800,24:00:00,complete,
+      """)
+  })
+}
+
+test "a new meter takes the place of one that was side by side, and its log starts" with scenarios {
+  downloads = [
+    download_of(at(0), counts(144, 20)),
+    download_of(at(0), counts(72, 10), serial: "M-2"),
+    download_of(at(102), counts(42, 30), serial: "M-3"),
+  ]
+  with_files(downloads, () => {
+    expect run_command("daily --csv 0 1 2") == prints("""
+      account,date,liters,logged,coverage,note
+      MILL,2027-01-01,7200,48:00:00,complete,
+      MILL,2027-01-02,7200,48:00:00,complete,
+      MILL,2027-01-03,7200,48:00:00,complete,
+      MILL,2027-01-04,4800,24:00:00,partial,meter missing
+      MILL,2027-01-05,10200,42:00:00,partial,log starts
+      MILL,2027-01-06,12000,48:00:00,complete,
+      """)
+  })
+}
+
+test "a scrap of a day from the second meter doesn't make that day complete" with scenarios {
+  scrap = each(
+    record(at(72), :dial_read(0)),
+    record(at(72), :dial_read(0), 1),
+    record(at(72, 0, 2), :clock_set(at(71, 59, 58))) + counts(1, 0),
+  )
+  shorter = download_of(at(0), counts(72, 1) + scrap, serial: "M-2")
+  with_files([download_of(at(0), counts(96, 1)), shorter], () => {
+    last_day = run_command("daily --csv 0 1").stdout.lines()[4].split(',').list()[4..].join(",")
+    note = if scrap.size == 1 { "meter missing" } else { "clock set back; meter missing" }
+    expect last_day == "partial,{note}"
+  })
+}
+
+test "the day when a second meter is fitted is partial, whichever log ends first" with scenarios {
+  (hours, note) =
+    each((62, "clock set forward; meter missing"), (86, "log starts; clock set forward"))
+  fitted = download_of(0, record(0, :clock_set(at(10))) + counts(hours, 1), serial: "M-2")
+  with_files([download_of(at(0), counts(96, 1)), fitted], () => {
+    expect run_command("daily --csv 0 1").stdout.lines()[1]
+      == "MILL,2027-01-01,380,38:00:00,partial,{note}"
+  })
+}
