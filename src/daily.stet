@@ -5,6 +5,7 @@ import ./interruptions {
   Cause, Interruption, Span, after_setup, are_skips_of, fitted_at, has_loss, has_skip, is_logged,
   is_logged_or_skipped, is_skipped, lacks_little, runs_through, starts_inside,
 }
+import ./side_by_side
 import ./timeline { Interval, has_anything }
 
 pub type Coverage = complete | partial | missing
@@ -54,6 +55,11 @@ pub fn of_account(account: Account) -> List<Day> {
         is_unbroken(day.number, account.logs[i].intervals, i > 0)
       }
     }
+  }
+
+  // Nor is it complete if it lacks one of the meters that serve side by side.
+  claim every day in result {
+    if day.coverage is :complete { side_by_side.has_all_meters(day.number, account.logs) }
   }
 
   var intervals = List<Interval>(), found = List<Interruption>()
