@@ -17,10 +17,6 @@
   from after a restart need a run of their own. Mixed runs are only refused if numbers collide.
   Otherwise the log is put in the wrong order, and `dial` compares the wrong readings. Downloads
   that overlap across a wrap are counted twice.
-- **Can two meters serve one account at once?** It's assumed that they take turns. Their water is
-  added up either way, but a day can be `complete` though only one of them was downloaded for it.
-  And a power loss in one, even a spare on the shelf, makes the other's days `partial`. The
-  alternative is to be told when each meter served.
 - **Whose clock says when a swap was?** Each meter's own. If the old meter logs until 05:00 and the
   new one's clock starts at 04:00, that night has two rows: the old meter's is judged, and the new
   one's isn't. The alternative is to judge neither.
@@ -48,6 +44,7 @@
    lost or entries weren't downloaded is never judged, however short the gap.
 5. A night when the flow stopped is never judged to show continuous flow.
 6. A damaged file, or downloads that contradict each other, never turn into figures.
+7. A day that lacks one of the meters serving side by side is never `complete`.
 
 ## Other rules
 - A clock correction doesn't move earlier intervals. They stay on the day that the clock showed.
@@ -64,6 +61,14 @@
   may have gone back, so the lost time reaches as far as they could, up to a day on each side.
 - An account's meters are taken to have served in the order that their logs end. A swap is noted on
   the day when the new log starts, by the clock as it's set before any time has passed.
+- Meters that each logged water on the same three days in a row are side by side. A day with
+  intervals from fewer meters than the most that the account has side by side in the run is
+  `partial`, and its note ends with `meter missing`. A meter counts once, however many stays it has.
+- So is a day that would be `complete` only by counting a log that began after the day did, or never
+  got as far as its end. That takes a clock correction at one end of the log, or a last pulse at
+  midnight.
+- On an account with meters side by side, `daily` says `log starts` in place of `meter swap`, once a
+  day at most, and not for a start at midnight.
 - Nights are judged for each meter, from its earliest interval to its latest. A night that a swap
   falls in, by that meter's clock, isn't judged, however little of it the setting of that clock
   skipped. Nor is one between two meters' logs, which is listed with no meter. An account's nights

@@ -25,6 +25,9 @@ Give the files in any order, from any number of accounts. Every report takes `--
     LAUNDRY  2027-01-03   38860  23:20:00  partial   log ends; meter swap
     LAUNDRY  2027-01-06          00:00:00  missing   entries not downloaded
 
+Where meters serve an account side by side, their water is added up, and a day that lacks one of
+them is `partial`, with the note `meter missing`.
+
 `dial` has a row from each reading to the next, in liters. `unlogged` is water that the dial shows
 but the intervals lack, and `excess` is the reverse. Neither is ever added to a day. `nights` lists
 the nights that are `continuous`, and those that are `not judged` because some or all of the night
@@ -57,6 +60,9 @@ put in rows and printed.
   means that a forward correction skipped any seconds that have no interval, and that together
   they're less than its shortest interval length. A replacement meter's log is taken to start once
   its clock has been set.
+- **Meters side by side.** If two or more meters each logged water on the same three days in a row,
+  no day of that account is `complete` unless as many have an interval on it, had begun logging by
+  its start and got as far as its end. They needn't be the same meters.
 - **The dial.** Its periods run from each reading to the next, have those readings' times, and add
   up to all the water that was logged. Only a start with no time and no water in it is left out.
   `unlogged` and `excess` are exactly the difference from the dial's advance, given the number of
@@ -84,7 +90,7 @@ put in rows and printed.
 
 The main tests run simulated meters through generated histories, and compare the reports with a
 plain record of what happened. One kind has a single meter, whole minutes and any gaps. The other
-has several accounts, swaps, meters that change accounts and come back, different pulse sizes and
-events at any second. It checks liters and the dial whatever is missing, but coverage, notes and
+has several accounts, swaps, meters side by side, meters that change accounts and come back,
+different pulse sizes and events at any second. It checks liters and the dial whatever is missing, but coverage, notes and
 nights only where no record is among the missing entries. A script writes ten years of files with no
 help from the program, and checks every report on them. No file from a real meter has been tried.

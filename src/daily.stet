@@ -5,7 +5,7 @@ import ./interruptions {
   Cause, Interruption, Span, after_setup, are_skips_of, fitted_at, has_loss, has_skip, is_logged,
   is_logged_or_skipped, is_skipped, lacks_little, runs_through, starts_inside,
 }
-import ./side_by_side
+import ./side_by_side { Roster }
 import ./timeline { Interval, has_anything }
 
 pub type Coverage = complete | partial | missing
@@ -62,6 +62,9 @@ pub fn of_account(account: Account) -> List<Day> {
     if day.coverage is :complete { side_by_side.has_all_meters(day.number, account.logs) }
   }
 
+  // Where meters serve side by side, one that starts needn't be replacing another.
+  roster = Roster(account.logs)
+  arrival: Cause = if roster.has_side_by_side() { :log_starts } else { :meter_swap }
   var intervals = List<Interval>(), found = List<Interruption>()
   for index, log in account.logs {
     invariant every interval in intervals {
@@ -91,11 +94,11 @@ pub fn of_account(account: Account) -> List<Day> {
     }
 
     used = log.intervals.filter(interval => not interval.is_empty())
-    found.append(interruptions_of(log.intervals, is_replacement: index > 0))
+    found.append(interruptions_of(log.intervals, is_replacement: index > 0, arrival: arrival))
     intervals.append(used)
   }
 
-  listed = days(intervals, found)
+  listed = days(intervals, found, roster)
   prove every day in listed {
     if day.coverage is :complete { is_filled(day.number, account.logs) }
   } by {
@@ -133,7 +136,8 @@ proof fn fills_the_day(day: Day, intervals: [Interval], found: [Interruption], l
     <= range_list(start, end).count(second => not is_logged(second, own))
 }
 
-fn interruptions_of(log: [Interval], is_replacement: Bool) -> List<Interruption> {
+fn interruptions_of(log: [Interval], is_replacement: Bool, arrival: Cause) -> List<Interruption> {
+  require arrival is :log_starts | :meter_swap
   claim every day: Int {
     if not has_loss_on(day, result) { is_unbroken(day, log, is_replacement) }
   }
@@ -142,8 +146,8 @@ fn interruptions_of(log: [Interval], is_replacement: Bool) -> List<Interruption>
 
   found = interruptions.find(log)
   if not is_replacement or log.is_empty() { return found }
-  swap = interruptions.instant(:meter_swap, fitted_at(log))
-  found.map(each => if each.cause is :log_starts { swap } else { each })
+  fitted = interruptions.instant(arrival, fitted_at(log))
+  found.map(each => if each.cause is :log_starts { fitted } else { each })
 }
 
 // Whether a clock skipped each second of the day that no meter logged, and those seconds add up to
@@ -208,7 +212,7 @@ spec fn is_covered_as_said(day: Day, intervals: [Interval], found: [Interruption
 }
 
 // Lists every day from the first that has an interval to the last.
-fn days(intervals: [Interval], found: [Interruption]) -> List<Day> {
+fn days(intervals: [Interval], found: [Interruption], roster: Roster) -> List<Day> {
   // A day has the water of the intervals that began on it, and no other.
   claim every day in result { day.liters == liters_on(day.number, intervals) }
 
@@ -219,6 +223,9 @@ fn days(intervals: [Interval], found: [Interruption]) -> List<Day> {
   }
 
   claim every day in result { is_covered_as_said(day, intervals, found) }
+  claim every day in result {
+    if day.coverage is :complete { not roster.lacks_across(day.number) }
+  }
 
   by_day = intervals.group_by(interval => interval.start / seconds_per_day)
   numbers = by_day.keys()
@@ -229,27 +236,31 @@ fn days(intervals: [Interval], found: [Interruption]) -> List<Day> {
     invariant listed.size == number - first
     invariant every i in 0..listed.size { listed[i].number == first + i }
 
-    listed.push(summarize(number, by_day.get(number) else [], found))
+    listed.push(summarize(number, by_day.get(number) else [], found, roster))
   }
 
   listed
 }
 
-fn summarize(number: Int, intervals: [Interval], found: [Interruption]) -> Day {
+fn summarize(number: Int, intervals: [Interval], found: [Interruption], roster: Roster) -> Day {
   span = Span { start: number * seconds_per_day, end: (number + 1) * seconds_per_day }
+  is_covered = interruptions.is_complete(span, intervals, found)
+  lacks_meter = if is_covered { roster.lacks_across(number) } else { roster.lacks_on(number) }
   coverage: Coverage = if intervals.is_empty() {
     :missing
-  } else if interruptions.is_complete(span, intervals, found) {
+  } else if is_covered and not lacks_meter {
     :complete
   } else {
     :partial
   }
 
+  var causes = interruptions.causes_in(span, intervals, found)
+  if coverage is :partial and lacks_meter { causes.push(:meter_missing) }
   Day {
     number,
     liters: intervals.sum(interval => interval.liters()),
     logged_seconds: intervals.sum(interval => interval.seconds()),
     coverage,
-    causes: interruptions.causes_in(span, intervals, found),
+    causes,
   }
 }

@@ -1,6 +1,6 @@
-// Generates a district: a few accounts, whose meters are swapped, passed on to the next account or
-// brought back, and have different pulse sizes. Beside the files, it keeps a record of what really
-// happened.
+// Generates a district: a few accounts, whose meters serve side by side, or are swapped, passed on
+// to the next account or brought back, and have different pulse sizes. Beside the files, it keeps a
+// record of what really happened.
 import random { Rng }
 import ./accounts { File }
 import ./clock { Minutes, Time }
@@ -45,6 +45,7 @@ pub fn generate(seed: u64, gaps: Gaps) -> District {
   var removed: Device? = none
   for account in ["MILL", "BAKERY", "ZOO"].first_items(rng.between(1, 3)) {
     var now = at(rng.between(18, 26), 0, -duration(edit rng))
+    is_side_by_side = rng.chance(0.15)
     for index in 0..rng.between(1, 3) {
       var device = if index == 0 and rng.chance(0.5) and removed is some(used) {
         copy used
@@ -52,10 +53,12 @@ pub fn generate(seed: u64, gaps: Gaps) -> District {
         new_device(edit rng, "{rng.below(10)}-{services.size}", now)
       }
 
-      services.push(serve(edit rng, edit device, account, gaps, edit files))
+      steady_days = if is_side_by_side { rng.between(1, 4) } else { 0 }
+      services.push(serve(edit rng, edit device, account, gaps, edit files, steady_days))
 
-      // The next meter is fitted at once or later, and its clock may be behind this one's.
-      now = device.simulator.now + rng.between(-1, 1) * duration(edit rng)
+      // A replacement is fitted at once or later, and its clock may be behind this one's.
+      if not is_side_by_side { now = device.simulator.now }
+      now += rng.between(-1, 1) * duration(edit rng)
       removed = device
     }
   }
@@ -108,12 +111,13 @@ fn serve(
   account: Name,
   gaps: Gaps,
   edit files: List<File>,
+  steady_days: Int = 0,
 ) -> Service {
   var service = Service { account, meter: device.meter, start: device.simulator.now }
   var records = Set<Int>()
   first = device.simulator.entry_count()
   if rng.chance(0.5) { device.read_dial(edit service) }
-  device.flow(edit service, 1 + duration(edit rng), 9)
+  device.flow(edit service, 1 + duration(edit rng) + steady_days * 86_400, 9)
   for _ in 0..rng.below(9) {
     if rng.chance(0.5) {
       records.add(device.simulator.entry_count())

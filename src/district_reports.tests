@@ -109,12 +109,19 @@ fn Window.is_filled_by(self, ticks: [Tick], services: [Service]) -> Bool {
     and lacking.all(second => jumps.any(jump => jump.from <= second < jump.to))
 }
 
-// The notes on how time was lost in a window, where these meters served one after another.
-fn losses(window: Window, services: [Service]) -> List<Text> {
+// The notes on how time was lost in a window, where these meters served.
+fn losses(window: Window, services: [Service], is_side_by_side: Bool = false) -> List<Text> {
   var notes = List<Text>()
-  if window.meets(services[0].start, services[0].start) { notes.push("log starts") }
+  first_swap = if is_side_by_side { services.size } else { 1 }
+  if services[..first_swap].any(each => window.meets(each.start, each.start)) {
+    notes.push("log starts")
+  }
+
   if services.any(each => window.meets(each.end, each.end)) { notes.push("log ends") }
-  if services[1..].any(each => window.start <= each.start < window.end) { notes.push("meter swap") }
+  if services[first_swap..].any(each => window.start <= each.start < window.end) {
+    notes.push("meter swap")
+  }
+
   if services.any(each => each.lost.any(tick => window.has(tick))) {
     notes.push("entries not downloaded")
   }
@@ -163,29 +170,56 @@ fn daily_rows(all_services: [Service]) -> List<Text> {
   for services in all_services.chunks_by(service => service.account) {
     known = services.flat_map(service => service.known)
     (first, last) = clock_range(known) else continue
+    most = most_side_by_side(services)
     for day in first / 86_400..=last / 86_400 {
       window = Window { start: day * 86_400, end: (day + 1) * 86_400 }
       ticks = known.filter(tick => window.has(tick))
       liters = services.sum(each => liters_of(each.known.filter(tick => window.has(tick)), each))
-      lost = losses(window, services)
+      lost = losses(window, services, is_side_by_side: most > 1)
 
       // A swap at midnight is noted, but loses no time.
       is_swapped = services[1..].any(each => window.meets(each.start, each.start))
       is_unbroken = not is_swapped and lost.all(note => note == "meter swap")
-      coverage = if is_unbroken and window.is_filled_by(ticks, services) {
-        "complete"
-      } else {
-        "partial"
-      }
+      is_covered = is_unbroken and window.is_filled_by(ticks, services)
+      serving = services.filter(each => {
+        each.known.any(tick => window.has(tick)) and (not is_covered or window.is_crossed_by(each))
+      })
 
+      lacks_meter = most > 1
+        and not ticks.is_empty()
+        and Set.of(serving.map(each => each.meter.serial)).size < most
+      coverage = if is_covered and not lacks_meter { "complete" } else { "partial" }
       logged = duration_text(ticks.sum(tick => tick.seconds))
       use = if ticks.is_empty() { ",00:00:00,missing" } else { "{liters},{logged},{coverage}" }
-      note = (lost + corrections(window, services, ticks)).join("; ")
-      rows.push("{services[0].account},{date_text(day)},{use},{note}")
+      var notes = lost + corrections(window, services, ticks)
+      if lacks_meter { notes.push("meter missing") }
+      rows.push("{services[0].account},{date_text(day)},{use},{notes.join("; ")}")
     }
   }
 
   rows
+}
+
+fn most_side_by_side(services: [Service]) -> Int {
+  var wet = Set<(Text, Int)>(), meters_from = Map<Int, Int>()
+  for service in services {
+    for tick in service.known {
+      if tick.pulses > 0 { wet.add((service.meter.serial, tick.clock / 86_400)) }
+    }
+  }
+
+  for (serial, day) in wet {
+    if wet.has((serial, day + 1)) and wet.has((serial, day + 2)) { meters_from.increment(day) }
+  }
+
+  meters_from.values().max() else 0
+}
+
+// Whether the meter was logging by the window's start, and its clock got as far as the end.
+fn Window.is_crossed_by(self, service: Service) -> Bool {
+  service.known.any(tick => tick.clock <= @start)
+    and (service.known.any(tick => tick.clock + tick.seconds >= @end)
+      or (service.corrections + service.outages).any(jump => jump.to >= @end))
 }
 
 fn clock_range(ticks: [Tick]) -> (Int, Int)? {

@@ -19,6 +19,7 @@ pub table Cause  | note: Str                | loses_time: Bool {
   power_loss     | "power loss"             | true
   clock_forward  | "clock set forward"      | false
   clock_back     | "clock set back"         | false
+  meter_missing  | "meter missing"          | true
 }
 
 pub data Interruption { cause: Cause, span: Span }
@@ -51,7 +52,7 @@ pub spec fn is_explained(loss: Interruption, log: [Interval]) -> Bool {
       log[i].entry != log[i - 1].entry + 1
         and is_near_gap(loss.span, log[i - 1].next_start(), log[i].start)
     }
-    :meter_swap | :clock_forward | :clock_back => false
+    :meter_swap | :clock_forward | :clock_back | :meter_missing => false
   }
 }
 

@@ -1,43 +1,193 @@
 // Guesses how many meters serve an account at once, since no file says, and finds the days that
 // lack one of them. A meter that has several logs on the account counts once.
 import ./accounts { MeterLog }
+import ./clock { seconds_per_day }
 import ./download { Name }
 import ./timeline { Interval, has_anything }
 
-spec fn has_water_on(day: Int, log: [Interval]) -> Bool {
-  any interval in log { interval.pulses > 0 and interval.start / 86_400 == day }
+// What a log can have of a day.
+type Share =
+  | water
+  | interval
+  | both_ends  // It has an interval, had begun by the day's start, and got as far as its end.
+
+// A day with no meter has no entry.
+type MetersByDay = Map<Int, Set<Name>>
+
+pub type Roster {
+  most: Size = 0,  // The most meters that are side by side, or 0 if none are.
+  with_interval: MetersByDay = Map(),
+  with_both_ends: MetersByDay = Map(),
 }
 
-spec fn has_interval_on(day: Int, log: [Interval]) -> Bool {
-  any interval in log { has_anything(interval) and interval.start / 86_400 == day }
+pub fn Roster.new(logs: [MeterLog]) -> Roster {
+  claim every day: Int { result.lacks_across(day) == not has_all_meters(day, logs) }
+
+  if logs.size < 2 { return Roster {} }
+  most = most_together(logs)
+  if most < 2 { return Roster {} }
+  Roster {
+    most,
+    with_interval: meters_by_day(:interval, logs),
+    with_both_ends: meters_by_day(:both_ends, logs),
+  }
 }
 
-// Whether the log has an interval on this day, had begun by its start and got as far as its end.
-spec fn goes_across(day: Int, log: [Interval]) -> Bool {
-  has_interval_on(day, log)
-    and (any interval in log { has_anything(interval) and interval.start <= day * 86_400 })
-    and any interval in log { interval.next_start() >= (day + 1) * 86_400 }
+pub fn Roster.has_side_by_side(self) -> Bool { @most > 0 }
+
+// Whether too few meters have an interval on this day.
+pub fn Roster.lacks_on(self, day: Int) -> Bool { count_on(day, @with_interval) < @most }
+
+// Whether too few have the day from end to end. A log that stops short of that usually ends in the
+// day, but its clock may have been set back out of it first.
+pub fn Roster.lacks_across(self, day: Int) -> Bool { count_on(day, @with_both_ends) < @most }
+
+fn count_on(day: Int, meters: MetersByDay) -> Size { meters.get(day)?.size else 0 }
+
+// The most meters that each logged water on the same three days in a row.
+fn most_together(logs: [MeterLog]) -> Size {
+  claim every first: Int { together_from(first, logs) <= result }
+  claim result == 0 or any first: Int { together_from(first, logs) == result }
+
+  with_water = meters_by_day(:water, logs)
+  var most: Size = 0
+  for day, _ in with_water {
+    invariant every done: Int { _rest.has(done) or together_from(done, logs) <= most }
+    invariant most == 0 or any done: Int { together_from(done, logs) == most }
+
+    most = max(most, count_together(day, with_water, proof_only(logs)))
+  }
+
+  most
 }
 
-spec fn meters_with_water(day: Int, logs: [MeterLog]) -> SpecSet<Name> {
-  SpecSet.of(logs.filter(log => has_water_on(day, log.intervals)).map(log => log.meter.serial))
+fn count_together(day: Int, with_water: MetersByDay, logs: ProofOnly<List<MeterLog>>) -> Size {
+  proved require are_meters_with(:water, with_water, logs)
+  claim result == together_from(day, logs)
+
+  prove every serial in meters_together(day, logs).keys() {
+    lists(with_water, day, serial)
+      and lists(with_water, day + 1, serial)
+      and lists(with_water, day + 2, serial)
+  }
+
+  prove if together_from(day, logs) > 0 {
+    lists(with_water, day, meters_together(day, logs).keys()[0])
+  }
+
+  first = with_water.get(day) else return 0
+  second = with_water.get(day + 1) else return 0
+  third = with_water.get(day + 2) else return 0
+  together = first.intersection(second).intersection(third)
+  proof same_size(together, meters_together(day, logs))
+  together.size
 }
 
-spec fn meters_across(day: Int, logs: [MeterLog]) -> SpecSet<Name> {
-  SpecSet.of(logs.filter(log => goes_across(day, log.intervals)).map(log => log.meter.serial))
+fn meters_by_day(share: Share, logs: [MeterLog]) -> MetersByDay {
+  claim are_meters_with(share, result, logs)
+  claim every day: Int {
+    count_on(day, result) == meters_with(share, day, logs).size()
+  }
+
+  var meters = MetersByDay()
+  for index, log in logs {
+    invariant every day: Int {
+      every serial: Name {
+        lists(meters, day, serial) == any done in logs[..index] {
+          done.meter.serial == serial and has_share(share, day, done.intervals)
+        }
+      }
+    }
+
+    spec before = meters
+    days = days_with(share, log.intervals)
+    for day in days {
+      invariant every other: Int {
+        every serial: Name {
+          lists(meters, other, serial)
+            == (lists(before, other, serial)
+              or (serial == log.meter.serial and days.has(other) and not _rest.has(other)))
+        }
+      }
+
+      meters.get_or_insert(day, Set()).add(log.meter.serial)
+    }
+  }
+
+  prove every day, serials in meters { serials.size == meters_with(share, day, logs).size() } by {
+    same_size(serials, meters_with(share, day, logs))
+  }
+
+  meters
 }
 
-// How many meters each logged water on this day and the next two.
-spec fn together_from(day: Int, logs: [MeterLog]) -> Int {
-  meters_with_water(day, logs)
-    .intersection(meters_with_water(day + 1, logs))
-    .intersection(meters_with_water(day + 2, logs))
-    .size()
+fn days_with(share: Share, log: [Interval]) -> Set<Int> {
+  claim every day: Int { result.has(day) == has_share(share, day, log) }
+
+  starts = log.filter_map(each => if each.is_empty() or (share is :water and each.pulses == 0) {
+    none
+  } else {
+    each.start
+  })
+
+  var days = Set.of(starts.map(start => start / seconds_per_day))
+  if share is :both_ends
+      and starts.min() is some(earliest)
+      and log.map(each => each.next_start()).max() is some(latest) {
+    days.retain(day => earliest <= day * seconds_per_day and (day + 1) * seconds_per_day <= latest)
+  }
+
+  days
 }
 
 // Whether as many meters logged across this day as were ever side by side.
 pub spec fn has_all_meters(day: Int, logs: [MeterLog]) -> Bool {
   every first: Int {
-    together_from(first, logs) < 2 or together_from(first, logs) <= meters_across(day, logs).size()
+    together_from(first, logs) < 2
+      or together_from(first, logs) <= meters_with(:both_ends, day, logs).size()
   }
+}
+
+spec fn together_from(day: Int, logs: [MeterLog]) -> Int { meters_together(day, logs).size() }
+
+// The meters that each logged water on this day and the next two.
+spec fn meters_together(day: Int, logs: [MeterLog]) -> SpecSet<Name> {
+  meters_with(:water, day, logs)
+    .intersection(meters_with(:water, day + 1, logs))
+    .intersection(meters_with(:water, day + 2, logs))
+}
+
+spec fn meters_with(share: Share, day: Int, logs: [MeterLog]) -> SpecSet<Name> {
+  SpecSet.of(logs.filter(log => has_share(share, day, log.intervals)).map(log => log.meter.serial))
+}
+
+spec fn has_share(share: Share, day: Int, log: [Interval]) -> Bool {
+  has_interval = any interval in log { has_anything(interval) and interval.start / 86_400 == day }
+  match share {
+    :water => any interval in log { interval.pulses > 0 and interval.start / 86_400 == day }
+    :interval => has_interval
+    :both_ends => has_interval
+      and (any interval in log { has_anything(interval) and interval.start <= day * 86_400 })
+      and any interval in log { interval.next_start() >= (day + 1) * 86_400 }
+  }
+}
+
+spec fn are_meters_with(share: Share, meters: MetersByDay, logs: [MeterLog]) -> Bool {
+  every day: Int {
+    every serial: Name {
+      lists(meters, day, serial) == meters_with(share, day, logs).has(serial)
+    }
+  }
+}
+
+spec fn lists(meters: MetersByDay, day: Int, serial: Name) -> Bool {
+  meters.get(day) is some(serials) and serials.has(serial)
+}
+
+proof fn same_size(built: Set<Name>, meant: SpecSet<Name>) {
+  require every serial: Name { built.has(serial) == meant.has(serial) }
+  claim built.size == meant.size()
+
+  pigeonhole(built.keys(), serial => serial, meant.keys())
+  pigeonhole(meant.keys(), serial => serial, built.keys())
 }
