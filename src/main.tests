@@ -513,3 +513,35 @@ test "the day when a second meter is fitted is partial, whichever log ends first
       == "MILL,2027-01-01,380,38:00:00,partial,{note}"
   })
 }
+
+test "a dial that turns most of the way in a week that wasn't downloaded shows unlogged water"
+    with scenarios {
+  before = download_of(at(0), record(at(0), :dial_read(900_000)) + counts(24, 360))
+  entries = counts(24, 360) + record(at(9 * 24), :dial_read(677_600))
+  with_files([before, download_of(at(8 * 24), entries, first_entry: 1 + 8 * 24)], () => {
+    expect run_command("dial --csv 0 1") == prints("""
+      account,meter,from,to,logged,dial,unlogged,excess,note
+      MILL,M-1,2027-01-01 00:00:00,2027-01-10 00:00:00,172800,777600,604800,0,intervals lack water; rollovers: 1; may have rolled over more
+      """)
+    expect run_command("daily --csv 0 1").stdout
+        .lines()[1..]
+        .map(row => row.split(',').list()[2])
+        .join(" ")
+      == "86400        86400"
+  })
+}
+
+test "the samples' short losses leave their dials in no doubt" with scenarios {
+  with_files([], () => {
+    expect run_command("sample .").exit_code == 0
+    expect run_command("dial --csv {samples.files().map(file => file.name).join(" ")}")
+      == prints("""
+        account,meter,from,to,logged,dial,unlogged,excess,note
+        BREWERY,B-1001,2027-01-01 00:00:00,2027-01-04 00:00:00,261180,261180,0,0,agrees to within a pulse; rollovers: 1
+        BREWERY,B-1001,2027-01-04 00:00:00,2027-01-08 00:00:00,328690,343690,15000,0,intervals lack water
+        LAUNDRY,L-17,2027-01-01 00:00:00,2027-01-03 10:10:00,95600,95620,20,0,agrees to within a pulse
+        LAUNDRY,L-2040,2027-01-03 10:50:00,2027-01-08 00:00:00,141940,200260,58320,0,intervals lack water
+        SCHOOL,S-330,2027-01-01 00:00:00,2027-01-08 00:00:00,123200,123360,160,0,intervals lack water
+        """)
+  })
+}
