@@ -17,6 +17,10 @@ pub data Jump { from: Int, to: Int }
 // `liters` is all that has passed through the meter, which the dial shows the last digits of.
 pub data Reading { clock: Int, liters: Int, entry: Int }
 
+// Time that the files show to be lost at an entry: an outage's length, or how far the clock moved
+// forward across the missing entries that begin there.
+pub data Loss { entry: Int, seconds: Int }
+
 // The time that one meter spent on one account.
 pub data Service {
   account: Name,
@@ -27,6 +31,7 @@ pub data Service {
   lost: List<Tick> = [],
   outages: List<Jump> = [],
   corrections: List<Jump> = [],
+  losses: List<Loss> = [],
   readings: List<Reading> = [],  // Only those that were downloaded.
 }
 
@@ -152,6 +157,14 @@ fn serve(
   service.lost = service.known.filter(tick => missing.has(tick.entry))
   service.known.retain(tick => not missing.has(tick.entry))
   service.readings.retain(reading => not missing.has(reading.entry))
+  service.losses.retain(loss => not missing.has(loss.entry))
+  for entry in missing {
+    if missing.has(entry - 1) { continue }
+    var next = entry
+    while missing.has(next) { next += 1 }
+    seconds = max(device.start_of(next) - device.start_of(entry), 0)
+    service.losses.push(Loss { entry, seconds })
+  }
 
   // Downloads may meet, overlap or repeat.
   var from = first, cut = first
@@ -198,6 +211,10 @@ fn Device.interrupt(edit self, edit rng: Rng, edit service: Service) {
       @liters += liters
       @simulator.lose_power(duration(edit rng) * [1, 1, 12][rng.below(3)], liters)
       service.outages.push(Jump { from, to: @simulator.now })
+      service.losses.push(Loss {
+        entry: @simulator.entry_count() - 1,
+        seconds: @simulator.now - from,
+      })
     }
     1 => {
       @simulator.set_clock(from + [-1, -1, 1][rng.below(3)] * duration(edit rng))
@@ -221,8 +238,14 @@ fn Device.read_dial(edit self, edit service: Service) {
   @simulator.read_dial()
 }
 
+fn Device.download(self, from: Size, to: Size) -> download.Download {
+  download.decode(@simulator.file(from, to)) catch _ { panic("the file is valid") }
+}
+
+fn Device.start_of(self, entry: Size) -> Time { @download(entry, entry + 1).header.start }
+
 fn Device.file(self, account: Name, from: Size, to: Size) -> File {
-  var decoded = download.decode(@simulator.file(from, to)) catch _ { panic("the file is valid") }
+  var decoded = @download(from, to)
   decoded.header.account = account
   File { name: "{@meter.serial}-{from}-{to}", contents: download.encode(decoded) }
 }

@@ -55,8 +55,8 @@ fn dial_rows(service: Service) -> List<Text> {
 
   for i in 1..service.readings.size {
     (opening, closing) = (service.readings[i - 1], service.readings[i])
-    logged =
-      liters_of(service.known.filter(tick => opening.entry < tick.entry <= closing.entry), service)
+    ticks = service.known.filter(tick => opening.entry < tick.entry <= closing.entry)
+    logged = liters_of(ticks, service)
     flowed = closing.liters - opening.liters
     var note = if flowed - logged >= service.meter.liters_per_pulse {
       "intervals lack water"
@@ -66,6 +66,14 @@ fn dial_rows(service: Service) -> List<Text> {
 
     capacity = 10.pow(service.meter.dial_digits)
     if opening.liters < capacity <= closing.liters { note.add("; rollovers: 1") }
+    seconds = ticks.sum(tick => tick.seconds)
+    lost = service.losses
+      .filter(loss => opening.entry < loss.entry <= closing.entry)
+      .sum(loss => loss.seconds)
+    if lost > 0 and (seconds == 0 or lost * logged / seconds >= capacity / 2) {
+      note.add("; may have rolled over more")
+    }
+
     times = "{time_text(opening.clock)},{time_text(closing.clock)}"
     rows.push(
       "{name},{times},{logged},{flowed},{max(flowed - logged, 0)},{max(logged - flowed, 0)},{note}"

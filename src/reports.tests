@@ -281,3 +281,35 @@ test "a leak is found unless the night's skips add up to an interval length" (
   expect rows(daily_use(files))[0][3..].join(",")
     == "{duration_text(86_400 - skipped)},{coverage},clock set forward"
 }
+
+type HourCount = Int where 0 <= it <= 200
+type DialFace = Int where 0 <= it < 1_000_000
+
+test "steady water that wasn't logged is shown in full, or else with a warning, and never as excess" (
+  opening: DialFace,
+  pulses: download.Pulses,
+  logged: HourCount,
+  unpowered: HourCount,
+  not_downloaded: HourCount,
+) {
+  (liters_per_hour, lost) = (pulses * 10, unpowered + not_downloaded)
+  closing = (opening + (logged + lost) * liters_per_hour) % 1_000_000
+  entries = helpers.record(at(0), :dial_read(opening))
+    + helpers.counts(logged, pulses)
+    + helpers.record(at(logged), :power_lost(at(logged + unpowered)))
+  last = helpers.record(at(logged + lost), :dial_read(closing))
+  downloads = [
+    helpers.download_of(at(0), entries),
+    helpers.download_of(at(logged + lost), last, first_entry: u32(entries.size + not_downloaded)),
+  ]
+  row = rows(reconciliation(downloads.map(each => File {
+    name: "",
+    contents: download.encode(each),
+  })))[0]
+
+  // No dial can show whole turns of water.
+  missing = lost * liters_per_hour
+  expect number(row[6]) == missing % 1_000_000 and number(row[7]) == 0
+  expect row[8].ends_with("; may have rolled over more")
+    == (missing >= 500_000 or (lost > 0 and logged == 0))
+}
