@@ -9,10 +9,6 @@
   clock went back further, or the power also failed there, a night that passed twice can be called
   `continuous`, and its day `complete`, on the one pass that was downloaded. The only sure way out
   is to judge no night of a meter that has any entries missing.
-- **Can a dial turn more than halfway while nothing is logged?** It's assumed not to. If it does,
-  a rollover can be missed. With 6 digits, 630,000 liters logged and 630,000 not downloaded, `dial`
-  shows an `excess` of 370,000 and nothing `unlogged`. The alternatives are to guess the rollovers
-  from the usual flow, or to give no figure for such a period.
 - **Do entry numbers ever restart, or wrap after 2^32?** It's assumed that they don't, so the files
   from after a restart need a run of their own. Mixed runs are only refused if numbers collide.
   Otherwise the log is put in the wrong order, and `dial` compares the wrong readings. Downloads
@@ -39,7 +35,7 @@
 1. Every pulse is counted exactly once, even when downloads overlap or the clock moves backward.
 2. Water is put on the day when the meter's clock says that it flowed.
 3. Water that the dial shows but the intervals lack is reported separately, and never spread across
-   days.
+   days. Whatever the dial shows, no day's liters change.
 4. A night with missing intervals is never judged to show continuous flow. One in which power was
    lost or entries weren't downloaded is never judged, however short the gap.
 5. A night when the flow stopped is never judged to show continuous flow.
@@ -83,6 +79,11 @@
   with no comparison.
 - A dial is taken to have rolled over as often as brings it closest to the logged water. If that
   leaves it behind its last reading, it's reported as having run backward.
+- A period's lost time is the length of its power losses, plus how far the clock moved forward
+  across each run of entries that weren't downloaded. If that would turn the dial halfway or more at
+  the period's logged liters per logged second, or if it has lost time and no logged time, the dial
+  is instead taken to have rolled over the fewest times that don't leave it a pulse or more behind
+  the intervals. The note then ends with `may have rolled over more`.
 - A difference of less than one pulse is shown, and called agreement.
 - Downloads of one meter contradict each other if they differ about an entry, about the clock where
   they meet, or, within an account, about the pulse size or the dial's digits. They also do if they

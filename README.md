@@ -29,7 +29,10 @@ Where meters serve an account side by side, their water is added up, and a day t
 them is `partial`, with the note `meter missing`.
 
 `dial` has a row from each reading to the next, in liters. `unlogged` is water that the dial shows
-but the intervals lack, and `excess` is the reverse. Neither is ever added to a day. `nights` lists
+but the intervals lack, and `excess` is the reverse. Neither is ever added to a day. If so much time
+was lost that the dial could have turned halfway, the note ends with `may have rolled over more`.
+
+`nights` lists
 the nights that are `continuous`, and those that are `not judged` because some or all of the night
 is missing. `--all` adds those when the flow `stopped`. A clock that's set forward by less than an
 interval, as in a nightly sync, spoils neither a day nor a night.
@@ -66,7 +69,9 @@ put in rows and printed.
 - **The dial.** Its periods run from each reading to the next, have those readings' times, and add
   up to all the water that was logged. Only a start with no time and no water in it is left out.
   `unlogged` and `excess` are exactly the difference from the dial's advance, given the number of
-  rollovers that's assumed, and they're only called agreement if that's less than a pulse.
+  rollovers that's assumed, and they're only called agreement if that's less than a pulse. That
+  number is the closest to the logged water or, in a period that's found to have lost enough time,
+  the fewest that leave less than a pulse of `excess`.
 - **Nights.** No night from an account's earliest interval to its latest is left out, and one
   between two meters' logs is never judged. Each meter's night has the liters of the intervals that
   began in it. It's only judged if it's covered, the log doesn't start or end in it, the meter
@@ -84,6 +89,7 @@ put in rows and printed.
   show, and printing. That includes printing nothing when a run is refused, and which files it
   names.
 - The order of accounts, nights and meters. The last decides which meter is the replacement.
+- Adding up a period's lost time, and so deciding which way to count its rollovers.
 - That a day with nothing lost is in fact called `complete`, its `logged` time, and the notes.
 - Allowing for a clock that was set back in entries that weren't downloaded. That can't always be
   noticed, and nor can every rollover of a dial: see the open questions in NOTES.md.

@@ -112,9 +112,33 @@ spec fn is_blank_start(log: [Interval], size: Int) -> Bool {
   }
 }
 
+// Whether the period's lost time, at the rate of its logged flow, would turn the dial halfway or
+// more. With no logged time to give a rate, any lost time could.
+pub fn Period.may_hide_turns(self, meter: Meter, log: [Interval]) -> Bool {
+  var logged_seconds = 0, lost_seconds = 0
+  for index in @from..@to {
+    interval = log[index]
+    logged_seconds += interval.seconds()
+    if interval.event is some(:power_lost(until)) { lost_seconds += until - interval.end }
+    if index > 0 and not interval.follows(log[index - 1]) {
+      lost_seconds += max(interval.start - log[index - 1].next_start(), 0)
+    }
+  }
+
+  half_turn = meter.dial_capacity() / 2
+  lost_seconds > 0 and i128(lost_seconds) * @logged >= i128(half_turn) * logged_seconds
+}
+
 // A dial doesn't say how often it rolled over, so this takes the count that comes closest to what
 // was logged. A small step back is then reported as one, and not as almost a whole turn of water.
-pub fn balance(meter: Meter, opening: DialLiters, closing: DialLiters, logged: Int) -> Balance {
+// But if lost time may hide turns, it takes the fewest that account for what was logged.
+pub fn balance(
+  meter: Meter,
+  opening: DialLiters,
+  closing: DialLiters,
+  logged: Int,
+  may_hide_turns: Bool = false,
+) -> Balance {
   require logged >= 0
 
   // Every liter of difference is reported, on one side only.
@@ -122,11 +146,20 @@ pub fn balance(meter: Meter, opening: DialLiters, closing: DialLiters, logged: I
   claim result.unlogged == max(result.shown - logged, 0)
   claim result.excess == max(logged - result.shown, 0)
 
-  // Rollovers never make the dial show less than its face does, or invent over half a turn of
-  // water.
+  // Rollovers never make the dial show less than its face does. Unless turns may be hidden, they
+  // don't invent over half a turn of water.
   claim result.rollovers >= 0
-  claim if result.rollovers > 0 { 2 * result.unlogged <= meter.dial_capacity() }
-  claim 2 * result.excess <= meter.dial_capacity()
+  claim if not may_hide_turns and result.rollovers > 0 {
+    2 * result.unlogged <= meter.dial_capacity()
+  }
+
+  claim if not may_hide_turns { 2 * result.excess <= meter.dial_capacity() }
+
+  // If they may, the dial is never a pulse behind the intervals, but would be with one turn less.
+  claim if may_hide_turns { result.excess < meter.liters_per_pulse }
+  claim if may_hide_turns and result.rollovers > 0 {
+    logged - (result.shown - meter.dial_capacity()) >= meter.liters_per_pulse
+  }
 
   // A difference is only called agreement if it's less than a pulse.
   claim match result.finding {
@@ -138,7 +171,8 @@ pub fn balance(meter: Meter, opening: DialLiters, closing: DialLiters, logged: I
 
   capacity = meter.dial_capacity()
   on_face = closing - opening
-  rollovers = max((logged - on_face + capacity / 2).floor_div(capacity), 0)
+  largest_excess = if may_hide_turns { meter.liters_per_pulse - 1 } else { capacity / 2 - 1 }
+  rollovers = max((logged - on_face - largest_excess).ceil_div(capacity), 0)
   shown = on_face + rollovers * capacity
   Balance {
     shown,

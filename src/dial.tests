@@ -1,3 +1,5 @@
+import ./helpers { at, counts, log_of, record }
+
 const meter = Meter { serial: "M-1", liters_per_pulse: 10, dial_digits: 6 }
 
 test "a difference of a whole pulse is a finding" {
@@ -19,4 +21,48 @@ test "a small step back isn't a rollover, and a large step forward isn't a step 
   expect balance(meter, 500, 480, logged: 0)
     == Balance { shown: -20, rollovers: 0, unlogged: 0, excess: 20, finding: :ran_backward }
   expect balance(meter, 0, 900_000, logged: 0).unlogged == 900_000
+}
+
+test "where turns may be hidden, the dial rolls over once it's a whole pulse behind" {
+  expect balance(meter, 0, 91, logged: 100, may_hide_turns: true)
+    == Balance { shown: 91, rollovers: 0, unlogged: 0, excess: 9, finding: :agrees }
+  expect balance(meter, 0, 90, logged: 100, may_hide_turns: true) == Balance {
+    shown: 1_000_090,
+    rollovers: 1,
+    unlogged: 999_990,
+    excess: 0,
+    finding: :water_lacked,
+  }
+}
+
+fn hidden_turns(log: [Interval]) -> List<Bool> {
+  periods(log).map(period => period.may_hide_turns(meter, log))
+}
+
+test "turns may be hidden from just half a turn on, and only in the period that lost the time" {
+  // 250,000 liters flow in an hour. The second period begins with a gap and ends with an outage.
+  (outage, expected) = each((3599, false), (3600, true))
+  before = record(at(0), :dial_read(0)) + counts(1, 25_000) + record(at(1), :dial_read(0))
+  after = counts(1, 25_000)
+    + record(at(3), :power_lost(at(3, 0, outage)))
+    + record(at(3, 0, outage), :dial_read(0))
+  expect hidden_turns(log_of(at(0), before) + log_of(at(2), after, first_entry: 4))
+    == [false, expected]
+}
+
+test "a clock correction is no lost time, and a gap that the clock went back in takes none away" {
+  opening = record(at(5), :dial_read(0))
+  expect hidden_turns(
+    log_of(at(5), opening + record(at(5), :clock_set(at(900))) + record(at(900), :dial_read(0)))
+  ) == [false]
+
+  (lost, expected) = each((0, false), (1, true))
+  closing = record(at(0), :power_lost(at(0, 0, lost))) + record(at(0, 0, lost), :dial_read(0))
+  expect hidden_turns(log_of(at(5), opening) + log_of(at(0), closing, first_entry: 9)) == [expected]
+}
+
+test "the most water and the longest loss that a clock can show don't overflow" {
+  var log = log_of(0, counts(2, download.max_pulses) + record(7200, :power_lost(0xFFFF_FFFF)))
+  for edit interval in log { interval.liters_per_pulse = 0xFFFF }
+  expect hidden_turns(log) == [true]
 }

@@ -120,9 +120,11 @@ pub fn reconciliation(files: [File]) -> Sheet {
 fn balance_cells(log: MeterLog, period: Period) -> List<Text> {
   opening = period.opening else return ["", "", "", "no reading before"]
   closing = period.closing else return ["", "", "", "no reading after"]
-  balance = dial.balance(log.meter, opening, closing, period.logged)
+  may_hide_turns = period.may_hide_turns(log.meter, log.intervals)
+  balance = dial.balance(log.meter, opening, closing, period.logged, may_hide_turns)
   var note = "{balance.finding.note}"
   if balance.rollovers > 0 { note.add("; rollovers: {balance.rollovers}") }
+  if may_hide_turns { note.add("; may have rolled over more") }
   ["{balance.shown}", "{balance.unlogged}", "{balance.excess}", note]
 }
 
