@@ -545,3 +545,23 @@ test "the samples' short losses leave their dials in no doubt" with scenarios {
         """)
   })
 }
+
+test "a download whose entry numbers would wrap is refused, and isn't counted twice"
+    with scenarios {
+  downloads = [
+    download_of(at(0), counts(4, 1), first_entry: 4_294_967_294),
+    download_of(at(2), counts(2, 1)),
+    download_of(at(0), counts(2, 1), first_entry: 4_294_967_294),
+  ]
+  with_files(downloads, () => {
+    expect run_command("{each("intervals", "daily", "dial", "nights")} 0 1") == CommandResult {
+      exit_code: 1,
+      stderr: "meters: 0: it has an entry numbered above 4,294,967,295\n",
+    }
+
+    expect run_command("daily --csv 2") == prints("""
+      account,date,liters,logged,coverage,note
+      MILL,2027-01-01,20,02:00:00,partial,log ends
+      """)
+  })
+}
