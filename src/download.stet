@@ -85,6 +85,11 @@ pub fn decode(file: [u8]) -> Download {
     }
   }
 
+  // Every entry has a number that a header could give it, so no download can know it by another.
+  claim if succeeds {
+    every i in 0..result.entries.size { result.header.first_entry + i <= 4_294_967_295 }
+  }
+
   var input = cursor.new(checked_contents(file))
   {
     header = read_header(edit input)
