@@ -14,7 +14,8 @@ the seconds since 1970-01-01 00:00:00 on the meter's own clock, with no time zon
 | 4 | The number of the first entry. A meter numbers all its entries in order, records included |
 | 4 | The time at which the first entry's interval began |
 
-The entries follow, and then 4 bytes with the CRC-32 (as in zlib) of all that came before.
+The entries follow, and then 4 bytes with the CRC-32 (as in zlib) of all that came before. A file is
+damaged if it has an entry numbered above 4,294,967,295.
 
 ## Entries
 An entry begins with a 2-byte word. A word up to `FEFF` is a bare count: the pulses from where the

@@ -9,10 +9,9 @@
   clock went back further, or the power also failed there, a night that passed twice can be called
   `continuous`, and its day `complete`, on the one pass that was downloaded. The only sure way out
   is to judge no night of a meter that has any entries missing.
-- **Do entry numbers ever restart, or wrap after 2^32?** It's assumed that they don't, so the files
-  from after a restart need a run of their own. Mixed runs are only refused if numbers collide.
-  Otherwise the log is put in the wrong order, and `dial` compares the wrong readings. Downloads
-  that overlap across a wrap are counted twice.
+- **Do entry numbers ever restart?** It's assumed that they don't, so the files from after a
+  restart need a run of their own. Mixed runs are only refused if numbers collide. Otherwise the log
+  is put in the wrong order, and `dial` compares the wrong readings.
 - **Whose clock says when a swap was?** Each meter's own. If the old meter logs until 05:00 and the
   new one's clock starts at 04:00, that night has two rows: the old meter's is judged, and the new
   one's isn't. The alternative is to judge neither.

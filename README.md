@@ -55,7 +55,8 @@ put in rows and printed.
   its dial is never compared across those.
 - **Refusals.** The files are refused just when one can't be decoded or placed in time, or two
   contradict each other as NOTES.md defines it. So no entry is charged to two accounts. No file is
-  accepted with a wrong checksum, or with a reading that its dial couldn't show.
+  accepted with a wrong checksum, a reading that its dial couldn't show, or an entry numbered above
+  4,294,967,295.
 - **Days.** A day's liters are those of the intervals that began on it, from all the account's
   meters, with nothing from the dial. Every day with water is listed once. A day is `missing` just
   when it has no interval. It's only `complete` if it's covered, no log starts or ends in it, and it

@@ -6,6 +6,7 @@ import ./clock { Minutes, Time }
 const magic = "WMP1"
 const name_size = 16
 const checksum_size = 4
+const max_entry_number = 0xFFFF_FFFF
 
 // A word above the largest count begins a record.
 pub const max_pulses = 0xFEFF
@@ -53,6 +54,7 @@ pub table Damage | message: Str {
   bad_count      | "it has a record whose pulse count is too large"
   bad_reading    | "it has a reading with more digits than the dial"
   unknown_record | "it has a record of an unknown kind"
+  bad_number     | "it has an entry numbered above 4,294,967,295"
 }
 
 // Names are printed in tables and CSV as they are, so they can't hold separators or begin a
@@ -95,6 +97,7 @@ pub fn decode(file: [u8]) -> Download {
     header = read_header(edit input)
     var entries = List<Entry>()
     while not input.is_at_end() { entries.push(read_entry(edit input, header.meter)) }
+    if entries.size + header.first_entry - 1 > max_entry_number { fail Damage.bad_number }
     Download { header, entries }
   } catch cursor.Error(_) {
     fail Damage.cut_short

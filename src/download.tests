@@ -68,7 +68,17 @@ test "the documented example is read and written" {
 test "what's written reads back the same" (entries: List<Entry>, first_entry: u32, start: Time) {
   meter = Meter { serial: "0123456789abcdef", liters_per_pulse: 0xFFFF, dial_digits: 12 }
   header = Header { account: "A", meter, first_entry, start, minutes: 1 }
-  expect decode(encode(Download { header, entries })) == Download { header, entries }
+  file = encode(Download { header, entries })
+  if entries.size + first_entry <= 1 << 32 {
+    expect decode(file) == Download { header, entries }
+  } else {
+    expect decode(file) fails Damage.bad_number
+  }
+}
+
+test "a file may end on the last entry number, but not pass it" {
+  expect decode(patched(40, u32(4_294_967_291).be_bytes())).entries.size == 5
+  expect decode(patched(40, u32(4_294_967_292).be_bytes())) fails Damage.bad_number
 }
 
 test "a file that's cut short or has a changed bit is refused" {
