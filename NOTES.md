@@ -4,31 +4,11 @@
 - **What is a dry night that's too short for a stop?** Take a one-hour night with hourly counts, no
   water and 2 skipped seconds. Those add nothing to a stop, so it would be `continuous` with 0
   liters, against rule 5. It's `not judged`. The alternative is `stopped`.
-- **How far back can a clock have been set in entries that weren't downloaded?** It's allowed for up
-  to a day, and only if the entries are too many for their gap. So rule 4 has an exception: if the
-  clock went back further, or the power also failed there, a night that passed twice can be called
-  `continuous`, and its day `complete`, on the one pass that was downloaded. The only sure way out
-  is to judge no night of a meter that has any entries missing.
-- **Do entry numbers ever restart?** It's assumed that they don't, so the files from after a
-  restart need a run of their own. Mixed runs are only refused if numbers collide. Otherwise the log
-  is put in the wrong order, and `dial` compares the wrong readings.
-- **Whose clock says when a swap was?** Each meter's own. If the old meter logs until 05:00 and the
-  new one's clock starts at 04:00, that night has two rows: the old meter's is judged, and the new
-  one's isn't. The alternative is to judge neither.
-- **How short a stop counts?** A full interval length, so rule 5 leaves out shorter ones. If a
-  reading at 02:01 leaves 59 dry minutes of an hourly interval, the night is still `continuous`.
-  Counting shorter stops would hide more slow leaks. Those of less than a pulse per interval are
-  hidden already, and a longer minimum would show them.
-- **What do the real files look like?** The spec gives no layout, so this project defines one. It
-  assumes that a meter numbers the entries of its log, and that a download says where in the log it
-  begins. Overlaps are found by those numbers, since times repeat when the clock moves backward.
-- **How does a meter swap show?** The spec lists no record for it. Here each file names an account
-  and a meter, and a swap is a new meter on the same account, with its own log and its own dial.
-- **When is night?** Midnight to 05:00 by the meter's clock, unless the user gives other hours.
-- **Can a meter leave an account and come back to it?** It's accepted, and each stay is a log of its
-  own, as after a swap. That takes one of the other account's files from the time away in the same
-  run. Without one, it looks like entries that weren't downloaded, and `dial` shows the other
-  account's water as `unlogged`.
+- **Is a power loss of 0 seconds at the very instant that a night begins in that night?** It's taken
+  to fall between the night and the time before, and to spoil neither. The same goes for a day at
+  midnight. The alternative is to count it in the one that begins.
+- **Should a spare that logs no water count as a meter that's present?** It does, since the files
+  can't tell it from a replacement with no flow. So it can hide a missing meter from rule 7.
 
 ## Rules that must always hold
 1. Every pulse is counted exactly once, even when downloads overlap or the clock moves backward.
@@ -42,6 +22,11 @@
 7. A day that lacks one of the meters serving side by side is never `complete`.
 
 ## Other rules
+README.md gives the limits of these rules, and where they make exceptions to those above.
+
+- Files have the layout in FORMAT.md. Overlaps are found by entry numbers, since times repeat when
+  the clock moves backward.
+- Entry numbers are taken never to restart. The files from after a restart need a run of their own.
 - A clock correction doesn't move earlier intervals. They stay on the day that the clock showed.
 - A day is `complete` if every second has an interval and no time was lost in it, `missing` if it
   has no interval, and otherwise `partial`. A missing day has blank liters, not 0.
@@ -53,26 +38,32 @@
 - A correction that jumps right over a day or a night is only noted there if nothing was logged in
   it, or if it set the clock back and some of that time was logged twice.
 - Entries that weren't downloaded count as lost time. If they're too many for their gap, the clock
-  may have gone back, so the lost time reaches as far as they could, up to a day on each side.
+  may have gone back, so the lost time reaches as far as they could, up to a day on each side. No
+  other change of the clock is assumed there.
+- A swap is a new meter on the same account, with its own log and its own dial. Each meter's own
+  clock says when it was.
+- A meter may leave an account and come back, and each stay is a log of its own, as after a swap.
+  Unless the run has one of the other account's files from the time away, that time is taken for
+  entries that weren't downloaded.
 - An account's meters are taken to have served in the order that their logs end. A swap is noted on
   the day when the new log starts, by the clock as it's set before any time has passed.
 - Meters that each logged water on the same three days in a row are side by side. A day with
   intervals from fewer meters than the most that the account has side by side in the run is
   `partial`, and its note ends with `meter missing`. A meter counts once, however many stays it has.
-- So is a day that would be `complete` only by counting a log that began after the day did, or never
-  got as far as its end. That takes a clock correction at one end of the log, or a last pulse at
-  midnight.
+- A day is also `partial`, with `meter missing`, if it would be `complete` only by counting a log
+  that began after the day did, or never got as far as its end. That takes a clock correction at one
+  end of the log, or a last pulse at midnight.
 - On an account with meters side by side, `daily` says `log starts` in place of `meter swap`, once a
   day at most, and not for a start at midnight.
 - Nights are judged for each meter, from its earliest interval to its latest. A night that a swap
   falls in, by that meter's clock, isn't judged, however little of it the setting of that clock
   skipped. Nor is one between two meters' logs, which is listed with no meter. An account's nights
   are listed in order of date.
-- A night has the date on which it ends.
-- The flow has stopped if intervals in a row have no pulse for one full interval length. So a leak
-  of less than a pulse per interval looks like a stop, and a stop within an interval isn't seen.
-  If the clock leaves a night and is set back into it, only the night's own seconds count toward a
-  stop, and a pulse in between ends it.
+- Night is from midnight to 05:00 by the meter's clock, unless the user gives other hours. A night
+  has the date on which it ends.
+- The flow has stopped if intervals in a row have no pulse for one full interval length. A shorter
+  stop doesn't count. If the clock leaves a night and is set back into it, only the night's own
+  seconds count toward a stop, and a pulse in between ends it.
 - A dial is only compared with its own meter. Water that flows between one meter's last reading and
   the next meter's first is unknown. Water before the first reading or after the last gets a row
   with no comparison.

@@ -32,16 +32,48 @@ them is `partial`, with the note `meter missing`.
 but the intervals lack, and `excess` is the reverse. Neither is ever added to a day. If so much time
 was lost that the dial could have turned halfway, the note ends with `may have rolled over more`.
 
-`nights` lists
-the nights that are `continuous`, and those that are `not judged` because some or all of the night
-is missing. `--all` adds those when the flow `stopped`. A clock that's set forward by less than an
-interval, as in a nightly sync, spoils neither a day nor a night.
+`nights` lists the nights that are `continuous`, and those that are `not judged` because some or all
+of the night is missing. `--all` adds those when the flow `stopped`. A clock that's set forward by
+less than an interval in all, as in a nightly sync, spoils neither a day nor a night.
 
 It exits with 1, and prints no report, if a file is damaged or downloads contradict each other. It
 exits with 2 for a wrong command line, or if it can't read or write.
 
-A year of 15-minute counts from 1,000 meters takes about 3 seconds and 150 MB for `daily`. Memory
+A year of 15-minute counts from 1,000 meters takes about 4 seconds and 150 MB for `daily`. Memory
 follows the longest history: ten years of one-minute counts from one meter take about 1 GB.
+
+## Limits
+- **The layout** is this project's own. It needs a meter that numbers its entries, and downloads
+  that say where in the log they begin.
+- **Entry numbers that restart,** even by wrapping between two files, are only refused if they
+  collide. Otherwise the log is put in the wrong order, and `dial` compares the wrong readings.
+- **A swap** has no record, and only shows as a new serial number. Each meter's own clock dates it.
+  If the old one logs until 05:00 and the new one's clock starts at 04:00, that night has two rows,
+  and only the old meter's is judged.
+- **A loan** to another account, with none of that account's files from the time away in the run,
+  looks like entries that weren't downloaded. `dial` then shows that water as `unlogged`.
+- **The night's hours** are whole hours on each meter's clock, and the same for the whole run. A
+  customer who uses water all night looks like a leak.
+- **A stop** has to last a full interval length. If a reading or a skip leaves 59 dry minutes of an
+  hourly interval, the night is still `continuous`. A leak of less than a pulse per interval looks
+  like a stop.
+- **A clock that was set back in entries that weren't downloaded** is only allowed for up to a day,
+  and only if the entries are too many for their gap. If it went back further, or the power also
+  failed there, a night that passed twice can be `continuous`, and its day `complete`, on the one
+  pass that was downloaded.
+- **Meters side by side are a guess** from the files in the run.
+  - A meter isn't missed unless it shares three days in a row of water with the others. So a short
+    download, a meter that's seldom used or one with no file at all leaves days `complete`.
+  - Meters are only counted. Any other with intervals, even a dry spare, stands in for a missing
+    one. And a power loss in any of them makes the day `partial`.
+  - The count holds for the whole run. Days before a second meter was added, or after it was removed
+    for good, say `meter missing`. So do the days around a swap, if a wrong clock makes the two logs
+    overlap on three days.
+- **Hidden turns of the dial are a guess** from the period's own logged flow.
+  - With `may have rolled over more`, `unlogged` can be short by whole turns. A dial that really is
+    behind the intervals, or ran backward, is shown as up to a turn of `unlogged` water.
+  - Without it, a turn can still be missed, and shown as `excess`, if water flowed faster in the
+    lost time than in the logged time, or the clock was set back in it.
 
 ## What's proved
 The proofs start from what the decoder reads in each file, and stop at the figures, before those are
@@ -91,13 +123,15 @@ put in rows and printed.
   names.
 - The order of accounts, nights and meters. The last decides which meter is the replacement.
 - Adding up a period's lost time, and so deciding which way to count its rollovers.
-- That a day with nothing lost is in fact called `complete`, its `logged` time, and the notes.
+- That a day with nothing lost is in fact called `complete`, its `logged` time, and the notes. Those
+  include `meter missing` and `may have rolled over more`.
 - Allowing for a clock that was set back in entries that weren't downloaded. That can't always be
-  noticed, and nor can every rollover of a dial: see the open questions in NOTES.md.
+  noticed, and nor can every rollover of a dial: see the limits above.
 
 The main tests run simulated meters through generated histories, and compare the reports with a
 plain record of what happened. One kind has a single meter, whole minutes and any gaps. The other
 has several accounts, swaps, meters side by side, meters that change accounts and come back,
-different pulse sizes and events at any second. It checks liters and the dial whatever is missing, but coverage, notes and
-nights only where no record is among the missing entries. A script writes ten years of files with no
-help from the program, and checks every report on them. No file from a real meter has been tried.
+different pulse sizes and events at any second. It checks liters and the dial whatever is missing,
+but coverage, notes and nights only where no record is among the missing entries. A script writes
+ten years of files with no help from the program, and checks every report on them. No file from a
+real meter has been tried.
