@@ -327,6 +327,7 @@ fn Span.seconds_outside(self, others: [Span]) -> Int {
     invariant @start <= reached <= @end and outside == count_outside(@start, reached, others)
     invariant every i in 0..index { min(in_order[i].end, @end) <= reached }
 
+    // The seconds until this span begins are outside, and those from there to its end are inside.
     resumes = other.start.clamp(reached, @end)
     proof count_goes_on(@start, reached, resumes, others)
     proof count_goes_on(@start, resumes, other.end.clamp(resumes, @end), others)
@@ -351,6 +352,7 @@ proof fn count_goes_on(start: Int, from: Int, to: Int, spans: [Span]) {
   if from < to { count_goes_on(start, from, to - 1, spans) }
 }
 
+// The count is 0 just when every second is in a span.
 proof fn none_outside(start: Int, end: Int, spans: [Span]) {
   decreases end - start
   claim (count_outside(start, end, spans) == 0)

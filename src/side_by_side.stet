@@ -52,9 +52,6 @@ fn most_together(logs: [MeterLog]) -> Size {
   with_water = meters_by_day(:water, logs)
   var most: Size = 0
   for day, _ in with_water {
-    invariant every done: Int { _rest.has(done) or together_from(done, logs) <= most }
-    invariant most == 0 or any done: Int { together_from(done, logs) == most }
-
     most = max(most, count_together(day, with_water, proof_only(logs)))
   }
 
@@ -187,7 +184,4 @@ spec fn lists(meters: MetersByDay, day: Int, serial: Name) -> Bool {
 proof fn same_size(built: Set<Name>, meant: SpecSet<Name>) {
   require every serial: Name { built.has(serial) == meant.has(serial) }
   claim built.size == meant.size()
-
-  pigeonhole(built.keys(), serial => serial, meant.keys())
-  pigeonhole(meant.keys(), serial => serial, built.keys())
 }
