@@ -31,6 +31,7 @@ data History {
   files: List<File>,
   known: List<Minute>,
   lost: List<Minute>,
+  skipped: Set<Int>,           // The minutes that the clock was set forward over.
   unseen_changes: List<Step>,  // Outages and changes of clock or length that no download has.
   ends_at: Int,
 }
@@ -40,7 +41,7 @@ const start = at(22)
 fn play(steps: Steps, parts: Parts) -> History {
   model = Meter { serial: "M-1", liters_per_pulse: 1, dial_digits: 6 }
   var meter = Simulator("MILL", model, start, 15, dial: 999_000), minutes = List<Minute>()
-  var changes = List<(Int, Step)>(), interval_length = 15
+  var changes = List<(Int, Step)>(), interval_length = 15, skipped = Set<Int>()
   meter.read_dial()
   for step in steps {
     if step is not (:flow(_, _) | :read_dial) { changes.push((meter.entry_count(), step)) }
@@ -67,7 +68,10 @@ fn play(steps: Steps, parts: Parts) -> History {
 
         meter.lose_power(length * 60, length * liters)
       }
-      :shift_clock(shift) => meter.set_clock(meter.now + shift * 60)
+      :shift_clock(shift) => {
+        for i in 0..max(shift, 0) { skipped.add(meter.now + i * 60) }
+        meter.set_clock(meter.now + shift * 60)
+      }
       :set_interval(length) => {
         meter.set_interval(length)
         interval_length = length
@@ -87,6 +91,7 @@ fn play(steps: Steps, parts: Parts) -> History {
     files: ranges.map(((from, to)) => File { name: "{from}-{to}", contents: meter.file(from, to) }),
     known: minutes.filter(minute => minute.is_in(ranges)),
     lost: minutes.filter(minute => not minute.is_in(ranges)),
+    skipped,
     unseen_changes: changes
       .filter(change => not has_entry(ranges, change.0))
       .map(change => change.1),
@@ -150,11 +155,12 @@ test "a night is judged by what happened in its minutes" (
     end = day * 86_400 + to * 3600
     begin = end - (to - from).floor_mod(24) * 3600
     minutes = history.known.filter(minute => begin <= minute.clock < end)
-
-    // A minute that's neither known nor lost, while the log ran, was skipped by the clock.
-    skipped = (end - begin) / 60 - Set.of(minutes.map(minute => minute.clock)).size
+    logged = Set.of(minutes.map(minute => minute.clock))
+    unlogged =
+      List.filled_by((end - begin) / 60, i => begin + i * 60).filter(clock => not logged.has(clock))
     is_whole = minutes.map(minute => minute.length).min() is some(shortest)
-      and skipped < shortest
+      and unlogged.size < shortest
+      and unlogged.all(clock => history.skipped.has(clock))
       and not history.lost.any(minute => begin <= minute.clock < end)
       and not (begin < start < end or begin < history.ends_at < end)
     flow = listed.first_where(row => row[2] == date_text(day)).map(row => "{row[3]}")
@@ -176,6 +182,12 @@ test "a night is judged by what happened in its minutes" (
       expect flow == "continuous" or flow == "stopped"
     }
   }
+}
+
+test "a night's last minutes aren't excused if the log is set back to its start and ends" {
+  history = play([:outage(859, 0), :flow(627, 1), :shift_clock(-346)], [(0, 10)])
+  listed = rows(night_flow(history.files, Hours { from: 17, to: 23 }, list_all: true))
+  expect listed.map(row => row[2..].join(",")) == ["2027-01-02,not judged,346,clock set back"]
 }
 
 test "a night with a minute that passed twice says that the clock was set back" (
