@@ -1,14 +1,14 @@
 # Notes
 
 ## Open questions about the spec
-- **What is a dry night that's too short for a stop?** Take a one-hour night with hourly counts, no
-  water and 2 skipped seconds. Those add nothing to a stop, so it would be `continuous` with 0
-  liters, against rule 5. It's `not judged`. The alternative is `stopped`.
-- **Is a power loss of 0 seconds at the very instant that a night begins in that night?** It's taken
-  to fall between the night and the time before, and to spoil neither. The same goes for a day at
-  midnight. The alternative is to count it in the one that begins.
-- **Should a spare that logs no water count as a meter that's present?** It does, since the files
-  can't tell it from a replacement with no flow. So it can hide a missing meter from rule 7.
+- **Should a clock that's set forward be able to end a leak?** With hourly counts, a skip of 50
+  minutes leaves the night judged, and one of its hours with 10 minutes of water. Liters are never
+  scaled up, so that night can be clear. No time passed in the skip, so it isn't taken for missing
+  data under rule 9. The alternative is to call such a night unknown.
+- **Should a meter that's missing, but not side by side, keep a night from being clear?** It
+  doesn't, since the files can't tell it from one that was removed. So if a leaking meter's downloads
+  stop while a dry spare's go on, the leak ends. The alternative needs a list of each account's
+  meters.
 
 ## Rules that must always hold
 1. Every pulse is counted exactly once, even when downloads overlap or the clock moves backward.
@@ -20,6 +20,9 @@
 5. A night when the flow stopped is never judged to show continuous flow.
 6. A damaged file, or downloads that contradict each other, never turn into figures.
 7. A day that lacks one of the meters serving side by side is never `complete`.
+8. A leak never loses more water than `daily` shows for its dates, whatever the dial shows.
+9. Missing data never ends a leak.
+10. Water from a meter's night that isn't judged never makes a night leaking.
 
 ## Other rules
 README.md gives the limits of these rules, and where they make exceptions to those above.
@@ -34,7 +37,8 @@ README.md gives the limits of these rules, and where they make exceptions to tho
   skipped them all, and together they're less than the shortest interval length that it was logged
   with. They add nothing to `logged` or to a stop, and the note `clock set forward` stays.
 - An hour that passes twice has to be logged both times, or its day is partial and its night isn't
-  judged. A power loss has the same effect, even one of 0 seconds.
+  judged. A power loss has the same effect, even one of 0 seconds. But one of 0 seconds at the very
+  instant that a night or a day begins falls between that and the time before, and spoils neither.
 - A correction that jumps right over a day or a night is only noted there if nothing was logged in
   it, or if it set the clock back and some of that time was logged twice.
 - Entries that weren't downloaded count as lost time. If they're too many for their gap, the clock
@@ -50,6 +54,8 @@ README.md gives the limits of these rules, and where they make exceptions to tho
 - Meters that each logged water on the same three days in a row are side by side. A day with
   intervals from fewer meters than the most that the account has side by side in the run is
   `partial`, and its note ends with `meter missing`. A meter counts once, however many stays it has.
+- A spare that logs no water counts as a meter that's present, since the files can't tell it from a
+  replacement with no flow. So it can hide a missing meter from rules 7 and 9.
 - A day is also `partial`, with `meter missing`, if it would be `complete` only by counting a log
   that began after the day did, or never got as far as its end. That takes a clock correction at one
   end of the log, or a last pulse at midnight.
@@ -64,6 +70,19 @@ README.md gives the limits of these rules, and where they make exceptions to tho
 - The flow has stopped if intervals in a row have no pulse for one full interval length. A shorter
   stop doesn't count. If the clock leaves a night and is set back into it, only the night's own
   seconds count toward a stop, and a pulse in between ends it.
+- A night with no pulse that a skip leaves too short for a stop is `not judged`.
+- A night's flow is its lowest clock hour, with the account's judged meters added together, or 0 if
+  none is judged. If a meter's intervals in an hour last more than an hour, its liters are scaled
+  down to one hour, rounding up. They're never scaled up. A meter with several stays in a night is
+  one meter, and gives the intervals of those stays that are judged.
+- A night is leaking if its flow is more than `--above`. Otherwise it's clear if all its rows in
+  `nights --all` are judged, and have as many meters as the most that are side by side. Otherwise
+  it's unknown.
+- A leak is all the leaking nights with no clear night between them, if there are at least
+  `--nights`. Unknown nights neither end it nor count toward that number.
+- A leak loses, in each clock hour of its dates, the flow of the latest leaking night dated on or
+  before that day, or the liters that all the account's meters logged in that hour if those are
+  fewer. So an hour with no intervals loses nothing, and one that passes twice loses the flow once.
 - A dial is only compared with its own meter. Water that flows between one meter's last reading and
   the next meter's first is unknown. Water before the first reading or after the last gets a row
   with no comparison.
