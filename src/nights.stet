@@ -1,7 +1,6 @@
 // Judges whether the flow through a meter ever stopped during each night.
 import ./accounts { Account, MeterLog }
 import ./clock { Time, seconds_per_day, seconds_per_hour }
-import ./download { Name }
 import ./interruptions {
   Cause, Interruption, Span, after_setup, is_logged, is_skipped, lacks_little, runs_through,
   starts_inside,
@@ -26,8 +25,9 @@ pub data Night {
   causes: List<Cause>,  // What interrupted it.
 }
 
-// A night of an account, and the serial number of the meter whose log it's within, if there is one.
-pub data AccountNight { serial: Name?, night: Night }
+// A night of an account, and which of the account's logs it's within, if any. A serial number
+// wouldn't say that, since a meter has a log for each stay.
+pub data AccountNight { log_index: Size?, night: Night }
 
 fn Hours.start_offset(self) -> Int {
   (if @from > @to { @from - 24 } else { @from }) * seconds_per_hour
@@ -181,17 +181,17 @@ pub fn of_account(account: Account, hours: Hours) -> List<AccountNight> {
     }
   }
 
-  claim every log in account.logs { lists_nights_of(log, result, hours) }
+  claim every i in 0..account.logs.size { lists_nights_of(account.logs, i, result, hours) }
   claim every each in result { is_right_for(account.logs, each, hours) }
 
   var listed = List<AccountNight>()
   for index, log in account.logs {
-    invariant every done in account.logs[..index] { lists_nights_of(done, listed, hours) }
+    invariant every i in 0..index { lists_nights_of(account.logs, i, listed, hours) }
 
     is_replacement = index > 0 and not log.intervals.is_empty()
     swapped_at: Int? = if is_replacement { interruptions.fitted_at(log.intervals) } else { none }
     own = judge(log.intervals, hours, swapped_at)
-      .map(night => AccountNight { serial: log.meter.serial, night })
+      .map(night => AccountNight { log_index: index, night })
     prove every day: Int {
       if is_within(night_of(day, hours), log.intervals) {
         own[day - own[0].night.day].night.day == day
@@ -216,17 +216,24 @@ pub fn of_account(account: Account, hours: Hours) -> List<AccountNight> {
 
     if metered.has(day) { continue }
     night = Night { day, verdict: :not_judged, liters: none, causes: [:meter_swap] }
-    listed.push(AccountNight { serial: none, night })
+    listed.push(AccountNight { log_index: none, night })
   }
 
   listed.sort_by(each => each.night.day)
   listed
 }
 
-spec fn lists_nights_of(log: MeterLog, listed: [AccountNight], hours: Hours) -> Bool {
+spec fn lists_nights_of(
+  logs: [MeterLog],
+  index: Int,
+  listed: [AccountNight],
+  hours: Hours,
+) -> Bool {
   every day: Int {
-    if is_within(night_of(day, hours), log.intervals) {
-      any each in listed { each.night.day == day and each.serial == log.meter.serial }
+    if logs.get(index) is some(log) and is_within(night_of(day, hours), log.intervals) {
+      any each in listed {
+        each.night.day == day and each.log_index is some(i) and i == index
+      }
     }
   }
 }
@@ -234,12 +241,10 @@ spec fn lists_nights_of(log: MeterLog, listed: [AccountNight], hours: Hours) -> 
 // A night has what its own meter's log calls for. It only has no meter if it's within no log.
 spec fn is_right_for(logs: [MeterLog], each: AccountNight, hours: Hours) -> Bool {
   night = each.night
-  if each.serial is some(serial) {
-    any index, log in logs {
-      log.meter.serial == serial
-        and is_fair(night, hours, log.intervals, swap_time(logs, index))
-        and has_its_water(night, hours, log.intervals)
-    }
+  if each.log_index is some(index) {
+    index < logs.size
+      and is_fair(night, hours, logs[index].intervals, swap_time(logs, index))
+      and has_its_water(night, hours, logs[index].intervals)
   } else {
     night.verdict is :not_judged
       and night.liters is none

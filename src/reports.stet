@@ -145,7 +145,7 @@ pub fn night_flow(files: [File], hours: Hours, list_all: Bool) -> Sheet {
       if night.verdict is :stopped and not list_all { continue }
       report.add_row([
         account.name,
-        if each.serial is some(serial) { serial } else { "" },
+        if each.log_index is some(index) { account.logs[index].meter.serial } else { "" },
         date_text(night.day),
         night.verdict.text,
         if night.liters is some(liters) { "{liters}" } else { "" },
