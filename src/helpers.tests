@@ -1,4 +1,5 @@
 // Short ways to write a meter's log in a test.
+import ./accounts { Account, MeterLog }
 import ./clock { Minutes, Time }
 import ./download { Download, Entry, Event, Header, Meter, Pulses, Record }
 import ./timeline { Interval }
@@ -36,3 +37,10 @@ pub fn log_of(start: Time, entries: [Entry], first_entry: u32 = 0) -> List<Inter
     panic("the test's log is valid")
   }
 }
+
+pub fn meter_log(start: Time, entries: [Entry], serial: Str = "M-1") -> MeterLog {
+  meter = download_of(start, entries, serial: serial).header.meter
+  MeterLog { meter, intervals: log_of(start, entries) }
+}
+
+pub fn account_of(logs: [MeterLog]) -> Account { Account { name: "MILL", logs } }

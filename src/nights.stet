@@ -33,7 +33,7 @@ fn Hours.start_offset(self) -> Int {
   (if @from > @to { @from - 24 } else { @from }) * seconds_per_hour
 }
 
-fn Hours.window(self, day: Int) -> Span {
+pub fn Hours.window(self, day: Int) -> Span {
   midnight = day * seconds_per_day
   Span { start: midnight + @start_offset(), end: midnight + @to * seconds_per_hour }
 }

@@ -15,7 +15,7 @@ type Share =
 type MetersByDay = Map<Int, Set<Name>>
 
 pub type Roster {
-  most: Size = 0,  // The most meters that are side by side, or 0 if none are.
+  most: Size = 0,
   with_interval: MetersByDay = Map(),
   with_both_ends: MetersByDay = Map(),
 }
@@ -23,9 +23,8 @@ pub type Roster {
 pub fn Roster.new(logs: [MeterLog]) -> Roster {
   claim every day: Int { result.lacks_across(day) == not has_all_meters(day, logs) }
 
-  if logs.size < 2 { return Roster {} }
-  most = most_together(logs)
-  if most < 2 { return Roster {} }
+  most = most_meters(logs)
+  if most == 0 { return Roster {} }
   Roster {
     most,
     with_interval: meters_by_day(:interval, logs),
@@ -43,6 +42,13 @@ pub fn Roster.lacks_on(self, day: Int) -> Bool { count_on(day, @with_interval) <
 pub fn Roster.lacks_across(self, day: Int) -> Bool { count_on(day, @with_both_ends) < @most }
 
 fn count_on(day: Int, meters: MetersByDay) -> Size { meters.get(day)?.size else 0 }
+
+// The most meters that are side by side, or 0 if none are.
+pub fn most_meters(logs: [MeterLog]) -> Size {
+  if logs.size < 2 { return 0 }
+  most = most_together(logs)
+  if most < 2 { 0 } else { most }
+}
 
 // The most meters that each logged water on the same three days in a row.
 fn most_together(logs: [MeterLog]) -> Size {
