@@ -1,5 +1,6 @@
 // Gathers an account's leaking nights into leaks, and estimates the water that each has lost.
 import ./accounts { Account }
+import ./download { Name }
 import ./flows { NightFlow }
 import ./hourly { Totals }
 import ./nights { Hours }
@@ -20,6 +21,15 @@ pub data Leak {
   flow: Int,         // That of its last leaking night.
   lost: Int,
   ended: Int?,  // The day of the first clear night after `last`.
+}
+
+pub data AccountLeak { account: Name, leak: Leak }
+
+// Puts the leaks that haven't ended first, and then the largest flows.
+pub fn rank(edit found: List<AccountLeak>) {
+  found.sort_by(
+    each => (each.leak.ended is not none, -each.leak.flow, each.account[..], each.leak.first)
+  )
 }
 
 // Lists the account's leaks in order of date.

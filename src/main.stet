@@ -3,6 +3,7 @@ import cli
 import io
 import system
 import ./accounts { File, Refusal }
+import ./leaks { Criteria, LitersAnHour, NightCount }
 import ./nights { Hour, Hours }
 import ./reports
 import ./samples
@@ -17,6 +18,7 @@ type Command =
   | daily(files: Files, Output)         // total each day's use in liters
   | dial(files: Files, Output)          // reconcile the intervals with the dial
   | nights(files: Files, NightOptions)  // list the nights when the flow never stopped
+  | leaks(files: Files, LeakOptions)    // rank the leaks, with their flow and the water lost
 
 type Files = List<cli.File> where it.size > 0
 
@@ -31,9 +33,21 @@ data NightOptions {
   csv: Bool,       // print CSV instead of aligned columns
 } where from != to, "--from and --to are the same hour"
 
+data LeakOptions {
+  from: Hour = 0,           // the hour when night begins
+  to: Hour = 5,             // the hour when night ends
+  nights: NightCount = 3,   // the fewest leaking nights that make a leak
+  above: LitersAnHour = 0,  // a night is leaking if every hour has more liters than this
+  csv: Bool,                // print CSV instead of aligned columns
+} where from != to, "--from and --to are the same hour"
+
 Options is cli.Cli { command as "COMMAND" }
 Output is cli.Cli
 NightOptions is cli.Cli { from as "--from HOUR", to as "--to HOUR" }
+
+LeakOptions is cli.Cli {
+  from as "--from HOUR", to as "--to HOUR", above as "--above LITERS"
+}
 
 fn read_all(files: Files) -> List<File> {
   files.map(file => File { name: file.text(), contents: io.read(file.path()) })
@@ -68,6 +82,11 @@ fn run(command: Command) {
     :nights(files, options) => {
       hours = Hours { from: options.from, to: options.to }
       print(reports.night_flow(read_all(files), hours, list_all: options.all), options.csv)
+    }
+    :leaks(files, options) => {
+      hours = Hours { from: options.from, to: options.to }
+      criteria = Criteria { hours, min_nights: options.nights, above: options.above }
+      print(reports.leak_ranking(read_all(files), criteria), options.csv)
     }
   }
 }

@@ -55,7 +55,7 @@ test "a run that's refused prints no figures" with scenarios {
 }
 
 test "no report prints an early account's figures before it refuses a later one" with scenarios {
-  command = each("intervals", "daily", "dial", "nights --all")
+  command = each("intervals", "daily", "dial", "nights --all", "leaks --nights 1")
   good = download_of(at(0), counts(9, 1), serial: "G", account: "A")
   misplaced = download_of(at(0), record(at(5), :dial_read(0)))
   with_files([good, misplaced], () => {
@@ -554,14 +554,124 @@ test "a download whose entry numbers would wrap is refused, and isn't counted tw
     download_of(at(0), counts(2, 1), first_entry: 4_294_967_294),
   ]
   with_files(downloads, () => {
-    expect run_command("{each("intervals", "daily", "dial", "nights")} 0 1") == CommandResult {
-      exit_code: 1,
-      stderr: "meters: 0: it has an entry numbered above 4,294,967,295\n",
-    }
+    expect run_command("{each("intervals", "daily", "dial", "nights", "leaks")} 0 1")
+      == CommandResult {
+        exit_code: 1,
+        stderr: "meters: 0: it has an entry numbered above 4,294,967,295\n",
+      }
 
     expect run_command("daily --csv 2") == prints("""
       account,date,liters,logged,coverage,note
       MILL,2027-01-01,20,02:00:00,partial,log ends
       """)
+  })
+}
+
+const leak_headings = "account,first,last,nights,continuous,unknown,flow,lost,ended"
+
+test "leaks finds the school's leak in the samples, and others at other hours" with scenarios {
+  files = samples.files().map(file => file.name).join(" ")
+  with_files([], () => {
+    expect run_command("sample .").exit_code == 0
+    expect run_command("leaks --csv {files}")
+      == prints("{leak_headings}\nSCHOOL,2027-01-04,2027-01-07,3,3,1,240,22880,")
+    expect run_command("leaks --from 10 --to 11 --nights 2 --above 4440 {files}") == prints("""
+      account  first       last        nights  continuous  unknown  flow    lost  ended
+      BREWERY  2027-01-01  2027-01-04       4           4        0  9060  323880  2027-01-06
+      LAUNDRY  2027-01-04  2027-01-05       2           2        0  4800   74220  2027-01-07
+      """)
+    expect run_command("leaks --csv {each("--nights 4", "--above 240")} {files}")
+      == prints(leak_headings)
+  })
+}
+
+test "leaks refuses a wrong command line, and names the option" with scenarios {
+  (option, value) = each(
+    ("--nights", "0"),
+    ("--nights", "1.5"),
+    ("--above", "-1"),
+    ("--above", "much"),
+    ("--from", "5"),
+    ("--to", "24"),
+    ("--all", ""),
+  )
+  with_files([download_of(at(0), counts(9, 1))], () => {
+    refused = run_command("leaks {option} {value} 0")
+    expect refused.exit_code == 2 and refused.stdout == "" and refused.stderr.contains(option)
+  })
+}
+
+// Hourly counts for a customer who uses `open` pulses an hour from 07:00 to 19:00, and leaks each
+// day's own number at all hours.
+fn leaking_days(leak_by_day: [Int], open: Int = 20) -> List<download.Entry> {
+  leak_by_day.flat_map(leak => counts(7, leak) + counts(12, leak + open) + counts(5, leak))
+}
+
+// A download from a meter that has 100 liters to a pulse.
+fn coarse(take each: Download) -> Download {
+  each.header.meter.liters_per_pulse = 100
+  each
+}
+
+test "leaks finds a slow leak that nights takes for a stop" with scenarios {
+  entries = List.filled(72, counts(1, 0) + counts(3, 1)).flat_map(hour => hour)
+  with_files([coarse(download_of(at(24), entries, minutes: 15))], () => {
+    expect run_command("nights --csv 0") == prints("account,meter,night,flow,liters,note")
+    expect run_command("leaks --csv 0")
+      == prints("{leak_headings}\nMILL,2027-01-02,2027-01-04,3,0,0,300,21600,")
+  })
+}
+
+test "leaks that haven't ended come first, then by flow, then by account" with scenarios {
+  var dairy = leaking_days([5, 5, 5, 5, 4, 3])
+  dairy[50].pulses = 0
+  downloads = [
+    coarse(download_of(at(24), leaking_days([2, 2, 2, 2]))),
+    coarse(download_of(at(24), dairy, serial: "D-1", account: "DAIRY")),
+    coarse(download_of(at(24), bakery_counts(), serial: "B-1", account: "BAKERY")),
+  ]
+  with_files(downloads, () => {
+    expect run_command("leaks --csv 0 1 2") == prints("""
+      {leak_headings}
+      DAIRY,2027-01-05,2027-01-07,3,3,0,300,28800,
+      BAKERY,2027-01-06,2027-01-08,3,3,0,200,9600,
+      MILL,2027-01-02,2027-01-05,4,4,0,200,19200,
+      BAKERY,2027-01-02,2027-01-04,3,3,0,800,58400,2027-01-05
+      """)
+  })
+}
+
+// Its first leak is mended at 19:00 on the third day.
+fn bakery_counts() -> List<download.Entry> {
+  leaking_days([9, 9, 8])[..67] + counts(5, 0) + leaking_days([0, 1, 1, 2])
+}
+
+test "an account's leaks with the same flow are in order of date" with scenarios {
+  with_files([download_of(at(0), leaking_days([1, 0, 1, 0]))], () => {
+    expect run_command("leaks --csv --nights 1 0") == prints("""
+      {leak_headings}
+      MILL,2027-01-01,2027-01-01,1,1,0,10,240,2027-01-02
+      MILL,2027-01-03,2027-01-03,1,1,0,10,240,2027-01-04
+      """)
+  })
+}
+
+test "a leak doesn't end when the downloads of a meter side by side do" with scenarios {
+  downloads = [
+    coarse(download_of(at(24), leaking_days([0, 0, 1, 0, 0]))),
+    coarse(download_of(at(24), leaking_days([2, 2, 2], open: 1), serial: "M-2")),
+  ]
+  with_files(downloads, () => {
+    expect run_command("leaks --csv 0 1")
+      == prints("{leak_headings}\nMILL,2027-01-02,2027-01-04,3,3,0,300,16800,")
+  })
+}
+
+test "a leak goes on through a meter swap" with scenarios {
+  removed = coarse(download_of(at(33 * 24), leaking_days([3, 3, 3])[..51]))
+  fitted = coarse(download_of(at(36 * 24 + 12), leaking_days([4, 4, 0])[12..], serial: "M-2"))
+  with_files([removed, fitted], () => {
+    expect run_command("leaks --csv 0 1")
+      == prints("{leak_headings}\nMILL,2027-02-03,2027-02-07,3,3,2,400,28500,2027-02-08")
   })
 }

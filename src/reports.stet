@@ -5,6 +5,7 @@ import ./daily
 import ./dial { Period }
 import ./download { Event }
 import ./interruptions { Cause }
+import ./leaks { AccountLeak, Criteria }
 import ./nights { Hours }
 import ./sheet { Sheet }
 import ./timeline { Interval }
@@ -153,6 +154,45 @@ pub fn night_flow(files: [File], hours: Hours, list_all: Bool) -> Sheet {
       ])
     }
   })
+
+  report
+}
+
+pub fn leak_ranking(files: [File], criteria: Criteria) -> Sheet {
+  var report = Sheet([
+    :left("account"),
+    :left("first"),
+    :left("last"),
+    :right("nights"),
+    :right("continuous"),
+    :right("unknown"),
+    :right("flow"),
+    :right("lost"),
+    :left("ended"),
+  ])
+
+  var found = List<AccountLeak>()
+  accounts.for_each(files, account => {
+    for leak in leaks.of_account(account, criteria) {
+      found.push(AccountLeak { account: account.name, leak })
+    }
+  })
+
+  leaks.rank(edit found)
+  for each in found {
+    leak = each.leak
+    report.add_row([
+      each.account,
+      date_text(leak.first),
+      date_text(leak.last),
+      "{leak.nights}",
+      "{leak.continuous}",
+      "{leak.unknown}",
+      "{leak.flow}",
+      "{leak.lost}",
+      if leak.ended is some(day) { date_text(day) } else { "" },
+    ])
+  }
 
   report
 }
