@@ -2,6 +2,7 @@
 // compares them with the reports on its files.
 import ./clock { date_text, duration_text, time_text }
 import ./district { Service, Tick }
+import ./leaks { Criteria }
 import ./nights { Hour, Hours }
 import ./reports
 import ./sheet { Sheet }
@@ -258,8 +259,7 @@ fn night_rows(services: [Service], hours: Hours) -> List<Text> {
   known = services.flat_map(service => service.known)
   (first, last) = clock_range(known) else return []
   for day in first / 86_400..=last / 86_400 + 1 {
-    end = day * 86_400 + hours.to * 3600
-    window = Window { start: end - (hours.to - hours.from).floor_mod(24) * 3600, end }
+    window = night_window(day, hours)
     serving = services.filter(service => window.is_within(service.known))
     for service in serving { rows.push(night_row(service, day, window)) }
     if serving.is_empty() and window.is_within(known) {
@@ -268,6 +268,11 @@ fn night_rows(services: [Service], hours: Hours) -> List<Text> {
   }
 
   rows
+}
+
+fn night_window(day: Int, hours: Hours) -> Window {
+  end = day * 86_400 + hours.to * 3600
+  Window { start: end - (hours.to - hours.from).floor_mod(24) * 3600, end }
 }
 
 fn Window.is_within(self, ticks: [Tick]) -> Bool {
@@ -306,3 +311,119 @@ fn has_dry_run(ticks: [Tick], window: Window) -> Bool {
 
   false
 }
+
+type NightLength = Int where 1 <= it <= 6
+
+test "the leaks are those that each account's seconds call for, in their order" (
+  seed: u64,
+  from: Hour,
+  length: NightLength,
+) {
+  generated = district.generate(seed, :only_counts)
+  hours = Hours { from, to: (from + length) % 24 }
+  accounts = generated.services.chunks_by(service => service.account)
+  nights = accounts.map(services => account_nights(services, hours))
+  for (min_nights, above) in [(1, 0), (2, 60), (1, 540)] {
+    var expected = List<LeakRow>()
+    for index, services in accounts {
+      expected.append(leak_rows(services, nights[index], min_nights, above))
+    }
+
+    expected.sort_by(row => (row.has_ended, -row.flow))
+    expect lines(reports.leak_ranking(generated.files, Criteria { hours, min_nights, above }))
+      == expected.map(row => row.text)
+  }
+}
+
+// `is_whole` says that nothing is missing, so that the night is clear unless it's leaking.
+data ModelNight { day: Int, flow: Int, is_whole: Bool, is_continuous: Bool }
+data LeakRow { has_ended: Bool, flow: Int, text: Text }
+
+fn account_nights(services: [Service], hours: Hours) -> List<ModelNight> {
+  var nights = List<ModelNight>()
+  (first, last) = clock_range(services.flat_map(service => service.known)) else return []
+  most = most_side_by_side(services)
+  for day in first / 86_400..=last / 86_400 + 1 {
+    window = night_window(day, hours)
+    serving = services.filter(service => window.is_within(service.known))
+    judged = serving.filter(service => not night_row(service, day, window).contains(",not judged,"))
+    meters = judged.group_by(service => service.meter.serial).values()
+    flows = List.filled_by((window.end - window.start) / 3600, i => {
+      meters.sum(stays => hour_flow(stays, window.start / 3600 + i))
+    })
+
+    nights.push(ModelNight {
+      day,
+      flow: flows.sorted()[0],
+      is_whole: not serving.is_empty() and judged.size == serving.size and meters.size >= most,
+      is_continuous: serving.any(each => night_row(each, day, window).contains(",continuous,")),
+    })
+  }
+
+  nights
+}
+
+fn ticks_in(hour: Int, service: Service) -> List<Tick> {
+  service.known.filter(tick => tick.clock / 3600 == hour)
+}
+
+fn hour_liters(services: [Service], hour: Int) -> Int {
+  services.sum(service => liters_of(ticks_in(hour, service), service))
+}
+
+fn hour_flow(stays: [Service], hour: Int) -> Int {
+  seconds = max(stays.sum(stay => ticks_in(hour, stay).sum(tick => tick.seconds)), 3600)
+  (hour_liters(stays, hour) * 3600 + seconds - 1) / seconds
+}
+
+fn leak_rows(
+  services: [Service],
+  nights: [ModelNight],
+  min_nights: Int,
+  above: Int,
+) -> List<LeakRow> {
+  var rows = List<LeakRow>()
+  clear_days =
+    nights.filter(night => night.is_whole and night.flow <= above).map(night => night.day)
+  by_end = nights
+    .filter(night => night.flow > above)
+    .group_by(night => clear_days.count(day => day < night.day))
+  for clear_before, leaking in by_end {
+    if leaking.size < min_nights { continue }
+    (first, last) = (leaking[0], leaking[leaking.size - 1])
+    var lost = 0
+    for hour in first.day * 24..(last.day + 1) * 24 {
+      so_far = leaking.filter(night => night.day <= hour / 24)
+      lost += min(so_far[so_far.size - 1].flow, hour_liters(services, hour))
+    }
+
+    dates = "{services[0].account},{date_text(first.day)},{date_text(last.day)}"
+    unknown = last.day - first.day + 1 - leaking.size
+    counts = "{leaking.size},{leaking.count(night => night.is_continuous)},{unknown}"
+    ended = if clear_days.get(clear_before) is some(day) { date_text(day) } else { "" }
+    rows.push(LeakRow {
+      has_ended: ended != "",
+      flow: last.flow,
+      text: "{dates},{counts},{last.flow},{lost},{ended}",
+    })
+  }
+
+  rows
+}
+
+test "no leak loses more than daily shows for its dates, whatever entries are missing" (
+  seed: u64,
+  from: Hour,
+) {
+  files = district.generate(seed, :any_entries).files
+  days = lines(reports.daily_use(files)).map(cells_of)
+  criteria = Criteria { hours: Hours { from, to: (from + 2) % 24 }, min_nights: 1, above: 0 }
+  for leak in lines(reports.leak_ranking(files, criteria)).map(cells_of) {
+    own = days.filter(day => day[0] == leak[0] and leak[1] <= day[1] <= leak[2] and day[2] != "")
+    expect number(leak[7]) <= own.sum(day => number(day[2]))
+  }
+}
+
+fn cells_of(row: Text) -> List<Text> { row.split(',').map(cell => "{cell}") }
+
+fn number(cell: Str) -> Int { cell.to_int() else panic("the cell holds a number") }

@@ -242,6 +242,26 @@ test "a night with a minute that wasn't downloaded isn't judged" (steps: Steps, 
   }
 }
 
+test "a leak that never stops is one leak that hasn't ended, whatever is missing" (
+  steps: Steps,
+  parts: Parts,
+  from: nights.Hour,
+) {
+  leaking = steps.map(step => match step {
+    :flow(minutes, liters) => Step.flow(minutes, max(liters, 1))
+    else => step
+  })
+
+  files = play(leaking, parts).files
+  hours = Hours { from, to: (from + 2) % 24 }
+  judged = rows(night_flow(files, hours, list_all: true)).filter(row => row[3] != "not judged")
+  found = rows(leak_ranking(files, Criteria { hours, min_nights: 1, above: 0 }))
+  expect found.size == min(judged.size, 1)
+  for leak in found {
+    expect leak[1] == judged[0][2] and number(leak[3]) == judged.size and leak[8] == ""
+  }
+}
+
 test "a damaged file with a good checksum is reported on or refused" (position: u16, byte: u8) {
   var files = play(
     [:flow(200, 1), :shift_clock(-30), :outage(20, 1), :set_interval(60), :flow(300, 2)],
@@ -257,6 +277,11 @@ test "a damaged file with a good checksum is reported on or refused" (position: 
     expect rows(daily_use(files[2..])).filter(row => row[2] != "").sum(row => number(row[2]))
       == total
     _ = night_flow(files[2..], Hours { from: 22, to: 5 }, list_all: true)
+    _ = leak_ranking(files[2..], Criteria {
+      hours: Hours { from: 23, to: 1 },
+      min_nights: 1,
+      above: 0,
+    })
   } catch accounts.Refusal(_) {}
 }
 
