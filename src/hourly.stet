@@ -5,9 +5,10 @@ import ./timeline { Interval }
 // An hour has more than 3,600 seconds if the clock went back, or if several meters logged it.
 pub data Use { liters: Int = 0, seconds: Int = 0 }
 
-pub type Totals { by_hour: Map<Int, Use> }
+// A Map with an entry for each hour would take about as long to fill as the files take to read.
+pub type Totals { by_day: Map<Int, [Use; 24]> }
 
-pub fn Totals.new() -> Totals { Totals { by_hour: Map() } }
+pub fn Totals.new() -> Totals { Totals { by_day: Map() } }
 
 pub fn Totals.of(log: [Interval]) -> Totals {
   var totals = Totals()
@@ -17,10 +18,14 @@ pub fn Totals.of(log: [Interval]) -> Totals {
 
 pub fn Totals.add(edit self, log: [Interval]) {
   for interval in log {
-    edit use = @by_hour.get_or_insert(interval.start / seconds_per_hour, Use {})
+    hour = interval.start / seconds_per_hour
+    edit use = @by_day.get_or_insert_by(hour / 24, () => [Use {}; 24])[hour % 24]
     use.liters += interval.liters()
     use.seconds += interval.seconds()
   }
 }
 
-pub fn Totals.at(self, hour: Int) -> Use { @by_hour.get(hour) else Use {} }
+pub fn Totals.at(self, hour: Int) -> Use {
+  day = @by_day.get(hour.floor_div(24)) else return Use {}
+  day[hour.floor_mod(24)]
+}
