@@ -70,4 +70,17 @@ assert [(int(row[4]), int(row[6]), int(row[7])) for row in report("dial")] == [
 assert [row[3] for row in report("nights")] == [
     "not judged" if day % 10 == 0 else "continuous" for day in range(DAYS)
 ]
+
+# One leak runs from the second night to the last. A day with an outage takes its flow from the night
+# before. It has an hour with no water, and like every day, one that lasts 70 minutes.
+flows = [(1 + day % 7) * 60 * LITERS_PER_PULSE for day in range(DAYS)]
+lost = sum(
+    sum(min(flows[day - 1], flows[day] * minutes // 60) for minutes in [0, 70] + [60] * 22)
+    if day % 10 == 0
+    else 24 * flows[day]
+    for day in range(1, DAYS)
+)
+assert [",".join(row) for row in report("leaks")] == [
+    f"MILL,2027-01-02,2036-12-28,3285,3285,364,{flows[-1]},{lost},\n"
+]
 assert sum(int(row[6]) for row in report("intervals")) == sum(daily_liters)
