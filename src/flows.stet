@@ -1,11 +1,12 @@
 // Works out how much water flowed through an account all night, and whether that shows a leak.
-import ./accounts { Account }
+import ./accounts { Account, MeterLog }
 import ./clock { seconds_per_hour }
 import ./download { Name }
-import ./hourly { Totals }
+import ./hourly { Totals, are_totals_of, liters_in, seconds_in }
 import ./interruptions { Span }
-import ./nights { AccountNight, Hours }
-import ./side_by_side
+import ./nights { AccountNight, Hours, has_nothing_missing, is_within, night_of }
+import ./side_by_side { are_enough }
+import ./timeline { Interval }
 
 pub type Kind = leaking | clear | unknown
 
@@ -16,20 +17,105 @@ pub data NightFlow {
   is_continuous: Bool,  // Whether any of the account's meters had continuous flow.
 }
 
-// One of the account's logs, by the hour.
-data Stay { serial: Name, totals: Totals }
+// One of the account's logs, by its index, and the meter that it's from.
+data Stay { serial: Name, index: Size }
+
+spec fn is_judged(row: AccountNight) -> Bool { row.night.verdict is :continuous | :stopped }
+
+// The logs whose night these rows judge.
+spec fn judged_stays(rows: [AccountNight], logs: [MeterLog]) -> [Stay] {
+  rows.filter_map(row => if is_judged(row) and row.log_index is some(index) and index < logs.size {
+    Stay { serial: logs[index].meter.serial, index }
+  } else {
+    none
+  })
+}
+
+spec fn are_rows_of(rows: [AccountNight], logs: [MeterLog]) -> Bool {
+  every row in rows {
+    if row.log_index is some(index) { index < logs.size } else { not is_judged(row) }
+  }
+}
+
+spec fn serials_of(stays: [Stay]) -> SpecSet<Name> { SpecSet.of(stays.map(stay => stay.serial)) }
+
+spec fn stays_of(serial: Name, stays: [Stay]) -> [Stay] {
+  stays.filter(stay => stay.serial == serial)
+}
+
+spec fn log_of(stay: Stay, logs: [MeterLog]) -> [Interval] {
+  if stay.index < logs.size { logs[stay.index].intervals } else { [] }
+}
+
+spec fn water_in(hour: Int, stays: [Stay], logs: [MeterLog]) -> Int {
+  stays.sum(stay => liters_in(hour, log_of(stay, logs)))
+}
+
+spec fn scaled(liters: Int, seconds: Int) -> Int {
+  if seconds > 3600 { (liters * 3600 + seconds - 1).floor_div(seconds) } else { liters }
+}
+
+spec fn meter_flow_in(hour: Int, meter: [Stay], logs: [MeterLog]) -> Int {
+  scaled(water_in(hour, meter, logs), meter.sum(stay => seconds_in(hour, log_of(stay, logs))))
+}
+
+spec fn flow_in(hour: Int, judged: [Stay], logs: [MeterLog]) -> Int {
+  serials_of(judged).keys().sum(serial => meter_flow_in(hour, stays_of(serial, judged), logs))
+}
+
+spec fn is_lowest(flow: Int, night: (Int, Int), judged: [Stay], logs: [MeterLog]) -> Bool {
+  (first, end) = (night.0 / 3600, night.1 / 3600)
+  (every hour in first..end { flow <= flow_in(hour, judged, logs) })
+    and any hour in first..end { flow == flow_in(hour, judged, logs) }
+}
+
+// Whether a night has the flow and the kind that its rows call for.
+spec fn follows_rows(
+  night: NightFlow,
+  rows: [AccountNight],
+  logs: [MeterLog],
+  hours: Hours,
+  above: Int,
+) -> Bool {
+  opaque
+  judged = judged_stays(rows, logs)
+  is_whole = rows.size > 0
+    and (every row in rows { is_judged(row) })
+    and are_enough(serials_of(judged).size(), logs)
+  is_lowest(night.flow, night_of(night.day, hours), judged, logs)
+    and (night.kind is :leaking) == (night.flow > above)
+    and (night.kind is :clear) == (night.flow <= above and is_whole)
+    and night.is_continuous == any row in rows { row.night.verdict is :continuous }
+}
+
+spec fn are_totals_for(totals: [Totals], logs: [MeterLog]) -> Bool {
+  totals.size == logs.size
+    and every i in 0..logs.size { are_totals_of(totals[i], logs[i].intervals) }
+}
 
 // Lists every night from the account's first to its last.
 pub fn of_account(account: Account, hours: Hours, above: Int) -> List<NightFlow> {
-  stays =
-    account.logs.map(log => Stay { serial: log.meter.serial, totals: Totals.of(log.intervals) })
+  claim every i in 0..result.size { result[i].day == result[0].day + i }
+  claim every row in nights.of_account(account, hours) {
+    result.size > 0 and 0 <= row.night.day - result[0].day < result.size
+  }
+
+  claim every night in result {
+    rows = nights.of_account(account, hours).filter(row => row.night.day == night.day)
+    follows_rows(night, rows, account.logs, hours, above)
+  }
+
+  totals = account.logs.map(log => Totals.of(log.intervals))
   most = side_by_side.most_meters(account.logs)
   by_day = nights.of_account(account, hours).group_by(row => row.night.day)
   days = by_day.keys()
   (some(first), some(last)) = (days.min(), days.max()) else return []
   var listed = List<NightFlow>()
   for day in first..last + 1 {
-    listed.push(summarize(day, by_day.get(day) else [], stays, most, hours, above))
+    invariant listed.size == day - first
+    invariant every i in 0..listed.size { listed[i].day == first + i }
+
+    listed.push(summarize(day, by_day.get(day) else [], account.logs, totals, most, hours, above))
   }
 
   listed
@@ -38,18 +124,32 @@ pub fn of_account(account: Account, hours: Hours, above: Int) -> List<NightFlow>
 fn summarize(
   day: Int,
   rows: [AccountNight],
-  stays: [Stay],
+  logs: [MeterLog],
+  totals: [Totals],
   most_meters: Int,
   hours: Hours,
   above: Int,
 ) -> NightFlow {
-  judged =
-    rows.filter_map(row => if row.night.verdict is :not_judged { none } else { row.log_index })
-  meters = judged.group_by(index => stays[index].serial).values()
-  flow = lowest_hour(hours.window(day), meters, stays)
+  proved require are_rows_of(rows, logs) and are_totals_for(totals, logs)
+  proved require every count: Size { (count >= most_meters) == are_enough(count, logs) }
+  claim result.day == day
+  claim follows_rows(result, rows, logs, hours, above)
+
+  judged = rows.filter_map(
+    row => if row.night.verdict is not :not_judged and row.log_index is some(index) {
+      Stay { serial: logs[index].meter.serial, index }
+    } else {
+      none
+    }
+  )
+
+  prove judged == judged_stays(rows, logs)
+  prove (judged.size == rows.size) == every row in rows { is_judged(row) }
+  meters = by_meter(judged, proof_only(logs))
+  flow = lowest_hour(hours.window(day), meters, totals, proof_only(judged), proof_only(logs))
   kind: Kind = if flow > above {
     :leaking
-  } else if judged.size == rows.size and meters.size >= most_meters {
+  } else if not rows.is_empty() and judged.size == rows.size and meters.size >= most_meters {
     :clear
   } else {
     :unknown
@@ -58,26 +158,95 @@ fn summarize(
   NightFlow { day, flow, kind, is_continuous: rows.any(row => row.night.verdict is :continuous) }
 }
 
-// Each meter is given as the indexes of its stays. It only has several in one night if its clock
-// went back while it was away.
-fn lowest_hour(night: Span, meters: [List<Size>], stays: [Stay]) -> Int {
+// A meter only has several logs in one night if its clock went back while it was on another
+// account.
+fn by_meter(judged: [Stay], logs: ProofOnly<List<MeterLog>>) -> List<List<Stay>> {
+  claim result.size == serials_of(judged).size()
+  claim are_meters_of(result, judged, logs)
+
+  groups = judged.group_by(stay => stay.serial)
+  prove every serial, group in groups { identical(group, stays_of(serial, judged)) }
+  prove every serial: Name { groups.has(serial) == serials_of(judged).has(serial) }
+  proof same_serials(groups.keys(), serials_of(judged).keys())
+  prove every hour: Int {
+    groups.values().sum(meter => meter_flow_in(hour, meter, logs)) == flow_in(hour, judged, logs)
+  } by {
+    prove identical(groups.values(), groups.keys().map(serial => stays_of(serial, judged)))
+    permutation_sum(
+      groups.keys(),
+      serials_of(judged).keys(),
+      serial => meter_flow_in(hour, stays_of(serial, judged), logs),
+    )
+  }
+
+  groups.values()
+}
+
+proof fn same_serials(a: [Name], b: [Name]) {
+  require a.all_distinct(serial => serial) and b.all_distinct(serial => serial)
+  require every serial: Name { a.has(serial) == b.has(serial) }
+  claim is_permutation(a, b)
+
+  prove every serial in a + b { a.count_of(serial) == b.count_of(serial) } by {
+    occurs_once(serial, a)
+    occurs_once(serial, b)
+  }
+}
+
+proof fn occurs_once(serial: Name, serials: [Name]) {
+  require serials.all_distinct(each => each)
+  claim serials.count_of(serial) == if serials.has(serial) { 1 } else { 0 }
+
+  if serials.size > 0 { occurs_once(serial, serials[..serials.size - 1]) }
+}
+
+spec fn are_meters_of(meters: [List<Stay>], judged: [Stay], logs: [MeterLog]) -> Bool {
+  every hour: Int {
+    meters.sum(meter => meter_flow_in(hour, meter, logs)) == flow_in(hour, judged, logs)
+  }
+}
+
+fn lowest_hour(
+  night: Span,
+  meters: [List<Stay>],
+  totals: [Totals],
+  judged: ProofOnly<List<Stay>>,
+  logs: ProofOnly<List<MeterLog>>,
+) -> Int {
+  proved require are_totals_for(totals, logs) and are_meters_of(meters, judged, logs)
+  claim is_lowest(result, (night.start, night.end), judged, logs)
+
+  (first, end) = (night.start / seconds_per_hour, night.end / seconds_per_hour)
   var flows = List<Int>()
-  for hour in night.start / seconds_per_hour..night.end / seconds_per_hour {
-    flows.push(meters.sum(meter => meter_flow(hour, meter, stays)))
+  for hour in first..end {
+    invariant flows.size == hour - first
+    invariant every done in first..hour { flows[done - first] == flow_in(done, judged, logs) }
+    invariant every each in flows {
+      any done in first..hour { each == flow_in(done, judged, logs) }
+    }
+
+    flow = meters.sum(meter => meter_flow(hour, meter, totals, logs))
+    prove flow == meters.sum(meter => meter_flow_in(hour, meter, logs))
+    flows.push(flow)
   }
 
   flows.min() else panic("a night lasts at least an hour")
 }
 
-fn meter_flow(hour: Int, meter: [Size], stays: [Stay]) -> Int {
+fn meter_flow(hour: Int, meter: [Stay], totals: [Totals], logs: ProofOnly<List<MeterLog>>) -> Int {
+  proved require are_totals_for(totals, logs)
+  claim result == meter_flow_in(hour, meter, logs)
+
   at_most_an_hour(
-    meter.sum(index => stays[index].totals.at(hour).liters),
-    meter.sum(index => stays[index].totals.at(hour).seconds),
+    meter.sum(stay => totals[stay.index].at(hour).liters),
+    meter.sum(stay => totals[stay.index].at(hour).seconds),
   )
 }
 
 // Rounding up keeps a lone pulse in an hour that passed twice from looking like no flow.
 fn at_most_an_hour(liters: Int, seconds: Int) -> Int {
+  claim result == scaled(liters, seconds)
+
   if seconds <= seconds_per_hour { return liters }
   liters.mul_div(seconds_per_hour, seconds, :ceiling) else panic("scaling down can't overflow")
 }

@@ -8,21 +8,62 @@ pub data Use { liters: Int = 0, seconds: Int = 0 }
 // A Map with an entry for each hour would take about as long to fill as the files take to read.
 pub type Totals { by_day: Map<Int, [Use; 24]> }
 
+pub spec fn liters_in(hour: Int, log: [Interval]) -> Int {
+  log.sum(interval => if interval.start / 3600 == hour { interval.liters() } else { 0 })
+}
+
+pub spec fn seconds_in(hour: Int, log: [Interval]) -> Int {
+  log.sum(interval => if interval.start / 3600 == hour { interval.end - interval.start } else { 0 })
+}
+
+pub spec fn are_totals_of(totals: Totals, log: [Interval]) -> Bool {
+  every hour: Int {
+    totals.at(hour).liters == liters_in(hour, log)
+      and totals.at(hour).seconds == seconds_in(hour, log)
+  }
+}
+
 pub fn Totals.new() -> Totals { Totals { by_day: Map() } }
 
 pub fn Totals.of(log: [Interval]) -> Totals {
+  claim are_totals_of(result, log)
+
   var totals = Totals()
   totals.add(log)
   totals
 }
 
 pub fn Totals.add(edit self, log: [Interval]) {
-  for interval in log {
-    hour = interval.start / seconds_per_hour
-    edit use = @by_day.get_or_insert_by(hour / 24, () => [Use {}; 24])[hour % 24]
-    use.liters += interval.liters()
-    use.seconds += interval.seconds()
+  claim every hour: Int {
+    @at(hour).liters == (old self).at(hour).liters + liters_in(hour, log)
+      and @at(hour).seconds == (old self).at(hour).seconds + seconds_in(hour, log)
   }
+
+  for index, interval in log {
+    invariant every hour: Int {
+      @at(hour).liters == (old self).at(hour).liters + liters_in(hour, log[..index])
+        and @at(hour).seconds == (old self).at(hour).seconds + seconds_in(hour, log[..index])
+    }
+
+    @add_interval(interval)
+  }
+}
+
+fn Totals.add_interval(edit self, interval: Interval) {
+  claim every hour: Int {
+    before = (old self).at(hour)
+    if hour == interval.start / 3600 {
+      @at(hour).liters == before.liters + interval.liters()
+        and @at(hour).seconds == before.seconds + interval.end - interval.start
+    } else {
+      @at(hour) == before
+    }
+  }
+
+  hour = interval.start / seconds_per_hour
+  edit use = @by_day.get_or_insert_by(hour / 24, () => [Use {}; 24])[hour % 24]
+  use.liters += interval.liters()
+  use.seconds += interval.seconds()
 }
 
 pub fn Totals.at(self, hour: Int) -> Use {

@@ -46,7 +46,7 @@ fn Hours.latest_night(self, time: Time) -> Int {
 fn Hours.includes(self, time: Time) -> Bool { time < @window(@latest_night(time)).end }
 
 // The night of this day, stated apart from the code that works it out.
-spec fn night_of(day: Int, hours: Hours) -> (Int, Int) {
+pub spec fn night_of(day: Int, hours: Hours) -> (Int, Int) {
   first_day = if hours.from < hours.to { day } else { day - 1 }
   (first_day * 86_400 + hours.from * 3600, day * 86_400 + hours.to * 3600)
 }
@@ -59,7 +59,7 @@ spec fn intervals_in(night: (Int, Int), log: [Interval]) -> [Interval] {
 
 // A few seconds that the clock skipped aren't missing. With a margin, missing entries have to be
 // that many seconds clear of the night.
-spec fn has_nothing_missing(night: (Int, Int), log: [Interval], margin: Int) -> Bool {
+pub spec fn has_nothing_missing(night: (Int, Int), log: [Interval], margin: Int) -> Bool {
   (start, end) = night
   intervals = intervals_in(night, log)
   (every second in start..end { is_logged(second, intervals) or is_skipped(second, log) })
@@ -161,7 +161,7 @@ spec fn has_interval_from(time: Int, log: [Interval]) -> Bool {
 
 // Whether the log has an interval that began before this night ended, and one that began once it
 // had begun.
-spec fn is_within(night: (Int, Int), log: [Interval]) -> Bool {
+pub spec fn is_within(night: (Int, Int), log: [Interval]) -> Bool {
   has_interval_before(night.1, log) and has_interval_from(night.0, log)
 }
 
@@ -223,7 +223,7 @@ pub fn of_account(account: Account, hours: Hours) -> List<AccountNight> {
   listed
 }
 
-spec fn lists_nights_of(
+pub spec fn lists_nights_of(
   logs: [MeterLog],
   index: Int,
   listed: [AccountNight],
@@ -239,7 +239,7 @@ spec fn lists_nights_of(
 }
 
 // A night has what its own meter's log calls for. It only has no meter if it's within no log.
-spec fn is_right_for(logs: [MeterLog], each: AccountNight, hours: Hours) -> Bool {
+pub spec fn is_right_for(logs: [MeterLog], each: AccountNight, hours: Hours) -> Bool {
   night = each.night
   if each.log_index is some(index) {
     index < logs.size

@@ -45,6 +45,8 @@ fn count_on(day: Int, meters: MetersByDay) -> Size { meters.get(day)?.size else 
 
 // The most meters that are side by side, or 0 if none are.
 pub fn most_meters(logs: [MeterLog]) -> Size {
+  claim every count: Size { (count >= result) == are_enough(count, logs) }
+
   if logs.size < 2 { return 0 }
   most = most_together(logs)
   if most < 2 { 0 } else { most }
@@ -148,6 +150,13 @@ pub spec fn has_all_meters(day: Int, logs: [MeterLog]) -> Bool {
   every first: Int {
     together_from(first, logs) < 2
       or together_from(first, logs) <= meters_with(:both_ends, day, logs).size()
+  }
+}
+
+// Whether this many meters are as many as were ever side by side.
+pub spec fn are_enough(count: Int, logs: [MeterLog]) -> Bool {
+  every first: Int {
+    together_from(first, logs) < 2 or together_from(first, logs) <= count
   }
 }
 
