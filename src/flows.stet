@@ -52,6 +52,8 @@ spec fn water_in(hour: Int, stays: [Stay], logs: [MeterLog]) -> Int {
 }
 
 spec fn scaled(liters: Int, seconds: Int) -> Int {
+  claim if liters >= 0 { 0 <= result <= liters }
+
   if seconds > 3600 { (liters * 3600 + seconds - 1).floor_div(seconds) } else { liters }
 }
 
@@ -88,6 +90,31 @@ spec fn follows_rows(
     and night.is_continuous == any row in rows { row.night.verdict is :continuous }
 }
 
+// Whether each meter that was in service logged all of this night, and there were enough of them.
+spec fn is_fully_logged(night: (Int, Int), logs: [MeterLog]) -> Bool {
+  opaque
+  whole = logs.filter(log => has_nothing_missing(night, log.intervals, 0))
+  (every log in logs {
+    if is_within(night, log.intervals) { has_nothing_missing(night, log.intervals, 0) }
+  })
+    and whole.size > 0
+    and are_enough(SpecSet.of(whole.map(log => log.meter.serial)).size(), logs)
+}
+
+// Whether the logs that are judged had at least this flow in each hour of the night.
+spec fn rests_on_judged_water(
+  night: NightFlow,
+  rows: [AccountNight],
+  logs: [MeterLog],
+  hours: Hours,
+) -> Bool {
+  opaque
+  (start, end) = night_of(night.day, hours)
+  every hour in start / 3600..end / 3600 {
+    night.flow <= water_in(hour, judged_stays(rows, logs), logs)
+  }
+}
+
 spec fn are_totals_for(totals: [Totals], logs: [MeterLog]) -> Bool {
   totals.size == logs.size
     and every i in 0..logs.size { are_totals_of(totals[i], logs[i].intervals) }
@@ -105,6 +132,16 @@ pub fn of_account(account: Account, hours: Hours, above: Int) -> List<NightFlow>
     follows_rows(night, rows, account.logs, hours, above)
   }
 
+  // The harms: missing data ends a leak, or water that isn't judged makes one.
+  claim every night in result {
+    if night.kind is :clear { is_fully_logged(night_of(night.day, hours), account.logs) }
+  }
+
+  claim every night in result {
+    rows = nights.of_account(account, hours).filter(row => row.night.day == night.day)
+    rests_on_judged_water(night, rows, account.logs, hours)
+  }
+
   totals = account.logs.map(log => Totals.of(log.intervals))
   most = side_by_side.most_meters(account.logs)
   by_day = nights.of_account(account, hours).group_by(row => row.night.day)
@@ -115,10 +152,63 @@ pub fn of_account(account: Account, hours: Hours, above: Int) -> List<NightFlow>
     invariant listed.size == day - first
     invariant every i in 0..listed.size { listed[i].day == first + i }
 
-    listed.push(summarize(day, by_day.get(day) else [], account.logs, totals, most, hours, above))
+    rows = by_day.get(day) else []
+    night = summarize(day, rows, account.logs, totals, most, hours, above)
+    proof clear_lacks_nothing(night, rows, account.logs, hours, above)
+    listed.push(night)
   }
 
   listed
+}
+
+proof fn clear_lacks_nothing(
+  night: NightFlow,
+  rows: [AccountNight],
+  logs: [MeterLog],
+  hours: Hours,
+  above: Int,
+) {
+  require follows_rows(night, rows, logs, hours, above)
+  require every row in rows {
+    row.night.day == night.day and nights.is_right_for(logs, row, hours)
+  }
+
+  require every i in 0..logs.size {
+    if is_within(night_of(night.day, hours), logs[i].intervals) {
+      any row in rows { row.log_index is some(index) and index == i }
+    }
+  }
+
+  claim if night.kind is :clear { is_fully_logged(night_of(night.day, hours), logs) }
+
+  span = night_of(night.day, hours)
+  prove every row in rows {
+    if is_judged(row) {
+      row.log_index is some(index)
+        and index < logs.size
+        and has_nothing_missing(span, logs[index].intervals, 0)
+    }
+  } by {
+    nights.judged_lacks_nothing(logs, row, hours)
+  }
+
+  whole = SpecSet.of(
+    logs.filter(log => has_nothing_missing(span, log.intervals, 0)).map(log => log.meter.serial)
+  )
+  judged = serials_of(judged_stays(rows, logs))
+  prove every stay in judged_stays(rows, logs) {
+    stay.index < logs.size
+      and stay.serial == logs[stay.index].meter.serial
+      and has_nothing_missing(span, logs[stay.index].intervals, 0)
+  }
+
+  prove every log in logs {
+    if has_nothing_missing(span, log.intervals, 0) { whole.has(log.meter.serial) }
+  }
+
+  prove every stay in judged_stays(rows, logs) { whole.has(stay.serial) }
+  prove every serial in judged.keys() { whole.has(serial) }
+  prove judged.size() <= whole.size()
 }
 
 fn summarize(
@@ -134,6 +224,7 @@ fn summarize(
   proved require every count: Size { (count >= most_meters) == are_enough(count, logs) }
   claim result.day == day
   claim follows_rows(result, rows, logs, hours, above)
+  claim rests_on_judged_water(result, rows, logs, hours)
 
   judged = rows.filter_map(
     row => if row.night.verdict is not :not_judged and row.log_index is some(index) {
@@ -163,6 +254,7 @@ fn summarize(
 fn by_meter(judged: [Stay], logs: ProofOnly<List<MeterLog>>) -> List<List<Stay>> {
   claim result.size == serials_of(judged).size()
   claim are_meters_of(result, judged, logs)
+  claim every hour: Int { flow_in(hour, judged, logs) <= water_in(hour, judged, logs) }
 
   groups = judged.group_by(stay => stay.serial)
   prove every serial, group in groups { identical(group, stays_of(serial, judged)) }
@@ -176,6 +268,17 @@ fn by_meter(judged: [Stay], logs: ProofOnly<List<MeterLog>>) -> List<List<Stay>>
       groups.keys(),
       serials_of(judged).keys(),
       serial => meter_flow_in(hour, stays_of(serial, judged), logs),
+    )
+  }
+
+  prove every hour: Int {
+    groups.values().sum(meter => meter_flow_in(hour, meter, logs)) <= water_in(hour, judged, logs)
+  } by {
+    sum_by_groups(judged, stay => stay.serial, groups, stay => liters_in(hour, log_of(stay, logs)))
+    sum_le(
+      groups.values(),
+      meter => meter_flow_in(hour, meter, logs),
+      meter => water_in(hour, meter, logs),
     )
   }
 

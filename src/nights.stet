@@ -223,7 +223,7 @@ pub fn of_account(account: Account, hours: Hours) -> List<AccountNight> {
   listed
 }
 
-pub spec fn lists_nights_of(
+spec fn lists_nights_of(
   logs: [MeterLog],
   index: Int,
   listed: [AccountNight],
@@ -249,6 +249,15 @@ pub spec fn is_right_for(logs: [MeterLog], each: AccountNight, hours: Hours) -> 
     night.verdict is :not_judged
       and night.liters is none
       and every log in logs { not is_within(night_of(night.day, hours), log.intervals) }
+  }
+}
+
+pub proof fn judged_lacks_nothing(logs: [MeterLog], each: AccountNight, hours: Hours) {
+  require is_right_for(logs, each, hours)
+  claim if each.night.verdict is not :not_judged {
+    each.log_index is some(index)
+      and index < logs.size
+      and has_nothing_missing(night_of(each.night.day, hours), logs[index].intervals, 0)
   }
 }
 
