@@ -188,7 +188,7 @@ spec fn has_loss_on(day: Int, found: [Interruption]) -> Bool {
   has_loss(found, day * 86_400, (day + 1) * 86_400)
 }
 
-spec fn liters_on(day: Int, intervals: [Interval]) -> Int {
+pub spec fn liters_on(day: Int, intervals: [Interval]) -> Int {
   intervals
     .filter(interval => interval.start / 86_400 == day)
     .sum(interval => interval.pulses * interval.liters_per_pulse)

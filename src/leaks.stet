@@ -1,9 +1,11 @@
 // Gathers an account's leaking nights into leaks, and estimates the water that each has lost.
-import ./accounts { Account }
+import ./accounts { Account, MeterLog }
+import ./daily { liters_on }
 import ./download { Name }
 import ./flows { NightFlow }
-import ./hourly { Totals }
+import ./hourly { Totals, liters_in }
 import ./nights { Hours }
+import ./timeline { Interval }
 
 pub type NightCount = Int where it >= 1
 pub type LitersAnHour = Int where it >= 0
@@ -25,26 +27,169 @@ pub data Leak {
 
 pub data AccountLeak { account: Name, leak: Leak }
 
+spec fn may_precede(a: AccountLeak, b: AccountLeak) -> Bool {
+  if (a.leak.ended is none) != (b.leak.ended is none) { return a.leak.ended is none }
+  if a.leak.flow != b.leak.flow { return a.leak.flow > b.leak.flow }
+  if a.account != b.account { a.account < b.account } else { a.leak.first <= b.leak.first }
+}
+
 // Puts the leaks that haven't ended first, and then the largest flows.
 pub fn rank(edit found: List<AccountLeak>) {
+  claim is_permutation(found, old found)
+  claim every i in 1..found.size { may_precede(found[i - 1], found[i]) }
+
   found.sort_by(
     each => (each.leak.ended is not none, -each.leak.flow, each.account[..], each.leak.first)
   )
 }
 
-// Lists the account's leaks in order of date.
-pub fn of_account(account: Account, criteria: Criteria) -> List<Leak> {
-  var logged = Totals()
-  for log in account.logs { logged.add(log.intervals) }
-  find(flows.of_account(account, criteria.hours, criteria.above), criteria.min_nights, logged)
+spec fn is_consecutive(listed: [NightFlow]) -> Bool {
+  every i in 0..listed.size { listed[i].day == listed[0].day + i }
 }
 
-fn find(listed: [NightFlow], min_nights: NightCount, logged: Totals) -> List<Leak> {
+spec fn leaking_count(nights: [NightFlow]) -> Int { nights.count(night => night.kind is :leaking) }
+
+// Whether listed[from..to] has no clear night, and reaches one or the end of the list on each side.
+spec fn is_stretch(listed: [NightFlow], from: Int, to: Int) -> Bool {
+  0 <= from <= to <= listed.size
+    and (every i in from..to { listed[i].kind is not :clear })
+    and (from == 0 or listed[from - 1].kind is :clear)
+    and (to == listed.size or listed[to].kind is :clear)
+}
+
+// Whether the leak has all the leaking nights of listed[from..to], and the figures that they call
+// for.
+spec fn is_leak_in(leak: Leak, listed: [NightFlow], from: Int, to: Int, logs: [MeterLog]) -> Bool {
+  if not (0 <= from < to <= listed.size) { return false }
+  (first, last) = (leak.first - listed[0].day, leak.last - listed[0].day)
+  if not (from <= first <= last < to) { return false }
+  own = listed[first..last + 1]
+  listed[first].kind is :leaking
+    and listed[last].kind is :leaking
+    and (every i in from..to {
+      if i < first or last < i { listed[i].kind is :unknown }
+    })
+    and leak.nights == leaking_count(listed[from..to])
+    and leak.continuous == own.count(night => night.kind is :leaking and night.is_continuous)
+    and leak.unknown == own.count(night => night.kind is :unknown)
+    and leak.flow == listed[last].flow
+    and leak.lost == estimate(own, logs)
+    and leak.ended == listed.get(to)?.day
+}
+
+spec fn is_leak_of(leak: Leak, listed: [NightFlow], logs: [MeterLog]) -> Bool {
+  any to in 0..listed.size + 1 {
+    any from in 0..to {
+      is_stretch(listed, from, to) and is_leak_in(leak, listed, from, to, logs)
+    }
+  }
+}
+
+spec fn has_leak_in(leaks: [Leak], listed: [NightFlow], from: Int, to: Int) -> Bool {
+  listed.size > 0 and any leak in leaks { from <= leak.first - listed[0].day < to }
+}
+
+// Each stretch with enough leaking nights is listed once, and nothing else is.
+spec fn are_leaks_of(
+  leaks: [Leak],
+  listed: [NightFlow],
+  min_nights: Int,
+  logs: [MeterLog],
+) -> Bool {
+  none_left_out = every to in 0..listed.size + 1 {
+    every from in 0..to {
+      if is_stretch(listed, from, to) and leaking_count(listed[from..to]) >= min_nights {
+        has_leak_in(leaks, listed, from, to)
+      }
+    }
+  }
+
+  none_left_out
+    and (every leak in leaks { leak.nights >= min_nights and is_leak_of(leak, listed, logs) })
+    and every i in 1..leaks.size { leaks[i - 1].last < leaks[i].first }
+}
+
+spec fn logged_in(hour: Int, logs: [MeterLog]) -> Int {
+  logs.sum(log => liters_in(hour, log.intervals))
+}
+
+spec fn is_total_of(logged: Totals, logs: [MeterLog]) -> Bool {
+  every hour: Int { logged.at(hour).liters == logged_in(hour, logs) }
+}
+
+spec fn latest_flow(nights: [NightFlow]) -> Int {
+  last = nights.last() else return 0
+  if last.kind is :leaking { last.flow } else { latest_flow(nights[..nights.size - 1]) }
+}
+
+spec fn lost_between(from: Int, to: Int, flow: Int, logs: [MeterLog]) -> Int {
+  range_list(from, to).sum(hour => min(flow, logged_in(hour, logs)))
+}
+
+// What's lost on the dates of these nights.
+spec fn estimate(nights: [NightFlow], logs: [MeterLog]) -> Int {
+  last = nights.last() else return 0
+  estimate(nights[..nights.size - 1], logs)
+    + lost_between(last.day * 24, (last.day + 1) * 24, latest_flow(nights), logs)
+}
+
+// The liters that daily.of_account is proved to give these dates.
+spec fn daily_total(first: Int, last: Int, logs: [MeterLog]) -> Int {
+  range_list(first, last + 1).sum(day => logs.sum(log => liters_on(day, log.intervals)))
+}
+
+// Lists the account's leaks in order of date.
+pub fn of_account(account: Account, criteria: Criteria) -> List<Leak> {
+  claim are_leaks_of(
+    result,
+    flows.of_account(account, criteria.hours, criteria.above),
+    criteria.min_nights,
+    account.logs,
+  )
+
+  // The harm: a customer is told that a leak lost more water than the meters logged.
+  claim every leak in result {
+    leak.lost <= daily_total(leak.first, leak.last, account.logs)
+  }
+
+  var logged = Totals()
+  for index, log in account.logs {
+    invariant is_total_of(logged, account.logs[..index])
+
+    logged.add(log.intervals)
+  }
+
+  listed = flows.of_account(account, criteria.hours, criteria.above)
+  find(listed, criteria.min_nights, logged, proof_only(account.logs))
+}
+
+fn find(
+  listed: [NightFlow],
+  min_nights: NightCount,
+  logged: Totals,
+  logs: ProofOnly<List<MeterLog>>,
+) -> List<Leak> {
+  proved require is_consecutive(listed) and is_total_of(logged, logs)
+  claim are_leaks_of(result, listed, min_nights, logs)
+  claim every leak in result { leak.lost <= daily_total(leak.first, leak.last, logs) }
+
   var leaks = List<Leak>(), from: Size = 0
   for to in 0..listed.size + 1 {
+    invariant from <= to and (from == 0 or from > listed.size or listed[from - 1].kind is :clear)
+    invariant every i in from..to { i < listed.size and listed[i].kind is not :clear }
+    invariant every leak in leaks { leak.nights >= min_nights and is_leak_of(leak, listed, logs) }
+    invariant every leak in leaks { leak.last - listed[0].day < from }
+    invariant every i in 1..leaks.size { leaks[i - 1].last < leaks[i].first }
+    invariant every end in 0..to {
+      every start in 0..end {
+        if is_stretch(listed, start, end) and leaking_count(listed[start..end]) >= min_nights {
+          has_leak_in(leaks, listed, start, end)
+        }
+      }
+    }
+
     if to < listed.size and listed[to].kind is not :clear { continue }
-    if leak_in(listed[from..to], listed.get(to)?.day, logged) is some(leak)
-        and leak.nights >= min_nights {
+    if leak_in(listed, from, to, logged, logs) is some(leak) and leak.nights >= min_nights {
       leaks.push(leak)
     }
 
@@ -54,29 +199,93 @@ fn find(listed: [NightFlow], min_nights: NightCount, logged: Totals) -> List<Lea
   leaks
 }
 
-// None of these nights is clear. Unknown ones at either end aren't part of the leak.
-fn leak_in(stretch: [NightFlow], ended: Int?, logged: Totals) -> Leak? {
-  first = try stretch.find_where(night => night.kind is :leaking)
-  last = try stretch.find_last_where(night => night.kind is :leaking)
-  own = stretch[first..last + 1]
+// Unknown nights at either end of listed[from..to] aren't part of its leak.
+fn leak_in(
+  listed: [NightFlow],
+  from: Size,
+  to: Size,
+  logged: Totals,
+  logs: ProofOnly<List<MeterLog>>,
+) -> Leak? {
+  proved require is_consecutive(listed)
+    and is_stretch(listed, from, to)
+    and is_total_of(logged, logs)
+  claim if result is some(leak) {
+    is_leak_in(leak, listed, from, to, logs)
+      and leak.lost <= daily_total(leak.first, leak.last, logs)
+  } else {
+    leaking_count(listed[from..to]) == 0
+  }
+
+  first = from + try listed[from..to].find_where(night => night.kind is :leaking)
+  last = from + try listed[from..to].find_last_where(night => night.kind is :leaking)
+  own = listed[first..last + 1]
+  prove leaking_count(listed[from..first]) == 0 and leaking_count(listed[last + 1..to]) == 0
+  prove listed[from..to] == listed[from..first] + own + listed[last + 1..to]
+  proof estimate_is_logged(own, logs)
   Leak {
-    first: stretch[first].day,
-    last: stretch[last].day,
+    first: listed[first].day,
+    last: listed[last].day,
     nights: own.count(night => night.kind is :leaking),
     continuous: own.count(night => night.kind is :leaking and night.is_continuous),
     unknown: own.count(night => night.kind is :unknown),
-    flow: stretch[last].flow,
-    lost: water_lost(own, logged),
-    ended,
+    flow: listed[last].flow,
+    lost: water_lost(own, logged, logs),
+    ended: listed.get(to)?.day,
   }
 }
 
-fn water_lost(own: [NightFlow], logged: Totals) -> Int {
+fn water_lost(own: [NightFlow], logged: Totals, logs: ProofOnly<List<MeterLog>>) -> Int {
+  proved require is_total_of(logged, logs)
+  claim result == estimate(own, logs)
+
   var flow = 0, lost = 0
-  for night in own {
+  for index, night in own {
+    invariant flow == latest_flow(own[..index]) and lost == estimate(own[..index], logs)
+
     if night.kind is :leaking { flow = night.flow }
-    for hour in night.day * 24..(night.day + 1) * 24 { lost += min(flow, logged.at(hour).liters) }
+    for hour in night.day * 24..(night.day + 1) * 24 {
+      invariant lost
+        == estimate(own[..index], logs) + lost_between(night.day * 24, hour, flow, logs)
+
+      lost += min(flow, logged.at(hour).liters)
+    }
   }
 
   lost
+}
+
+proof fn estimate_is_logged(nights: [NightFlow], logs: [MeterLog]) {
+  require is_consecutive(nights)
+  claim if nights.size > 0 {
+    estimate(nights, logs) <= daily_total(nights[0].day, nights[nights.size - 1].day, logs)
+  }
+
+  if nights.last() is some(last) {
+    estimate_is_logged(nights[..nights.size - 1], logs)
+    loss_is_logged(last.day * 24, (last.day + 1) * 24, latest_flow(nights), logs)
+    prove every log in logs {
+      liters_between(last.day * 24, (last.day + 1) * 24, log.intervals)
+        == liters_on(last.day, log.intervals)
+    }
+  }
+}
+
+spec fn liters_between(from: Int, to: Int, log: [Interval]) -> Int {
+  log.sum(interval => if from <= interval.start / 3600 < to { interval.liters() } else { 0 })
+}
+
+proof fn loss_is_logged(from: Int, to: Int, flow: Int, logs: [MeterLog]) {
+  require from <= to
+  decreases to - from
+  claim lost_between(from, to, flow, logs)
+    <= logs.sum(log => liters_between(from, to, log.intervals))
+
+  if from < to {
+    loss_is_logged(from, to - 1, flow, logs)
+    prove every log in logs {
+      liters_between(from, to, log.intervals)
+        == liters_between(from, to - 1, log.intervals) + liters_in(to - 1, log.intervals)
+    }
+  }
 }

@@ -14,7 +14,7 @@ fn leaks_in(pattern: Str, min_nights: NightCount) -> List<(Int, Int, Int, Int, I
     NightFlow { day, flow: 1, kind, is_continuous: false }
   })
 
-  find(listed, min_nights, Totals())
+  find(listed, min_nights, Totals(), proof_only([]))
     .map(leak => (leak.first, leak.last, leak.nights, leak.unknown, leak.ended))
 }
 
