@@ -161,6 +161,7 @@ pub fn of_account(account: Account, hours: Hours, above: Int) -> List<NightFlow>
   listed
 }
 
+// Each log in service has a row, so what's known of judged rows holds of all those logs.
 proof fn clear_lacks_nothing(
   night: NightFlow,
   rows: [AccountNight],
@@ -258,7 +259,6 @@ fn by_meter(judged: [Stay], logs: ProofOnly<List<MeterLog>>) -> List<List<Stay>>
 
   groups = judged.group_by(stay => stay.serial)
   prove every serial, group in groups { identical(group, stays_of(serial, judged)) }
-  prove every serial: Name { groups.has(serial) == serials_of(judged).has(serial) }
   proof same_serials(groups.keys(), serials_of(judged).keys())
   prove every hour: Int {
     groups.values().sum(meter => meter_flow_in(hour, meter, logs)) == flow_in(hour, judged, logs)
@@ -285,24 +285,14 @@ fn by_meter(judged: [Stay], logs: ProofOnly<List<MeterLog>>) -> List<List<Stay>>
   groups.values()
 }
 
+// A Map and a SpecSet with the same keys may list them in different orders.
 proof fn same_serials(a: [Name], b: [Name]) {
   require a.all_distinct(serial => serial) and b.all_distinct(serial => serial)
   require every serial: Name { a.has(serial) == b.has(serial) }
   claim is_permutation(a, b)
-
-  prove every serial in a + b { a.count_of(serial) == b.count_of(serial) } by {
-    occurs_once(serial, a)
-    occurs_once(serial, b)
-  }
 }
 
-proof fn occurs_once(serial: Name, serials: [Name]) {
-  require serials.all_distinct(each => each)
-  claim serials.count_of(serial) == if serials.has(serial) { 1 } else { 0 }
-
-  if serials.size > 0 { occurs_once(serial, serials[..serials.size - 1]) }
-}
-
+// Whether adding up these groups gives the judged logs' flow in every hour.
 spec fn are_meters_of(meters: [List<Stay>], judged: [Stay], logs: [MeterLog]) -> Bool {
   every hour: Int {
     meters.sum(meter => meter_flow_in(hour, meter, logs)) == flow_in(hour, judged, logs)
@@ -324,9 +314,6 @@ fn lowest_hour(
   for hour in first..end {
     invariant flows.size == hour - first
     invariant every done in first..hour { flows[done - first] == flow_in(done, judged, logs) }
-    invariant every each in flows {
-      any done in first..hour { each == flow_in(done, judged, logs) }
-    }
 
     flow = meters.sum(meter => meter_flow(hour, meter, totals, logs))
     prove flow == meters.sum(meter => meter_flow_in(hour, meter, logs))

@@ -39,14 +39,7 @@ pub fn Totals.add(edit self, log: [Interval]) {
       and @at(hour).seconds == (old self).at(hour).seconds + seconds_in(hour, log)
   }
 
-  for index, interval in log {
-    invariant every hour: Int {
-      @at(hour).liters == (old self).at(hour).liters + liters_in(hour, log[..index])
-        and @at(hour).seconds == (old self).at(hour).seconds + seconds_in(hour, log[..index])
-    }
-
-    @add_interval(interval)
-  }
+  for interval in log { @add_interval(interval) }
 }
 
 fn Totals.add_interval(edit self, interval: Interval) {

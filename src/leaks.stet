@@ -176,10 +176,7 @@ fn find(
   var leaks = List<Leak>(), from: Size = 0
   for to in 0..listed.size + 1 {
     invariant from <= to and (from == 0 or from > listed.size or listed[from - 1].kind is :clear)
-    invariant every i in from..to { i < listed.size and listed[i].kind is not :clear }
-    invariant every leak in leaks { leak.nights >= min_nights and is_leak_of(leak, listed, logs) }
     invariant every leak in leaks { leak.last - listed[0].day < from }
-    invariant every i in 1..leaks.size { leaks[i - 1].last < leaks[i].first }
     invariant every end in 0..to {
       every start in 0..end {
         if is_stretch(listed, start, end) and leaking_count(listed[start..end]) >= min_nights {
@@ -221,7 +218,6 @@ fn leak_in(
   last = from + try listed[from..to].find_last_where(night => night.kind is :leaking)
   own = listed[first..last + 1]
   prove leaking_count(listed[from..first]) == 0 and leaking_count(listed[last + 1..to]) == 0
-  prove listed[from..to] == listed[from..first] + own + listed[last + 1..to]
   proof estimate_is_logged(own, logs)
   Leak {
     first: listed[first].day,
@@ -255,6 +251,7 @@ fn water_lost(own: [NightFlow], logged: Totals, logs: ProofOnly<List<MeterLog>>)
   lost
 }
 
+// No hour loses more than was logged in it, and a day's hours add up to its liters.
 proof fn estimate_is_logged(nights: [NightFlow], logs: [MeterLog]) {
   require is_consecutive(nights)
   claim if nights.size > 0 {

@@ -252,6 +252,7 @@ pub spec fn is_right_for(logs: [MeterLog], each: AccountNight, hours: Hours) -> 
   }
 }
 
+// `is_fair` is opaque, so this tells other modules what a judged night means.
 pub proof fn judged_lacks_nothing(logs: [MeterLog], each: AccountNight, hours: Hours) {
   require is_right_for(logs, each, hours)
   claim if each.night.verdict is not :not_judged {
