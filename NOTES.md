@@ -83,6 +83,7 @@ README.md gives the limits of these rules, and where they make exceptions to tho
 - A leak loses, in each clock hour of its dates, the flow of the latest leaking night dated on or
   before that day, or the liters that all the account's meters logged in that hour if those are
   fewer. So an hour with no intervals loses nothing, and one that passes twice loses the flow once.
+- A `--nights` or `--above` of more than 9,223,372,036,854,775,807 is a wrong command line.
 - A dial is only compared with its own meter. Water that flows between one meter's last reading and
   the next meter's first is unknown. Water before the first reading or after the last gets a row
   with no comparison.

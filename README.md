@@ -2,8 +2,9 @@
 
 Rebuilds interval water use from the binary files that are downloaded from water meters. It works
 out each interval's time through clock corrections, power losses and meter swaps, joins overlapping
-downloads, totals each day, reconciles that with the dial, and points out nights when the flow never
-stopped. [FORMAT.md](FORMAT.md) gives the file layout, and [NOTES.md](NOTES.md) the finer rules.
+downloads, totals each day, reconciles that with the dial, points out nights when the flow never
+stopped, and ranks the leaks. [FORMAT.md](FORMAT.md) gives the file layout, and [NOTES.md](NOTES.md)
+the finer rules.
 
 ## Running it
 
@@ -15,6 +16,8 @@ stopped. [FORMAT.md](FORMAT.md) gives the file layout, and [NOTES.md](NOTES.md) 
     meters dial tmp/samples/*.wmp            # the intervals against the dial
     meters nights tmp/samples/*.wmp          # nights of continuous flow
     meters nights --from 23 --to 4 --all --csv tmp/samples/*.wmp
+    meters leaks tmp/samples/*.wmp           # leaks, with their flow and the water lost
+    meters leaks --nights 7 --above 100 tmp/samples/*.wmp
 
 Give the files in any order, from any number of accounts. Every report takes `--csv`. Some of what
 `daily` prints:
@@ -36,11 +39,33 @@ was lost that the dial could have turned halfway, the note ends with `may have r
 of the night is missing. `--all` adds those when the flow `stopped`. A clock that's set forward by
 less than an interval in all, as in a nightly sync, spoils neither a day nor a night.
 
+`leaks` has a row for each leak. Those that haven't ended come first, and then the largest flows:
+
+    account  first       last        nights  continuous  unknown  flow   lost  ended
+    SCHOOL   2027-01-04  2027-01-07       3           3        1   240  22880
+
+A night's flow is the liters in its lowest clock hour, from all the account's meters whose night is
+judged. The night is *leaking* if that's more than `--above` (0 by default). Otherwise it's *clear*,
+or *unknown* if a meter's night is missing or isn't judged. A leak is at least `--nights` leaking
+nights (3 by default) with no clear night between them, so it goes on through a power loss, entries
+that weren't downloaded and a swap. `--from` and `--to` set the night's hours, as for `nights`.
+
+| Column | What it shows |
+|-|-|
+| `first`, `last` | The dates of its first and last leaking nights |
+| `nights` | How many leaking nights it has |
+| `continuous` | On how many of those `nights` calls one of the account's meters `continuous` |
+| `unknown` | How many unknown nights lie between `first` and `last` |
+| `flow` | Liters an hour on its last leaking night |
+| `lost` | An estimate in liters. Each hour of its dates loses the latest leaking night's flow, or what was logged in that hour if that's less |
+| `ended` | The date of the first clear night after `last`, if there is one |
+
 It exits with 1, and prints no report, if a file is damaged or downloads contradict each other. It
 exits with 2 for a wrong command line, or if it can't read or write.
 
 A year of 15-minute counts from 1,000 meters takes about 4 seconds and 150 MB for `daily`. Memory
-follows the longest history: ten years of one-minute counts from one meter take about 1 GB.
+follows the longest history: ten years of one-minute counts from one meter take about 1 GB. `leaks`
+takes from 1.1 to 1.5 times as long as `nights` on the same files.
 
 ## Limits
 - **The layout** is this project's own. It needs a meter that numbers its entries, and downloads
@@ -57,6 +82,16 @@ follows the longest history: ten years of one-minute counts from one meter take 
 - **A stop** has to last a full interval length. If a reading or a skip leaves 59 dry minutes of an
   hourly interval, the night is still `continuous`. A leak of less than a pulse per interval looks
   like a stop.
+- **A leak is a guess** from the night's lowest hour.
+  - A customer's own use all night counts as a leak, and as lost water.
+  - A leak of less than a pulse an hour is missed, since some hours have no pulse.
+  - `lost` has nothing for time that wasn't logged, even if the dial shows that water flowed.
+  - An hour that a forward correction cut short isn't scaled up. So a skip of most of an hour, with
+    hourly counts, can lower a night's flow or end a leak.
+  - A meter whose downloads stop is only missed if it's side by side, as below. Otherwise the
+    account's other meters can make a night clear without it, and so can a dry spare in its place.
+  - If a meter that was side by side is removed for good, no later night is clear, so a leak never
+    shows as ended. Leave that meter's files out of the run to see the end.
 - **A clock that was set back in entries that weren't downloaded** is only allowed for up to a day,
   and only if the entries are too many for their gap. If it went back further, or the power also
   failed there, a night that passed twice can be `continuous`, and its day `complete`, on the one
@@ -113,6 +148,15 @@ put in rows and printed.
   day of it, or it has neither a pulse nor a stop. A judged night is `stopped` just when a stretch
   of the log with no pulse spends a full interval length in it. Otherwise it's `continuous`, and has
   a pulse.
+- **A night's flow.** It's the lowest hour of the meters that are judged, scaled and added up as
+  NOTES.md says, and never more than those meters logged in any hour of the night. Each night is
+  leaking, clear or unknown just as its flow and its rows in `nights --all` call for. It's only
+  clear if every log that it falls within covers it and lost no time in it. At least one meter has
+  to cover it, and at least as many as are side by side.
+- **Leaks.** Each run of nights with no clear night and enough leaking ones is listed once, with the
+  dates and figures that are described above, and nothing else is. So only a clear night ends a leak.
+  `lost` is never more than the days' liters from `first` to `last`. Ranking loses no leak, and puts
+  those that haven't ended first, and then goes by flow, account and first date.
 - **Files.** No command changes or removes an existing file.
 
 ## What's only tested
@@ -121,6 +165,7 @@ put in rows and printed.
 - Handing each account to the steps above, putting their figures in rows, choosing which nights to
   show, and printing. That includes printing nothing when a run is refused, and which files it
   names.
+- That a log has just one row for each night, which a night's flow relies on.
 - The order of accounts, nights and meters. The last decides which meter is the replacement.
 - Adding up a period's lost time, and so deciding which way to count its rollovers.
 - That a day with nothing lost is in fact called `complete`, its `logged` time, and the notes. Those
@@ -132,6 +177,6 @@ The main tests run simulated meters through generated histories, and compare the
 plain record of what happened. One kind has a single meter, whole minutes and any gaps. The other
 has several accounts, swaps, meters side by side, meters that change accounts and come back,
 different pulse sizes and events at any second. It checks liters and the dial whatever is missing,
-but coverage, notes and nights only where no record is among the missing entries. A script writes
-ten years of files with no help from the program, and checks every report on them. No file from a
-real meter has been tried.
+but coverage, notes, nights and leaks only where no record is among the missing entries. A script
+writes ten years of files with no help from the program, and checks every report on them. No file
+from a real meter has been tried.
