@@ -1,14 +1,13 @@
 # Notes
 
 ## Open questions about the spec
-- **Should a clock that's set forward be able to end a leak?** With hourly counts, a skip of 50
-  minutes leaves the night judged, and one of its hours with 10 minutes of water. Liters are never
-  scaled up, so that night can be clear. No time passed in the skip, so it isn't taken for missing
-  data under rule 9. The alternative is to call such a night unknown.
-- **Should a meter that's missing, but not side by side, keep a night from being clear?** It
-  doesn't, since the files can't tell it from one that was removed. So if a leaking meter's downloads
-  stop while a dry spare's go on, the leak ends. The alternative needs a list of each account's
-  meters.
+- **Should water outside `--since` and `--until` still show which meters are side by side?** It
+  does, though the ticket says that such water doesn't affect the report. Rules 7 and 9 outrank
+  that. If only the range were looked at, a meter whose downloads stopped before it wouldn't be
+  missed, and nor would any meter in a range of one or two days. Days that lack its water would be
+  billed as `complete`, and its leak could show as ended. The cost is that a range from before a
+  second meter was added, or after it was removed, still says `meter missing`, unless that meter's
+  files are left out of the run.
 
 ## Rules that must always hold
 1. Every pulse is counted exactly once, even when downloads overlap or the clock moves backward.
@@ -23,6 +22,8 @@
 8. A leak never loses more water than `daily` shows for its dates, whatever the dial shows.
 9. Missing data never ends a leak.
 10. Water from a meter's night that isn't judged never makes a night leaking.
+11. Ranges of dates that follow one another share out `daily`'s liters, with none lost or counted
+    twice.
 
 ## Other rules
 README.md gives the limits of these rules, and where they make exceptions to those above.
@@ -78,12 +79,29 @@ README.md gives the limits of these rules, and where they make exceptions to tho
 - A night is leaking if its flow is more than `--above`. Otherwise it's clear if all its rows in
   `nights --all` are judged, and have as many meters as the most that are side by side. Otherwise
   it's unknown.
+- No time passes in a forward correction, so what it skips isn't missing data under rule 9. If the
+  night is still judged, an hour that was cut short can make it clear, and so end a leak.
+- A meter that's missing, but not side by side, doesn't keep a night from being clear, since the
+  files can't tell it from one that was removed. So if a leaking meter's downloads stop while a dry
+  spare's go on, the leak ends.
 - A leak is all the leaking nights with no clear night between them, if there are at least
   `--nights`. Unknown nights neither end it nor count toward that number.
 - A leak loses, in each clock hour of its dates, the flow of the latest leaking night dated on or
   before that day, or the liters that all the account's meters logged in that hour if those are
   fewer. So an hour with no intervals loses nothing, and one that passes twice loses the flow once.
 - A `--nights` or `--above` of more than 9,223,372,036,854,775,807 is a wrong command line.
+- `daily`, `nights` and `leaks` take a range of dates, from `--since` to `--until`, with both ends
+  included. Either may be left out. A date that isn't written YYYY-MM-DD or doesn't exist is a wrong
+  command line, and so is a `--since` that's later than `--until`.
+- With a range, `daily` and `nights` print just those of their rows that are dated in it. So its
+  edges add no row or note, and spoil no day or night. If there are none, they print the headings.
+- A night that's dated in the range is taken whole. That includes the evening before, and a pulse
+  that ends a stop while the clock is out of the night, whatever date the clock then shows.
+- `leaks` only looks at the nights in the range, for `--nights`, for every column and for the
+  ranking. So `ended` is blank if the clear night comes after `--until`.
+- Meters are side by side for the whole run, whatever the range. That decides `meter missing`,
+  whether a night can be clear, and whether a new log is noted as `log starts` or `meter swap`.
+- A damaged file or a contradiction refuses the run, even if it's outside the range.
 - A dial is only compared with its own meter. Water that flows between one meter's last reading and
   the next meter's first is unknown. Water before the first reading or after the last gets a row
   with no comparison.
