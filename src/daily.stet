@@ -1,6 +1,7 @@
 // Totals an account's use for each day, from its intervals alone. The dial plays no part.
 import ./accounts { Account, MeterLog }
 import ./clock { seconds_per_day }
+import ./date_range { DateRange }
 import ./interruptions {
   Cause, Interruption, Span, after_setup, are_skips_of, fitted_at, has_loss, has_skip, is_logged,
   is_logged_or_skipped, is_skipped, lacks_little, runs_through, starts_inside,
@@ -16,6 +17,14 @@ pub data Day {
   logged_seconds: Int,  // This can be more than a day if the clock was set back.
   coverage: Coverage,
   causes: List<Cause>,  // What interrupted it.
+}
+
+// The days are worked out from the whole logs, so that the range's edges spoil none of them, and a
+// meter that's side by side is still missed where the range has none of its water.
+pub fn in_range(account: Account, range: DateRange) -> List<Day> {
+  var listed = of_account(account)
+  listed.retain(day => range.has(day.number))
+  listed
 }
 
 pub fn of_account(account: Account) -> List<Day> {

@@ -1,7 +1,9 @@
 // Works out the reports on a generated district from the record of what happened there, and
 // compares them with the reports on its files.
 import ./clock { date_text, duration_text, time_text }
+import ./date_range { DateRange }
 import ./district { Service, Tick }
+import ./helpers { first_day }
 import ./leaks { Criteria }
 import ./nights { Hour, Hours }
 import ./reports
@@ -427,3 +429,42 @@ test "no leak loses more than daily shows for its dates, whatever entries are mi
 fn cells_of(row: Text) -> List<Text> { row.split(',').map(cell => "{cell}") }
 
 fn number(cell: Str) -> Int { cell.to_int() else panic("the cell holds a number") }
+
+// Days from the district's first, which is when most of its history happens.
+type Offset = Int where -1 <= it <= 5
+
+// The range between two days in either order, and which days it has, listed one by one.
+fn range_between(a: Offset?, b: Offset?) -> (DateRange, Set<Text>) {
+  (since, until) = if a is some(x) and b is some(y) and y < x { (b, a) } else { (a, b) }
+  var dates = Set<Text>()
+  for offset in (since else -100)..=(until else 400) { dates.add(date_text(first_day + offset)) }
+  (DateRange { since: since.map(n => first_day + n), until: until.map(n => first_day + n) }, dates)
+}
+
+test "a range has the days that the record gives its dates" (seed: u64, a: Offset?, b: Offset?) {
+  generated = district.generate(seed, :only_counts)
+  (range, dates) = range_between(a, b)
+  expect lines(reports.daily_use(generated.files, range))
+    == daily_rows(generated.services).filter(row => dates.has(cells_of(row)[1]))
+}
+
+test "ranges that follow one another share out the water, whatever entries are missing" (
+  seed: u64,
+  a: Offset,
+  b: Offset,
+) {
+  generated = district.generate(seed, :any_entries)
+  (since, until) = (first_day + min(a, b), first_day + max(a, b))
+  ranges = [
+    DateRange { until: since - 1 },
+    DateRange { since, until },
+    DateRange { since: until + 1 },
+  ]
+  days = ranges.flat_map(range => lines(reports.daily_use(generated.files, range))).map(cells_of)
+  for services in generated.services.chunks_by(service => service.account) {
+    expect days
+        .filter(day => day[0] == services[0].account and day[2] != "")
+        .sum(day => number(day[2]))
+      == services.sum(service => liters_of(service.known, service))
+  }
+}

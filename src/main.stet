@@ -2,7 +2,9 @@
 import cli
 import io
 import system
+import time { Date }
 import ./accounts { File, Refusal }
+import ./date_range { DateRange }
 import ./leaks { Criteria, LitersAnHour, NightCount }
 import ./nights { Hour, Hours }
 import ./reports
@@ -15,7 +17,7 @@ data Options { command: Command }
 type Command =
   | sample(folder: cli.File)            // write sample files into a folder
   | intervals(files: Files, Output)     // list every interval with its times
-  | daily(files: Files, Output)         // total each day's use in liters
+  | daily(files: Files, Dates, Output)  // total each day's use in liters
   | dial(files: Files, Output)          // reconcile the intervals with the dial
   | nights(files: Files, NightOptions)  // list the nights when the flow never stopped
   | leaks(files: Files, LeakOptions)    // rank the leaks, with their flow and the water lost
@@ -25,6 +27,13 @@ type Files = List<cli.File> where it.size > 0
 data Output {
   csv: Bool,  // print CSV instead of aligned columns
 }
+
+data Dates {
+  since: Date?,  // the first date to report on, as YYYY-MM-DD
+  until: Date?,  // the last date to report on, as YYYY-MM-DD
+}
+  where if since is some(first) and until is some(last) { first <= last },
+    "--since is later than --until"
 
 data NightOptions {
   from: Hour = 0,  // the hour when night begins
@@ -43,10 +52,15 @@ data LeakOptions {
 
 Options is cli.Cli { command as "COMMAND" }
 Output is cli.Cli
+Dates is cli.Cli { since as "--since DATE", until as "--until DATE" }
 NightOptions is cli.Cli { from as "--from HOUR", to as "--to HOUR" }
 
 LeakOptions is cli.Cli {
   from as "--from HOUR", to as "--to HOUR", above as "--above LITERS"
+}
+
+fn Dates.range(self) -> DateRange {
+  DateRange { since: @since?.day_number(), until: @until?.day_number() }
 }
 
 fn read_all(files: Files) -> List<File> {
@@ -77,7 +91,8 @@ fn run(command: Command) {
   match command {
     :sample(folder) => write_samples(folder)
     :intervals(files, output) => print(reports.intervals(read_all(files)), output.csv)
-    :daily(files, output) => print(reports.daily_use(read_all(files)), output.csv)
+    :daily(files, dates, output) =>
+      print(reports.daily_use(read_all(files), dates.range()), output.csv)
     :dial(files, output) => print(reports.reconciliation(read_all(files)), output.csv)
     :nights(files, options) => {
       hours = Hours { from: options.from, to: options.to }

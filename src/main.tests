@@ -675,3 +675,94 @@ test "a leak goes on through a meter swap" with scenarios {
       == prints("{leak_headings}\nMILL,2027-02-03,2027-02-07,3,3,2,400,28500,2027-02-08")
   })
 }
+
+const day_headings = "account,date,liters,logged,coverage,note"
+
+// Writes the samples, and runs the scene with their names.
+fn with_samples(scene: fn(Str)) {
+  with_files([], () => {
+    expect run_command("sample .").exit_code == 0
+    scene(samples.files().map(file => file.name).join(" "))
+  })
+}
+
+test "daily lists only the dates in the range, with a missing one, and adds none" with scenarios {
+  with_samples(files => {
+    expect run_command("daily --since 2027-01-06 --until 2027-01-31 --csv {files}") == prints("""
+      {day_headings}
+      BREWERY,2027-01-06,87120,24:00:00,complete,
+      BREWERY,2027-01-07,88260,24:00:00,complete,
+      LAUNDRY,2027-01-06,,00:00:00,missing,entries not downloaded
+      LAUNDRY,2027-01-07,39720,16:00:00,partial,entries not downloaded
+      SCHOOL,2027-01-06,20040,24:00:00,complete,
+      SCHOOL,2027-01-07,20220,24:00:00,complete,
+      """)
+    expect run_command("daily --until 2027-01-01 --csv school.wmp")
+      == prints("{day_headings}\nSCHOOL,2027-01-01,14280,24:00:00,complete,")
+    expect run_command("daily --since 0001-01-01 --until 9999-12-31 {files}")
+      == run_command("daily {files}")
+    for range in ["--since 2027-01-08", "--until 2026-12-31", "--until 1969-12-31"] {
+      expect run_command("daily {range} --csv {files}") == prints(day_headings)
+    }
+  })
+}
+
+test "a clock that's set back over a range's edge leaves each pulse on one side" with scenarios {
+  entries = counts(24, 1)
+    + record(at(24, 30), :clock_set(at(23, 30)), 100)
+    + counts(1, 1000)
+    + counts(24, 1)
+  with_files([download_of(at(0), entries)], () => {
+    expect run_command("daily --csv --until 2027-01-01 0")
+      == prints("{day_headings}\nMILL,2027-01-01,10240,24:30:00,complete,clock set back")
+    expect run_command("daily --csv --since 2027-01-02 0")
+      == prints("{day_headings}\nMILL,2027-01-02,1240,24:30:00,complete,clock set back")
+  })
+}
+
+test "a range hides no missing meter, and doesn't take one side by side for a swap" with scenarios {
+  longer = download_of(at(0), counts(120, 20))
+  with_files([longer, download_of(at(0), counts(72, 10), serial: "M-2")], () => {
+    expect run_command("daily --csv --since 2027-01-05 0 1")
+      == prints("{day_headings}\nMILL,2027-01-05,4800,24:00:00,partial,meter missing")
+    expect run_command("daily --csv --until 2027-01-01 0 1")
+      == prints("{day_headings}\nMILL,2027-01-01,7200,48:00:00,complete,")
+  })
+}
+
+test "a date in another form, or one that doesn't exist, is a wrong command line" with scenarios {
+  command = "daily"
+  with_files([download_of(at(0), counts(9, 1))], () => {
+    for date in [
+      "2027-02-29", "2027-13-01", "2027-01-00", "2027-1-5", "27-01-05", "20270105", "2027/01/05",
+      "05-01-2027", "2027-01", "2027-01-05T00:00:00Z", "+027-01-05", "12027-01-05", "20823", "",
+    ] {
+      for option in ["--since", "--until"] {
+        refused = run_command("{command} {option}={date} 0")
+        expect refused.exit_code == 2 and refused.stdout == "" and refused.stderr.contains(option)
+      }
+    }
+
+    backward = run_command("{command} --since 2027-01-05 --until 2027-01-04 0")
+    expect backward.exit_code == 2 and backward.stdout == ""
+    expect backward.stderr.contains("--since is later than --until")
+    expect run_command("{command} --since 2028-02-29 --until 2028-02-29 0").exit_code == 0
+  })
+}
+
+test "intervals and dial take no range" with scenarios {
+  (command, option) = (each("intervals", "dial"), each("--since", "--until"))
+  with_files([download_of(at(0), counts(9, 1))], () => {
+    refused = run_command("{command} {option} 2027-01-01 0")
+    expect refused.exit_code == 2 and refused.stdout == "" and refused.stderr.contains(option)
+  })
+}
+
+test "files that contradict each other outside the range are still refused" with scenarios {
+  with_files([download_of(at(0), counts(72, 1)), download_of(at(0), counts(1, 2))], () => {
+    expect run_command("daily --since 2027-01-03 0 1") == CommandResult {
+      exit_code: 1,
+      stderr: "meters: the downloads of meter M-1 disagree about entry 0: 0, 1\n",
+    }
+  })
+}

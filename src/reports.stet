@@ -2,6 +2,7 @@
 import ./accounts { File, MeterLog }
 import ./clock { date_text, duration_text, time_text }
 import ./daily
+import ./date_range { DateRange }
 import ./dial { Period }
 import ./download { Event }
 import ./interruptions { Cause }
@@ -61,7 +62,7 @@ fn event_text(event: Event) -> Text {
   }
 }
 
-pub fn daily_use(files: [File]) -> Sheet {
+pub fn daily_use(files: [File], range: DateRange = DateRange {}) -> Sheet {
   var report = Sheet([
     :left("account"),
     :left("date"),
@@ -72,7 +73,7 @@ pub fn daily_use(files: [File]) -> Sheet {
   ])
 
   accounts.for_each(files, account => {
-    for day in daily.of_account(account) {
+    for day in daily.in_range(account, range) {
       report.add_row([
         account.name,
         date_text(day.number),
