@@ -468,3 +468,21 @@ test "ranges that follow one another share out the water, whatever entries are m
       == services.sum(service => liters_of(service.known, service))
   }
 }
+
+test "a range has the nights that the record gives its dates" (
+  seed: u64,
+  from: Hour,
+  to: Hour,
+  a: Offset?,
+  b: Offset?,
+) {
+  if from == to { return }
+  generated = district.generate(seed, :only_counts)
+  (range, dates) = range_between(a, b)
+  hours = Hours { from, to }
+  expected = generated.services
+    .chunks_by(service => service.account)
+    .flat_map(services => night_rows(services, hours))
+    .filter(row => dates.has(cells_of(row)[2]))
+  expect lines(reports.night_flow(generated.files, hours, list_all: true, range: range)) == expected
+}

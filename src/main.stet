@@ -15,12 +15,12 @@ import ./sheet { Sheet }
 data Options { command: Command }
 
 type Command =
-  | sample(folder: cli.File)            // write sample files into a folder
-  | intervals(files: Files, Output)     // list every interval with its times
-  | daily(files: Files, Dates, Output)  // total each day's use in liters
-  | dial(files: Files, Output)          // reconcile the intervals with the dial
-  | nights(files: Files, NightOptions)  // list the nights when the flow never stopped
-  | leaks(files: Files, LeakOptions)    // rank the leaks, with their flow and the water lost
+  | sample(folder: cli.File)                   // write sample files into a folder
+  | intervals(files: Files, Output)            // list every interval with its times
+  | daily(files: Files, Dates, Output)         // total each day's use in liters
+  | dial(files: Files, Output)                 // reconcile the intervals with the dial
+  | nights(files: Files, Dates, NightOptions)  // list the nights when the flow never stopped
+  | leaks(files: Files, LeakOptions)           // rank the leaks, with their flow and the water lost
 
 type Files = List<cli.File> where it.size > 0
 
@@ -94,9 +94,11 @@ fn run(command: Command) {
     :daily(files, dates, output) =>
       print(reports.daily_use(read_all(files), dates.range()), output.csv)
     :dial(files, output) => print(reports.reconciliation(read_all(files)), output.csv)
-    :nights(files, options) => {
+    :nights(files, dates, options) => {
       hours = Hours { from: options.from, to: options.to }
-      print(reports.night_flow(read_all(files), hours, list_all: options.all), options.csv)
+      report =
+        reports.night_flow(read_all(files), hours, list_all: options.all, range: dates.range())
+      print(report, options.csv)
     }
     :leaks(files, options) => {
       hours = Hours { from: options.from, to: options.to }

@@ -731,7 +731,7 @@ test "a range hides no missing meter, and doesn't take one side by side for a sw
 }
 
 test "a date in another form, or one that doesn't exist, is a wrong command line" with scenarios {
-  command = "daily"
+  command = each("daily", "nights")
   with_files([download_of(at(0), counts(9, 1))], () => {
     for date in [
       "2027-02-29", "2027-13-01", "2027-01-00", "2027-1-5", "27-01-05", "20270105", "2027/01/05",
@@ -760,9 +760,34 @@ test "intervals and dial take no range" with scenarios {
 
 test "files that contradict each other outside the range are still refused" with scenarios {
   with_files([download_of(at(0), counts(72, 1)), download_of(at(0), counts(1, 2))], () => {
-    expect run_command("daily --since 2027-01-03 0 1") == CommandResult {
+    expect run_command("{each("daily", "nights")} --since 2027-01-03 0 1") == CommandResult {
       exit_code: 1,
       stderr: "meters: the downloads of meter M-1 disagree about entry 0: 0, 1\n",
     }
+  })
+}
+
+const night_headings = "account,meter,night,flow,liters,note"
+
+test "a night that's dated in the range is taken whole, with the evening before" with scenarios {
+  with_samples(files => {
+    range = "--since 2027-01-06 --until 2027-01-06"
+    expect run_command("nights --all --from 23 --to 4 --csv {range} {files}") == prints("""
+      {night_headings}
+      BREWERY,B-1001,2027-01-06,stopped,0,
+      LAUNDRY,L-2040,2027-01-06,not judged,,entries not downloaded
+      SCHOOL,S-330,2027-01-06,continuous,1200,
+      """)
+    expect run_command("nights --from 23 --to 0 --csv {range} school.wmp")
+      == prints("{night_headings}\nSCHOOL,S-330,2027-01-06,continuous,240,")
+    expect run_command("nights --csv --until 2027-01-03 {files}") == prints(night_headings)
+  })
+}
+
+test "a night between two meters' logs is listed, though the range has no interval" with scenarios {
+  fitted = download_of(at(82), counts(24, 1), serial: "M-2")
+  with_files([download_of(at(0), counts(20, 0)), fitted], () => {
+    expect run_command("nights --csv --since 2027-01-02 --until 2027-01-02 0 1")
+      == prints("{night_headings}\nMILL,,2027-01-02,not judged,,meter swap")
   })
 }

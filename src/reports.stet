@@ -131,7 +131,12 @@ fn balance_cells(log: MeterLog, period: Period) -> List<Text> {
 }
 
 // A night that couldn't be judged is always listed, so that nobody takes it for a quiet one.
-pub fn night_flow(files: [File], hours: Hours, list_all: Bool) -> Sheet {
+pub fn night_flow(
+  files: [File],
+  hours: Hours,
+  list_all: Bool,
+  range: DateRange = DateRange {},
+) -> Sheet {
   var report = Sheet([
     :left("account"),
     :left("meter"),
@@ -144,6 +149,7 @@ pub fn night_flow(files: [File], hours: Hours, list_all: Bool) -> Sheet {
   accounts.for_each(files, account => {
     for each in nights.of_account(account, hours) {
       night = each.night
+      if not range.has(night.day) { continue }
       if night.verdict is :stopped and not list_all { continue }
       report.add_row([
         account.name,
