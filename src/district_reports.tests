@@ -486,3 +486,30 @@ test "a range has the nights that the record gives its dates" (
     .filter(row => dates.has(cells_of(row)[2]))
   expect lines(reports.night_flow(generated.files, hours, list_all: true, range: range)) == expected
 }
+
+test "a range has the leaks that the record's nights on its dates call for, in their order" (
+  seed: u64,
+  from: Hour,
+  length: NightLength,
+  a: Offset?,
+  b: Offset?,
+) {
+  generated = district.generate(seed, :only_counts)
+  (range, dates) = range_between(a, b)
+  hours = Hours { from, to: (from + length) % 24 }
+  accounts = generated.services.chunks_by(service => service.account)
+  nights = accounts.map(
+    services => account_nights(services, hours).filter(night => dates.has(date_text(night.day)))
+  )
+  for min_nights in [1, 2] {
+    var expected = List<LeakRow>()
+    for index, services in accounts {
+      expected.append(leak_rows(services, nights[index], min_nights, 0))
+    }
+
+    expected.sort_by(row => (row.has_ended, -row.flow))
+    criteria = Criteria { hours, min_nights, above: 0 }
+    expect lines(reports.leak_ranking(generated.files, criteria, range))
+      == expected.map(row => row.text)
+  }
+}

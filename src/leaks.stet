@@ -1,6 +1,7 @@
 // Gathers an account's leaking nights into leaks, and estimates the water that each has lost.
 import ./accounts { Account, MeterLog }
 import ./daily { liters_on }
+import ./date_range { DateRange }
 import ./download { Name }
 import ./flows { NightFlow }
 import ./hourly { Totals, liters_in }
@@ -138,11 +139,11 @@ spec fn daily_total(first: Int, last: Int, logs: [MeterLog]) -> Int {
   range_list(first, last + 1).sum(day => logs.sum(log => liters_on(day, log.intervals)))
 }
 
-// Lists the account's leaks in order of date.
-pub fn of_account(account: Account, criteria: Criteria) -> List<Leak> {
+// Lists the leaks among the account's nights in the range, in order of date.
+pub fn of_account(account: Account, criteria: Criteria, range: DateRange) -> List<Leak> {
   claim are_leaks_of(
     result,
-    flows.of_account(account, criteria.hours, criteria.above),
+    flows.of_account(account, criteria.hours, criteria.above).filter(night => range.has(night.day)),
     criteria.min_nights,
     account.logs,
   )
@@ -159,7 +160,10 @@ pub fn of_account(account: Account, criteria: Criteria) -> List<Leak> {
     logged.add(log.intervals)
   }
 
-  listed = flows.of_account(account, criteria.hours, criteria.above)
+  // The nights are worked out from the whole logs, so that the range's edges spoil none of them,
+  // and a meter that's side by side is still missed where the range has none of its water.
+  listed =
+    flows.of_account(account, criteria.hours, criteria.above).filter(night => range.has(night.day))
   find(listed, criteria.min_nights, logged, proof_only(account.logs))
 }
 

@@ -32,7 +32,7 @@ test "unknown nights neither end a leak nor count toward one" {
 }
 
 fn leaks_of(logs: [MeterLog], hours: Hours = Hours { from: 0, to: 5 }) -> List<Leak> {
-  of_account(account_of(logs), Criteria { hours, min_nights: 1, above: 0 })
+  of_account(account_of(logs), Criteria { hours, min_nights: 1, above: 0 }, DateRange {})
 }
 
 test "an hour loses the latest leaking night's flow, but no more than was logged in it" {

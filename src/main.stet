@@ -20,7 +20,7 @@ type Command =
   | daily(files: Files, Dates, Output)         // total each day's use in liters
   | dial(files: Files, Output)                 // reconcile the intervals with the dial
   | nights(files: Files, Dates, NightOptions)  // list the nights when the flow never stopped
-  | leaks(files: Files, LeakOptions)           // rank the leaks, with their flow and the water lost
+  | leaks(files: Files, Dates, LeakOptions)    // rank the leaks, with their flow and the water lost
 
 type Files = List<cli.File> where it.size > 0
 
@@ -100,10 +100,10 @@ fn run(command: Command) {
         reports.night_flow(read_all(files), hours, list_all: options.all, range: dates.range())
       print(report, options.csv)
     }
-    :leaks(files, options) => {
+    :leaks(files, dates, options) => {
       hours = Hours { from: options.from, to: options.to }
       criteria = Criteria { hours, min_nights: options.nights, above: options.above }
-      print(reports.leak_ranking(read_all(files), criteria), options.csv)
+      print(reports.leak_ranking(read_all(files), criteria, dates.range()), options.csv)
     }
   }
 }

@@ -731,7 +731,7 @@ test "a range hides no missing meter, and doesn't take one side by side for a sw
 }
 
 test "a date in another form, or one that doesn't exist, is a wrong command line" with scenarios {
-  command = each("daily", "nights")
+  command = each("daily", "nights", "leaks")
   with_files([download_of(at(0), counts(9, 1))], () => {
     for date in [
       "2027-02-29", "2027-13-01", "2027-01-00", "2027-1-5", "27-01-05", "20270105", "2027/01/05",
@@ -760,10 +760,11 @@ test "intervals and dial take no range" with scenarios {
 
 test "files that contradict each other outside the range are still refused" with scenarios {
   with_files([download_of(at(0), counts(72, 1)), download_of(at(0), counts(1, 2))], () => {
-    expect run_command("{each("daily", "nights")} --since 2027-01-03 0 1") == CommandResult {
-      exit_code: 1,
-      stderr: "meters: the downloads of meter M-1 disagree about entry 0: 0, 1\n",
-    }
+    expect run_command("{each("daily", "nights", "leaks")} --since 2027-01-03 0 1")
+      == CommandResult {
+        exit_code: 1,
+        stderr: "meters: the downloads of meter M-1 disagree about entry 0: 0, 1\n",
+      }
   })
 }
 
@@ -789,5 +790,41 @@ test "a night between two meters' logs is listed, though the range has no interv
   with_files([download_of(at(0), counts(20, 0)), fitted], () => {
     expect run_command("nights --csv --since 2027-01-02 --until 2027-01-02 0 1")
       == prints("{night_headings}\nMILL,,2027-01-02,not judged,,meter swap")
+  })
+}
+
+test "leaks only counts the nights in the range" with scenarios {
+  with_samples(files => {
+    expect run_command("leaks --nights 2 --since 2027-01-05 --csv school.wmp")
+      == prints("{leak_headings}\nSCHOOL,2027-01-06,2027-01-07,2,2,0,240,11520,")
+    expect run_command("leaks --until 2027-01-06 --csv school.wmp") == prints(leak_headings)
+
+    // The laundry's leak ends a day after the range, so here it ranks first.
+    criteria = "--from 10 --to 11 --nights 2 --above 4440"
+    expect run_command("leaks {criteria} --since 2027-01-03 --until 2027-01-06 --csv {files}")
+      == prints("""
+        {leak_headings}
+        LAUNDRY,2027-01-04,2027-01-05,2,2,0,4800,74220,
+        BREWERY,2027-01-03,2027-01-04,2,2,0,9060,166260,2027-01-06
+        """)
+  })
+}
+
+test "a leak's first night has the evening before the range, which loses nothing" with scenarios {
+  with_files([download_of(at(0), leaking_days([2, 5, 9]))], () => {
+    expect run_command("leaks --csv --from 22 --nights 1 --since 2027-01-02 --until 2027-01-02 0")
+      == prints("{leak_headings}\nMILL,2027-01-02,2027-01-02,1,1,0,20,480,")
+  })
+}
+
+test "a range that's too short to show meters side by side doesn't end a leak" with scenarios {
+  // The leaking meter's downloads stop after the third day.
+  downloads = [
+    download_of(at(0), leaking_days([0, 0, 0, 0, 0])),
+    download_of(at(0), leaking_days([2, 2, 2]), serial: "M-2"),
+  ]
+  with_files(downloads, () => {
+    expect run_command("leaks --csv --nights 2 --since 2027-01-02 0 1")
+      == prints("{leak_headings}\nMILL,2027-01-02,2027-01-03,2,2,0,20,960,")
   })
 }

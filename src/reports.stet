@@ -165,7 +165,7 @@ pub fn night_flow(
   report
 }
 
-pub fn leak_ranking(files: [File], criteria: Criteria) -> Sheet {
+pub fn leak_ranking(files: [File], criteria: Criteria, range: DateRange = DateRange {}) -> Sheet {
   var report = Sheet([
     :left("account"),
     :left("first"),
@@ -180,7 +180,7 @@ pub fn leak_ranking(files: [File], criteria: Criteria) -> Sheet {
 
   var found = List<AccountLeak>()
   accounts.for_each(files, account => {
-    for leak in leaks.of_account(account, criteria) {
+    for leak in leaks.of_account(account, criteria, range) {
       found.push(AccountLeak { account: account.name, leak })
     }
   })
