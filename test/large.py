@@ -35,9 +35,9 @@ def reading(day, dial):
     return record(0xFF04, START + day * 86_400, struct.pack(">Q", dial % 10**7))
 
 
-def report(command):
+def report(*arguments):
     with open("report.csv", "w") as out:
-        subprocess.run([os.environ["PROGRAM"], command, "--csv", *names], stdout=out, check=True)
+        subprocess.run([os.environ["PROGRAM"], *arguments, "--csv", *names], stdout=out, check=True)
     with open("report.csv") as lines:
         next(lines)
         yield from (line.split(",") for line in lines)
@@ -74,13 +74,23 @@ assert [row[3] for row in report("nights")] == [
 # One leak runs from the second night to the last. A day with an outage takes its flow from the night
 # before. It has an hour with no water, and like every day, one that lasts 70 minutes.
 flows = [(1 + day % 7) * 60 * LITERS_PER_PULSE for day in range(DAYS)]
-lost = sum(
+lost = [
     sum(min(flows[day - 1], flows[day] * minutes // 60) for minutes in [0, 70] + [60] * 22)
     if day % 10 == 0
     else 24 * flows[day]
-    for day in range(1, DAYS)
-)
+    for day in range(DAYS)
+]
 assert [",".join(row) for row in report("leaks")] == [
-    f"MILL,2027-01-02,2036-12-28,3285,3285,364,{flows[-1]},{lost},\n"
+    f"MILL,2027-01-02,2036-12-28,3285,3285,364,{flows[-1]},{sum(lost[1:])},\n"
 ]
 assert sum(int(row[6]) for row in report("intervals")) == sum(daily_liters)
+
+# This quarter is days 1096 to 1185. Nine of its nights have an outage.
+quarter = ["--since", "2030-01-01", "--until", "2030-03-31"]
+assert [int(row[2]) for row in report("daily", *quarter)] == daily_liters[1096:1186]
+assert [row[3] for row in report("nights", *quarter)] == [
+    "not judged" if day % 10 == 0 else "continuous" for day in range(1096, 1186)
+]
+assert [",".join(row) for row in report("leaks", *quarter)] == [
+    f"MILL,2030-01-01,2030-03-31,81,81,9,{flows[1185]},{sum(lost[1096:1186])},\n"
+]
