@@ -1,4 +1,5 @@
 // Totals an account's use for each day, from its intervals alone. The dial plays no part.
+import time
 import ./accounts { Account, MeterLog }
 import ./clock { seconds_per_day }
 import ./date_range { DateRange }
@@ -22,9 +23,24 @@ pub data Day {
 // The days are worked out from the whole logs, so that the range's edges spoil none of them, and a
 // meter that's side by side is still missed where the range has none of its water.
 pub fn in_range(account: Account, range: DateRange) -> List<Day> {
+  claim result == of_account(account).filter(day => range.has(day.number))
+
+  // The harm: a short range hides a missing meter, and its days are billed as complete.
+  claim every day in result {
+    if day.coverage is :complete { side_by_side.has_all_meters(day.number, account.logs) }
+  }
+
   var listed = of_account(account)
   listed.retain(day => range.has(day.number))
   listed
+}
+
+// Cutting a range in two after any of its days loses no water, and counts none twice.
+pub proof fn ranges_share_out(account: Account, whole: DateRange, cut: time.DayNumber) {
+  require whole.has(cut)
+  claim in_range(account, DateRange { ..whole, until: cut }).sum(day => day.liters)
+      + in_range(account, DateRange { ..whole, since: cut + 1 }).sum(day => day.liters)
+    == in_range(account, whole).sum(day => day.liters)
 }
 
 pub fn of_account(account: Account) -> List<Day> {

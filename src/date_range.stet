@@ -4,6 +4,8 @@
 pub data DateRange { since: Int? = none, until: Int? = none }
 
 pub fn DateRange.has(self, day: Int) -> Bool {
+  claim result == ((@since else day) <= day <= (@until else day))
+
   if @since is some(since) and day < since { return false }
   if @until is some(until) and day > until { return false }
   true

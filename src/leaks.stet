@@ -148,6 +148,11 @@ pub fn of_account(account: Account, criteria: Criteria, range: DateRange) -> Lis
     account.logs,
   )
 
+  // Its dates are all in the range, and so is the water that it loses.
+  claim every leak in result {
+    range.has(leak.first) and range.has(leak.last) and if leak.ended is some(day) { range.has(day) }
+  }
+
   // The harm: a customer is told that a leak lost more water than the meters logged.
   claim every leak in result {
     leak.lost <= daily_total(leak.first, leak.last, account.logs)
