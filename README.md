@@ -60,12 +60,30 @@ that weren't downloaded and a swap. `--from` and `--to` set the night's hours, a
 | `lost` | An estimate in liters. Each hour of its dates loses the latest leaking night's flow, or what was logged in that hour if that's less |
 | `ended` | The date of the first clear night after `last`, if there is one |
 
+For one billing period, give `daily`, `nights` or `leaks` a `--since`, an `--until` or both. Dates
+are written YYYY-MM-DD, and both ends are included:
+
+    $ meters daily --since 2027-01-05 --until 2027-01-07 tmp/samples/school.wmp
+    account  date        liters    logged  coverage  note
+    SCHOOL   2027-01-05   19700  23:20:00  partial   power loss
+    SCHOOL   2027-01-06   20040  24:00:00  complete
+    SCHOOL   2027-01-07   20220  24:00:00  complete
+
+    $ meters leaks --nights 2 --since 2027-01-05 --until 2027-01-07 tmp/samples/school.wmp
+    account  first       last        nights  continuous  unknown  flow   lost  ended
+    SCHOOL   2027-01-06  2027-01-07       2           2        0   240  11520
+
+`daily` and `nights` print their usual rows for those dates, so a night that begins the evening
+before `--since` is taken whole. `leaks` only looks at those nights. They alone count toward
+`--nights`, and `ended` is blank if the clear night comes after `--until`.
+
 It exits with 1, and prints no report, if a file is damaged or downloads contradict each other. It
 exits with 2 for a wrong command line, or if it can't read or write.
 
 A year of 15-minute counts from 1,000 meters takes about 4 seconds and 150 MB for `daily`. Memory
 follows the longest history: ten years of one-minute counts from one meter take about 1 GB. `leaks`
-takes from 1.1 to 1.5 times as long as `nights` on the same files.
+takes from 1.1 to 1.5 times as long as `nights` on the same files. A range of dates saves little
+time, since every file is still read and checked.
 
 ## Limits
 - **The layout** is this project's own. It needs a meter that numbers its entries, and downloads
@@ -104,6 +122,11 @@ takes from 1.1 to 1.5 times as long as `nights` on the same files.
   - The count holds for the whole run. Days before a second meter was added, or after it was removed
     for good, say `meter missing`. So do the days around a swap, if a wrong clock makes the two logs
     overlap on three days.
+  - `--since` and `--until` don't change the count. So a meter whose downloads stopped before the
+    range is still missed in it, and so is one that was added after it.
+- **A leak's `lost` isn't shared out** between ranges that follow one another, as `daily`'s liters
+  are. A range with fewer than `--nights` of its leaking nights doesn't list it, and dates between a
+  range's edge and its nearest leaking night lose nothing.
 - **Hidden turns of the dial are a guess** from the period's own logged flow.
   - With `may have rolled over more`, `unlogged` can be short by whole turns. A dial that really is
     behind the intervals, or ran backward, is shown as up to a turn of `unlogged` water.
@@ -157,6 +180,10 @@ put in rows and printed.
   dates and figures that are described above, and nothing else is. So only a clear night ends a leak.
   `lost` is never more than the days' liters from `first` to `last`. Ranking loses no leak, and puts
   those that haven't ended first, and then goes by flow, account and first date.
+- **A range of dates.** It has just the days that are dated in it, each the same as with no range.
+  Cutting a range in two shares out its liters, with none lost or counted twice. Its leaks are those
+  of the nights that are dated in it, each judged as with no range, and their `first`, `last` and
+  `ended` are inside it.
 - **Files.** No command changes or removes an existing file.
 
 ## What's only tested
@@ -165,6 +192,7 @@ put in rows and printed.
 - Handing each account to the steps above, putting their figures in rows, choosing which nights to
   show, and printing. That includes printing nothing when a run is refused, and which files it
   names.
+- Reading `--since` and `--until`, and keeping the rows of `nights` to those dates.
 - That a log has just one row for each night, which a night's flow relies on.
 - The order of accounts, nights and meters. The last decides which meter is the replacement.
 - Adding up a period's lost time, and so deciding which way to count its rollovers.
