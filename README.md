@@ -135,65 +135,75 @@ time, since every file is still read and checked.
 
 ## What's proved
 The proofs start from what the decoder reads in each file, and stop at the figures, before those are
-put in rows and printed.
+put in rows and printed. They use three terms:
+
+- A *log* is one meter's entries from one stay on an account.
+- *Lost time* is a power loss, or the time between downloads that have entries missing between them.
+- A day or a night is *covered* if every second of it has an interval. The clock may have skipped
+  forward over some, if together they're less than its shortest interval length.
+
+**The proofs take each meter's clock at its word.** If a new meter logs even a second before its
+clock is set, it counts as in service from that wrong date. A wrong date in the future does the like
+for an old meter. Days that lack the meter can then be `complete`, and other meters' dry nights
+unknown. [REVIEWS.md](REVIEWS.md) has examples.
 
 - **Intervals.** Each entry of an accepted download becomes one interval, with all its pulses. It
   begins and ends as FORMAT.md says, and doesn't run past the hour.
-- **Accounts.** Unless the run is refused, each account is handled once, and has every entry of its
-  files exactly once, under the right meter, and nothing else. That holds for any number of meters
-  and any order of files. A meter's log is cut just where it has entries under another account, so
-  its dial is never compared across those.
-- **Refusals.** The files are refused just when one can't be decoded or placed in time, or two
-  contradict each other as NOTES.md defines it. So no entry is charged to two accounts. No file is
-  accepted with a wrong checksum, a reading that its dial couldn't show, or an entry numbered above
-  4,294,967,295.
+- **Accounts.** Each account gets every entry of its files exactly once, under the right meter, and
+  nothing else, whatever the order of the files. A meter starts a new log just when it comes back
+  from another account that's in the run.
+- **Refusals.** A run is refused just when the decoder rejects a file, a file's times don't fit, or
+  two files contradict each other as NOTES.md defines it. So no entry is charged to two accounts. No
+  file is accepted with a wrong checksum, a reading that its dial couldn't show, or an entry numbered
+  above 4,294,967,295. That good files are accepted is only tested.
 - **Days.** A day's liters are those of the intervals that began on it, from all the account's
   meters, with nothing from the dial. Every day with water is listed once. A day is `missing` just
-  when it has no interval. It's only `complete` if it's covered, no log starts or ends in it, and it
-  has no power loss and no time between downloads that have entries missing between them. Covered
-  means that a forward correction skipped any seconds that have no interval, and that together
-  they're less than its shortest interval length. A replacement meter's log is taken to start once
-  its clock has been set.
-- **Meters side by side.** If two or more meters each logged water on the same three days in a row,
-  no day of that account is `complete` unless as many have an interval on it, had begun logging by
-  its start and got as far as its end. They needn't be the same meters.
-- **The dial.** Its periods run from each reading to the next, have those readings' times, and add
-  up to all the water that was logged. Only a start with no time and no water in it is left out.
-  `unlogged` and `excess` are exactly the difference from the dial's advance, given the number of
-  rollovers that's assumed, and they're only called agreement if that's less than a pulse. That
-  number is the closest to the logged water or, in a period that's found to have lost enough time,
-  the fewest that leave less than a pulse of `excess`.
+  when it has no interval. It's only `complete` if the account's meters cover it between them, it
+  has no lost time, and no log starts or ends in it. A replacement's log starts after any clock
+  setting that's made before it has logged a second or a pulse.
+- **Meters side by side.** Say that two or more meters each logged water on the same three days in a
+  row. Then a day of that account is only `complete` if as many meters have an interval on it, and
+  a log that reaches both its ends. They needn't be the same meters, and each needn't cover the day.
+- **The dial.** Its periods run from each reading to the next, and add up to all the water that was
+  logged. Given two readings and the water between them, `unlogged` and `excess` are exactly the
+  difference from the dial's advance, which is only called agreement if it's less than a pulse. The
+  advance includes a guess at the rollovers. That follows the rules in NOTES.md, but can be wrong.
 - **Nights.** No night from an account's earliest interval to its latest is left out, and one
   between two meters' logs is never judged. Each meter's night has the liters of the intervals that
-  began in it. It's only judged if it's covered, the log doesn't start or end in it, the meter
-  wasn't swapped in during it, and it has no power loss and no time between downloads that have
-  entries missing between them. If all that holds, it is judged, unless entries are missing within a
-  day of it, or it has neither a pulse nor a stop. A judged night is `stopped` just when a stretch
-  of the log with no pulse spends a full interval length in it. Otherwise it's `continuous`, and has
-  a pulse.
+  began in it.
+  - It's only judged if that meter covers it with no lost time, and wasn't swapped in during it, and
+    its log doesn't start or end in it.
+  - If all that holds, it is judged, unless entries are missing within a day of it, or it has
+    neither a pulse nor a stop.
+  - A judged night is `stopped` just when a full interval length of it passed with no pulse.
+    Otherwise it's `continuous`, and has a pulse.
 - **A night's flow.** It's the lowest hour of the meters that are judged, scaled and added up as
   NOTES.md says, and never more than those meters logged in any hour of the night. Each night is
   leaking, clear or unknown just as its flow and its rows in `nights --all` call for. It's only
-  clear if every log that it falls within covers it and lost no time in it. At least one meter has
-  to cover it, and at least as many as are side by side.
-- **Leaks.** Each run of nights with no clear night and enough leaking ones is listed once, with the
-  dates and figures that are described above, and nothing else is. So only a clear night ends a leak.
-  `lost` is never more than the days' liters from `first` to `last`. Ranking loses no leak, and puts
-  those that haven't ended first, and then goes by flow, account and first date.
-- **A range of dates.** It has just the days that are dated in it, each the same as with no range.
-  Cutting a range in two shares out its liters, with none lost or counted twice. Its leaks are those
-  of the nights that are dated in it, each judged as with no range, and their `first`, `last` and
-  `ended` are inside it.
+  clear if every meter in service covers it with no lost time. There has to be at least one, and at
+  least as many as are side by side.
+- **Leaks.** Every leak that fits the description above is listed once, with those dates and
+  figures, and nothing else is. Only a clear night ends a leak, so if the nights between them are
+  unknown, leaking nights that are months apart make one leak. `lost` is never more than the days'
+  liters from `first` to `last`, but can be all of them. Ranking loses no leak, and puts those that
+  haven't ended first, and then goes by flow, account and first date.
+- **A range of dates.** `daily` keeps just those of its days that are in the range. Cutting a range
+  in two shares out its liters, with none lost or counted twice. `leaks` looks at just the nights in
+  the range, and `first`, `last` and `ended` are inside it. Each day and night is judged as it is
+  with no range, so files from other dates can still change it.
 - **Files.** No command changes or removes an existing file.
 
 ## What's only tested
-- Reading each field of a file, refusing other kinds of damage, and accepting good files. A refusal
-  for one entry's time is proved right, but accepting a whole download's times is only tested.
-- Handing each account to the steps above, putting their figures in rows, choosing which nights to
-  show, and printing. That includes printing nothing when a run is refused, and which files it
-  names.
+- Reading each field of a file, and refusing other kinds of damage. A refusal for one entry's time
+  is proved right, but accepting a whole download's times is only tested.
+- Handing each account to the steps above, and each period's readings and water to the comparison
+  with the dial.
+- Putting the figures in rows, choosing which nights to show, and printing. That includes printing
+  nothing when a run is refused, and which files it names.
 - Reading `--since` and `--until`, and keeping the rows of `nights` to those dates.
-- That a log has just one row for each night, which a night's flow relies on.
+- That `daily` runs from an account's first day with an interval to its last, and no further.
+- That a log has just one row for each of its nights, and none for other nights. `leaks` relies on
+  both.
 - The order of accounts, nights and meters. The last decides which meter is the replacement.
 - Adding up a period's lost time, and so deciding which way to count its rollovers.
 - That a day with nothing lost is in fact called `complete`, its `logged` time, and the notes. Those
