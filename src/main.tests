@@ -828,3 +828,41 @@ test "a range that's too short to show meters side by side doesn't end a leak" w
       == prints("{leak_headings}\nMILL,2027-01-02,2027-01-03,2,2,0,20,960,")
   })
 }
+
+const year_2000 = 946_684_800
+
+// Hourly counts for a customer who uses 20 pulses an hour from 08:00 to 18:00. On the busy days,
+// which are counted from 0, that goes on at all hours.
+fn working_days(days: Size, busy: [Int] = []) -> List<download.Entry> {
+  List.filled_by(days * 24, hour => download.Entry {
+    pulses: if 8 <= hour % 24 < 18 or busy.has(hour / 24) { 20 } else { 0 },
+  })
+}
+
+// It logs from 2026-01-01, and has flow all day on February 10, June 10 and November 10.
+fn old_meter(hours: Size) -> Download {
+  download_of(at(-365 * 24), working_days(hours / 24 + 1, [40, 160, 313])[..hours], serial: "OLD")
+}
+
+// It logs 30 seconds of 2000 before its clock is set.
+fn new_meter(fitted: Int, entries: [download.Entry]) -> Download {
+  download_of(year_2000, record(year_2000 + 30, :clock_set(fitted)) + entries, serial: "NEW")
+}
+
+test "a replacement's unset clock makes no leak, and no empty rows" with scenarios {
+  with_files([old_meter(365 * 24 + 12), new_meter(at(12), working_days(9)[12..])], () => {
+    expect run_command("leaks --csv 0 1") == prints(leak_headings)
+    expect run_command("daily --csv --until 2026-01-01 0 1") == prints("""
+      {day_headings}
+      MILL,2000-01-01,0,00:00:30,partial,meter swap; clock set forward
+      MILL,2026-01-01,2000,24:00:00,complete,
+      """)
+    expect run_command("nights --csv 0 1") == prints("""
+      {night_headings}
+      MILL,NEW,2000-01-01,not judged,0,clock set forward
+      MILL,OLD,2026-02-10,continuous,1000,
+      MILL,OLD,2026-06-10,continuous,1000,
+      MILL,OLD,2026-11-10,continuous,1000,
+      """)
+  })
+}
