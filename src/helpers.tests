@@ -1,7 +1,8 @@
-// Short ways to write a meter's log in a test.
+// Short ways to write a meter's log in a test, and to read a report.
 import ./accounts { Account, MeterLog }
 import ./clock { Minutes, Time }
 import ./download { Download, Entry, Event, Header, Meter, Pulses, Record }
+import ./sheet { Sheet }
 import ./timeline { Interval }
 
 // 2027-01-01.
@@ -44,3 +45,10 @@ pub fn meter_log(start: Time, entries: [Entry], serial: Str = "M-1") -> MeterLog
 }
 
 pub fn account_of(logs: [MeterLog]) -> Account { Account { name: "MILL", logs } }
+
+pub fn rows(report: Sheet) -> List<List<Text>> {
+  var bytes = List<u8>()
+  report.write_csv(piece => bytes.extend(piece))
+  lines = (bytes.utf8() else panic("a report is text")).lines()
+  lines[1..].map(line => line.split(',').map(cell => "{cell}"))
+}

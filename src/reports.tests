@@ -3,7 +3,7 @@
 import crc
 import ./clock { Minutes }
 import ./download { Meter }
-import ./helpers { at }
+import ./helpers { at, rows }
 import ./simulator { Simulator }
 
 type Length = Int where 1 <= it <= 900
@@ -105,13 +105,6 @@ fn Minute.is_in(self, ranges: [(Int, Int)]) -> Bool {
 
 fn has_entry(ranges: [(Int, Int)], entry: Int) -> Bool {
   ranges.any(((from, to)) => from <= entry < to)
-}
-
-fn rows(report: Sheet) -> List<List<Text>> {
-  var bytes = List<u8>()
-  report.write_csv(piece => bytes.extend(piece))
-  lines = (bytes.utf8() else panic("a report is text")).lines()
-  lines[1..].map(line => line.split(',').map(cell => "{cell}"))
 }
 
 fn number(cell: Str) -> Int { cell.to_int() else panic("the cell holds a number") }
