@@ -24,6 +24,7 @@
 10. Water from a meter's night that isn't judged never makes a night leaking.
 11. Ranges of dates that follow one another share out `daily`'s liters, with none lost or counted
     twice.
+12. A wrong date changes no day's liters, and no row with liters is left out for one.
 
 ## Other rules
 README.md gives the limits of these rules, and where they make exceptions to those above.
@@ -66,6 +67,14 @@ README.md gives the limits of these rules, and where they make exceptions to tho
   falls in, by that meter's clock, isn't judged, however little of it the setting of that clock
   skipped. Nor is one between two meters' logs, which is listed with no meter. An account's nights
   are listed in order of date.
+- A forward correction of more than 300 days is a jump, and is taken for a wrong date. On a night
+  that it goes right over, the meter is out of service, unless it logged or lost time then. If
+  another meter is in service, the first has no row, and counts as absent. Each stay of a meter is
+  in or out of service by itself.
+- Where more than 300 dates in a row each lie wholly inside a jump, with no interval or lost time
+  from any of the account's meters, `daily` and `nights` leave out their rows that have blank
+  liters. `leaks` still goes by those rows. For a jump, the instant when a log starts or ends isn't
+  lost time.
 - Night is from midnight to 05:00 by the meter's clock, unless the user gives other hours. A night
   has the date on which it ends.
 - The flow has stopped if intervals in a row have no pulse for one full interval length. A shorter

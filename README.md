@@ -39,6 +39,11 @@ was lost that the dial could have turned halfway, the note ends with `may have r
 of the night is missing. `--all` adds those when the flow `stopped`. A clock that's set forward by
 less than an interval in all, as in a nightly sync, spoils neither a day nor a night.
 
+A forward correction of more than 300 days is taken for a wrong date, as when a new meter logs a few
+seconds of 2000 before its clock is set. That meter is *out of service* on the nights that it jumps
+right over, unless it logged or lost time in them, and has no row if another meter is in service.
+`daily` and `nights` also leave out the empty rows of more than 300 dates in a row inside the jump.
+
 `leaks` has a row for each leak. Those that haven't ended come first, and then the largest flows:
 
     account  first       last        nights  continuous  unknown  flow   lost  ended
@@ -114,6 +119,15 @@ time, since every file is still read and checked.
   and only if the entries are too many for their gap. If it went back further, or the power also
   failed there, a night that passed twice can be `continuous`, and its day `complete`, on the one
   pass that was downloaded.
+- **A wrong date is a guess** from the size of a forward correction.
+  - One of 300 days or less keeps its meter in service. So does a clock that starts in the future
+    and logs there before it's set back, and a jump in a power loss or in entries that weren't
+    downloaded. Those nights are `not judged`, so they're never clear, and leaking nights that are
+    months apart can make one leak.
+  - Time that really passed in a longer correction, as when a clock stood still for a year, isn't
+    shown as missing.
+  - What a meter logs with a wrong date stays on that date, and the meter is absent from the true
+    one. Unless it's side by side, another meter can then make the night clear and end its leak.
 - **Meters side by side are a guess** from the files in the run.
   - A meter isn't missed unless it shares three days in a row of water with the others. So a short
     download, a meter that's seldom used or one with no file at all leaves days `complete`.
@@ -142,10 +156,8 @@ put in rows and printed. They use three terms:
 - A day or a night is *covered* if every second of it has an interval. The clock may have skipped
   forward over some, if together they're less than its shortest interval length.
 
-**The proofs take each meter's clock at its word.** If a new meter logs even a second before its
-clock is set, it counts as in service from that wrong date. A wrong date in the future does the like
-for an old meter. Days that lack the meter can then be `complete`, and other meters' dry nights
-unknown. [REVIEWS.md](REVIEWS.md) has examples.
+**The proofs take each meter's clock at its word,** apart from the guess at a wrong date above. Days
+that lack a meter with a wrong date can be `complete`. [REVIEWS.md](REVIEWS.md) has examples.
 
 - **Intervals.** Each entry of an accepted download becomes one interval, with all its pulses. It
   begins and ends as FORMAT.md says, and doesn't run past the hour.
@@ -154,8 +166,8 @@ unknown. [REVIEWS.md](REVIEWS.md) has examples.
   from another account that's in the run.
 - **Refusals.** A run is refused just when the decoder rejects a file, a file's times don't fit, or
   two files contradict each other as NOTES.md defines it. So no entry is charged to two accounts. No
-  file is accepted with a wrong checksum, a reading that its dial couldn't show, or an entry numbered
-  above 4,294,967,295. That good files are accepted is only tested.
+  file is accepted with a wrong checksum, a reading that its dial couldn't show, or an entry
+  numbered above 4,294,967,295. That good files are accepted is only tested.
 - **Days.** A day's liters are those of the intervals that began on it, from all the account's
   meters, with nothing from the dial. Every day with water is listed once. A day is `missing` just
   when it has no interval. It's only `complete` if the account's meters cover it between them, it
@@ -168,15 +180,20 @@ unknown. [REVIEWS.md](REVIEWS.md) has examples.
   logged. Given two readings and the water between them, `unlogged` and `excess` are exactly the
   difference from the dial's advance, which is only called agreement if it's less than a pulse. The
   advance includes a guess at the rollovers. That follows the rules in NOTES.md, but can be wrong.
-- **Nights.** No night from an account's earliest interval to its latest is left out, and one
-  between two meters' logs is never judged. Each meter's night has the liters of the intervals that
-  began in it.
+- **Nights.** No night from an account's earliest interval to its latest is left out, except for a
+  wrong date, and one between two meters' logs is never judged. Each meter's night has the liters of
+  the intervals that began in it.
   - It's only judged if that meter covers it with no lost time, and wasn't swapped in during it, and
     its log doesn't start or end in it.
   - If all that holds, it is judged, unless entries are missing within a day of it, or it has
     neither a pulse nor a stop.
   - A judged night is `stopped` just when a full interval length of it passed with no pulse.
     Otherwise it's `continuous`, and has a pulse.
+- **Wrong dates.** A meter only loses its row for a night if it's out of service. It does lose it if
+  another meter is in service, unless its entries are missing within a day of that night. No other
+  day or night is left out unless it has blank liters, and is among more than 300 dates in a row
+  that are inside a jump, with no interval or lost time. That all of those are left out is only
+  tested.
 - **A night's flow.** It's the lowest hour of the meters that are judged, scaled and added up as
   NOTES.md says, and never more than those meters logged in any hour of the night. Each night is
   leaking, clear or unknown just as its flow and its rows in `nights --all` call for. It's only
@@ -187,10 +204,11 @@ unknown. [REVIEWS.md](REVIEWS.md) has examples.
   unknown, leaking nights that are months apart make one leak. `lost` is never more than the days'
   liters from `first` to `last`, but can be all of them. Ranking loses no leak, and puts those that
   haven't ended first, and then goes by flow, account and first date.
-- **A range of dates.** `daily` keeps just those of its days that are in the range. Cutting a range
-  in two shares out its liters, with none lost or counted twice. `leaks` looks at just the nights in
-  the range, and `first`, `last` and `ended` are inside it. Each day and night is judged as it is
-  with no range, so files from other dates can still change it.
+- **A range of dates.** `daily` keeps just those of its days that are in the range, and so does
+  `nights` with its nights. Cutting a range in two shares out its liters, with none lost or counted
+  twice. `leaks` looks at just the nights in the range, and `first`, `last` and `ended` are inside
+  it. Each day and night is judged as it is with no range, so files from other dates can still
+  change it.
 - **Files.** No command changes or removes an existing file.
 
 ## What's only tested
@@ -200,7 +218,7 @@ unknown. [REVIEWS.md](REVIEWS.md) has examples.
   with the dial.
 - Putting the figures in rows, choosing which nights to show, and printing. That includes printing
   nothing when a run is refused, and which files it names.
-- Reading `--since` and `--until`, and keeping the rows of `nights` to those dates.
+- Reading `--since` and `--until`.
 - That `daily` runs from an account's first day with an interval to its last, and no further.
 - That a log has just one row for each of its nights, and none for other nights. `leaks` relies on
   both.
@@ -215,6 +233,7 @@ The main tests run simulated meters through generated histories, and compare the
 plain record of what happened. One kind has a single meter, whole minutes and any gaps. The other
 has several accounts, swaps, meters side by side, meters that change accounts and come back,
 different pulse sizes and events at any second. It checks liters and the dial whatever is missing,
-but coverage, notes, nights and leaks only where no record is among the missing entries. A script
-writes ten years of files with no help from the program, and checks every report on them. No file
-from a real meter has been tried.
+but coverage, notes, nights and leaks only where no record is among the missing entries. A third has
+clocks that jump by months, and checks which rows are listed. A script writes ten years of files
+with no help from the program, and checks every report on them. No file from a real meter has been
+tried.

@@ -9,6 +9,7 @@ import ./interruptions {
 }
 import ./side_by_side { Roster }
 import ./timeline { Interval, has_anything }
+import ./wrong_dates { empty_runs }
 
 pub type Coverage = complete | partial | missing
 
@@ -23,15 +24,28 @@ pub data Day {
 // The days are worked out from the whole logs, so that the range's edges spoil none of them, and a
 // meter that's side by side is still missed where the range has none of its water.
 pub fn in_range(account: Account, range: DateRange) -> List<Day> {
-  claim result == of_account(account).filter(day => range.has(day.number))
+  claim result == of_account(account)
+    .filter(day => range.has(day.number) and not empty_runs(account.logs).has(day.number))
+
+  // The harm: a day that has liters is left out as a wrong date.
+  claim every day in of_account(account) {
+    if range.has(day.number) and day.coverage is not :missing { result.has(day) }
+  }
 
   // The harm: a short range hides a missing meter, and its days are billed as complete.
   claim every day in result {
     if day.coverage is :complete { side_by_side.has_all_meters(day.number, account.logs) }
   }
 
+  left_out = empty_runs(account.logs)
   var listed = of_account(account)
-  listed.retain(day => range.has(day.number))
+  prove every day in listed {
+    if left_out.has(day.number) { day.coverage is :missing }
+  } by {
+    wrong_dates.empty_run_has_no_interval(day.number, account.logs)
+  }
+
+  listed.retain(day => range.has(day.number) and not left_out.has(day.number))
   listed
 }
 

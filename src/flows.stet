@@ -4,7 +4,7 @@ import ./clock { seconds_per_hour }
 import ./download { Name }
 import ./hourly { Totals, are_totals_of, liters_in, seconds_in }
 import ./interruptions { Span }
-import ./nights { AccountNight, Hours, has_nothing_missing, is_within, night_of }
+import ./nights { AccountNight, Hours, has_nothing_missing, is_out_of_service, is_within, night_of }
 import ./side_by_side { are_enough }
 import ./timeline { Interval }
 
@@ -90,12 +90,16 @@ spec fn follows_rows(
     and night.is_continuous == any row in rows { row.night.verdict is :continuous }
 }
 
+spec fn is_in_service(night: (Int, Int), log: [Interval]) -> Bool {
+  is_within(night, log) and not is_out_of_service(night, log, 0)
+}
+
 // Whether each meter that was in service logged all of this night, and there were enough of them.
 spec fn is_fully_logged(night: (Int, Int), logs: [MeterLog]) -> Bool {
   opaque
   whole = logs.filter(log => has_nothing_missing(night, log.intervals, 0))
   (every log in logs {
-    if is_within(night, log.intervals) { has_nothing_missing(night, log.intervals, 0) }
+    if is_in_service(night, log.intervals) { has_nothing_missing(night, log.intervals, 0) }
   })
     and whole.size > 0
     and are_enough(SpecSet.of(whole.map(log => log.meter.serial)).size(), logs)
@@ -175,7 +179,7 @@ proof fn clear_lacks_nothing(
   }
 
   require every i in 0..logs.size {
-    if is_within(night_of(night.day, hours), logs[i].intervals) {
+    if is_in_service(night_of(night.day, hours), logs[i].intervals) {
       any row in rows { row.log_index is some(index) and index == i }
     }
   }

@@ -8,7 +8,7 @@ pub data Span { start: Int, end: Int }
 // An instant only overlaps a span that it's strictly inside.
 pub fn Span.overlaps(self, other: Span) -> Bool { @start < other.end and other.start < @end }
 
-fn Span.contains(self, other: Span) -> Bool { @start <= other.start and other.end <= @end }
+pub fn Span.contains(self, other: Span) -> Bool { @start <= other.start and other.end <= @end }
 
 // No real time passes in a clock correction. What it skips is only missing if no interval has it.
 pub table Cause  | note: Str                | loses_time: Bool {
@@ -60,10 +60,15 @@ pub spec fn is_near_gap(span: Span, stopped: Int, resumed: Int) -> Bool {
   min(stopped, resumed) - 86_400 <= span.start and span.end <= max(stopped, resumed) + 86_400
 }
 
-// Whether the log goes from `start` to `end` without ending, losing power or lacking entries. Those
-// that it lacks elsewhere have to be at least `margin` seconds away.
+// Whether the log goes from `start` to `end` without ending or losing time.
 pub spec fn runs_through(log: [Interval], start: Int, end: Int, margin: Int) -> Bool {
   ends_inside = log.size > 0 and start < log[log.size - 1].next_start() < end
+  not ends_inside and loses_no_time(log, start, end, margin)
+}
+
+// Whether the log neither loses power nor lacks entries from `start` to `end`. Those that it lacks
+// elsewhere have to be at least `margin` seconds away.
+pub spec fn loses_no_time(log: [Interval], start: Int, end: Int, margin: Int) -> Bool {
   power_stayed_on = every interval in log {
     if interval.event is some(:power_lost(until)) { until <= start or end <= interval.end }
   }
@@ -75,7 +80,7 @@ pub spec fn runs_through(log: [Interval], start: Int, end: Int, margin: Int) -> 
     }
   }
 
-  not ends_inside and power_stayed_on and all_downloaded
+  power_stayed_on and all_downloaded
 }
 
 // Every loss of time in the log has been found, and none is made up.
@@ -125,6 +130,7 @@ pub spec fn starts_inside(log: [Interval], start: Int, end: Int) -> Bool {
 pub fn find(log: [Interval]) -> List<Interruption> {
   claim are_losses_of(result, log)
   claim are_skips_of(result, log)
+  claim are_corrections_of(result, log)
 
   var found = List<Interruption>()
   for index, interval in log {
@@ -264,6 +270,25 @@ pub spec fn are_skips_of(found: [Interruption], log: [Interval]) -> Bool {
   every second: Int { has_skip(found, second) == is_skipped(second, log) }
 }
 
+// Every forward correction in the log has been found, in one piece, and no other.
+pub spec fn are_corrections_of(found: [Interruption], log: [Interval]) -> Bool {
+  opaque
+  has_all = every interval in log {
+    if interval.event is some(:clock_set(to)) and interval.end < to {
+      found.has(Interruption { cause: :clock_forward, span: Span { start: interval.end, end: to } })
+    }
+  }
+
+  has_all and every each in found {
+    if each.cause is :clock_forward {
+      any interval in log {
+        interval.event is some(:clock_set(to))
+          and each.span == Span { start: interval.end, end: to }
+      }
+    }
+  }
+}
+
 pub spec fn is_logged_or_skipped(
   start: Int,
   end: Int,
@@ -295,13 +320,14 @@ pub fn is_complete(window: Span, intervals: [Interval], interruptions: [Interrup
       and lacks_little(window.start, window.end, intervals)
       and not has_loss(interruptions, window.start, window.end))
 
+  if intervals.is_empty() { return false }
   if interruptions.any(each => each.cause.loses_time and each.span.overlaps(window)) {
     return false
   }
 
   logged = intervals.map(each => Span { start: each.start, end: each.end })
   unlogged = window.seconds_outside(logged)
-  if intervals.is_empty() or intervals.any(each => unlogged >= each.minutes * 60) { return false }
+  if intervals.any(each => unlogged >= each.minutes * 60) { return false }
   if unlogged == 0 { return true }
   skips = interruptions.filter(each => each.cause is :clock_forward and each.span.overlaps(window))
   window.seconds_outside(logged + skips.map(each => each.span)) == 0

@@ -866,3 +866,49 @@ test "a replacement's unset clock makes no leak, and no empty rows" with scenari
       """)
   })
 }
+
+test "a meter that's out of service counts as absent, so it's missed if it's side by side"
+    with scenarios {
+  // M-2 leaks, and then its clock spends the fourth and fifth nights in 2052.
+  (open, ended) = each((0, "2027-01-04"), (20, "2027-01-06"))
+  later = 9131 * 24
+  entries = leaking_days([2, 2, 2])
+    + record(at(72), :clock_set(at(later)))
+    + leaking_days([2, 2])
+    + record(at(later + 48), :clock_set(at(120)))
+    + leaking_days([0])
+  other = download_of(at(0), leaking_days([0, 0, 0, 0, 0, 0], open))
+  with_files([other, download_of(at(0), entries, serial: "M-2")], () => {
+    expect run_command("leaks --csv --until 2027-12-31 0 1")
+      == prints("{leak_headings}\nMILL,2027-01-01,2027-01-03,3,3,0,20,1440,{ended}")
+  })
+}
+
+test "a night that's left out after a power loss the evening before still ends no leak"
+    with scenarios {
+  // M-2 loses power on the fourth evening. At midnight, M-1's clock jumps to 2052.
+  dry = counts(96, 0) + record(at(96), :clock_set(at(9131 * 24))) + counts(24, 0)
+  leaking = counts(94, 1)
+    + record(at(94), :power_lost(at(96)))
+    + record(at(96), :clock_set(at(9131 * 24)))
+    + counts(1, 0)
+  with_files([download_of(at(0), dry), download_of(at(0), leaking, serial: "M-2")], () => {
+    expect run_command(
+      "nights --csv --all --from 22 --to 0 --since 2027-01-05 --until 2051-12-31 0 1"
+    ) == prints("{night_headings}\nMILL,M-1,2027-01-05,stopped,0,")
+    expect run_command("leaks --csv --from 22 --to 0 --until 2051-12-31 0 1")
+      == prints("{leak_headings}\nMILL,2027-01-02,2027-01-04,3,3,0,10,700,")
+  })
+}
+
+test "a year that wasn't downloaded is no wrong date, and keeps its rows" with scenarios {
+  before = download_of(at(217 * 24), leaking_days([2]), first_entry: 3077)
+  after = download_of(at(633 * 24), leaking_days([2]), first_entry: 13_061)
+  with_files([before, after], () => {
+    expect run_command("daily --since 2028-02-22 --until 2028-02-23 --csv 0 1") == prints("""
+      {day_headings}
+      MILL,2028-02-22,,00:00:00,missing,entries not downloaded
+      MILL,2028-02-23,,00:00:00,missing,entries not downloaded
+      """)
+  })
+}

@@ -1,11 +1,13 @@
 // Judges whether the flow through a meter ever stopped during each night.
 import ./accounts { Account, MeterLog }
 import ./clock { Time, seconds_per_day, seconds_per_hour }
+import ./date_range { DateRange }
 import ./interruptions {
-  Cause, Interruption, Span, after_setup, is_logged, is_skipped, lacks_little, runs_through,
-  starts_inside,
+  Cause, Interruption, Span, after_setup, is_logged, is_skipped, lacks_little, loses_no_time,
+  runs_through, starts_inside,
 }
 import ./timeline { Interval, has_anything }
+import ./wrong_dates { empty_runs, is_jumped_over }
 
 pub type Hour = Int where 0 <= it <= 23
 
@@ -21,8 +23,9 @@ pub table Verdict | text: Str {
 pub data Night {
   day: Int,  // The day on which it ends, counted from 1970-01-01.
   verdict: Verdict,
-  liters: Int?,         // This is none if it has no intervals at all.
-  causes: List<Cause>,  // What interrupted it.
+  liters: Int?,                // This is none if it has no intervals at all.
+  causes: List<Cause>,         // What interrupted it.
+  is_in_service: Bool = true,  // This is false if the meter only has it because of a wrong date.
 }
 
 // A night of an account, and which of the account's logs it's within, if any. A serial number
@@ -66,6 +69,25 @@ pub spec fn has_nothing_missing(night: (Int, Int), log: [Interval], margin: Int)
     and lacks_little(start, end, intervals)
     and not starts_inside(log, start, end)
     and runs_through(log, start, end, margin)
+}
+
+// Whether a wrong date jumps right over the night, and the meter neither logged nor lost time in
+// it.
+pub spec fn is_out_of_service(night: (Int, Int), log: [Interval], margin: Int) -> Bool {
+  is_jumped_over(night.0, night.1, log)
+    and intervals_in(night, log).size == 0
+    and loses_no_time(log, night.0, night.1, margin)
+}
+
+// Within a day of missing entries, a meter may be out of service or not.
+spec fn has_its_service(night: Night, hours: Hours, log: [Interval]) -> Bool {
+  opaque
+  span = night_of(night.day, hours)
+  if night.is_in_service {
+    not is_out_of_service(span, log, 86_400)
+  } else {
+    is_out_of_service(span, log, 0)
+  }
 }
 
 spec fn began_in(night: (Int, Int), interval: Interval) -> Bool {
@@ -171,10 +193,64 @@ spec fn is_within_account(night: (Int, Int), logs: [MeterLog]) -> Bool {
     and any log in logs { has_interval_from(night.0, log.intervals) }
 }
 
-// Lists the nights of all the account's meters, and those between their logs, in order of date.
+// The rows to report. Leaks are found from `of_account`, since a row that's left out here may still
+// have lost time on the evening before its date.
+pub fn in_range(account: Account, hours: Hours, range: DateRange) -> List<AccountNight> {
+  claim every each in result {
+    range.has(each.night.day) and of_account(account, hours).has(each)
+  }
+
+  claim every each in of_account(account, hours) {
+    if range.has(each.night.day) and not result.has(each) {
+      each.night.liters is none and wrong_dates.is_in_empty_run(each.night.day, account.logs)
+    }
+  }
+
+  left_out = empty_runs(account.logs)
+  of_account(account, hours).filter(each => {
+    night = each.night
+    range.has(night.day) and (night.liters is not none or not left_out.has(night.day))
+  })
+}
+
+// Lists the account's nights in order of date. A meter that's out of service has no row on a night
+// when another is in service.
 pub fn of_account(account: Account, hours: Hours) -> List<AccountNight> {
   // No night from the account's earliest interval to its latest is left out, since it would be
-  // taken for a quiet one. Nor is any meter's.
+  // taken for a quiet one. Nor is any meter's, unless it's out of service.
+  claim every day: Int {
+    if is_within_account(night_of(day, hours), account.logs) {
+      any each in result { each.night.day == day }
+    }
+  }
+
+  claim every i in 0..account.logs.size {
+    every day: Int {
+      (night, log) = (night_of(day, hours), account.logs[i].intervals)
+      if is_within(night, log) and not is_out_of_service(night, log, 0) { has_row(i, day, result) }
+    }
+  }
+
+  claim every each in result { is_right_for(account.logs, each, hours) }
+
+  // The harm: a meter with a wrong date casts doubt on a night that another meter logged.
+  claim every each in result {
+    night = night_of(each.night.day, hours)
+    if each.log_index is some(i) and is_out_of_service(night, account.logs[i].intervals, 86_400) {
+      every log in account.logs {
+        if is_within(night, log.intervals) { is_out_of_service(night, log.intervals, 0) }
+      }
+    }
+  }
+
+  var listed = every_night(account, hours)
+  served = Set.of(listed.filter(each => each.night.is_in_service).map(each => each.night.day))
+  listed.retain(each => each.night.is_in_service or not served.has(each.night.day))
+  listed
+}
+
+// Lists the nights of all the account's meters, and those between their logs, in order of date.
+fn every_night(account: Account, hours: Hours) -> List<AccountNight> {
   claim every day: Int {
     if is_within_account(night_of(day, hours), account.logs) {
       any each in result { each.night.day == day }
@@ -231,10 +307,14 @@ spec fn lists_nights_of(
 ) -> Bool {
   every day: Int {
     if logs.get(index) is some(log) and is_within(night_of(day, hours), log.intervals) {
-      any each in listed {
-        each.night.day == day and each.log_index is some(i) and i == index
-      }
+      has_row(index, day, listed)
     }
+  }
+}
+
+spec fn has_row(index: Int, day: Int, listed: [AccountNight]) -> Bool {
+  any each in listed {
+    each.night.day == day and each.log_index is some(i) and i == index
   }
 }
 
@@ -245,6 +325,7 @@ pub spec fn is_right_for(logs: [MeterLog], each: AccountNight, hours: Hours) -> 
     index < logs.size
       and is_fair(night, hours, logs[index].intervals, swap_time(logs, index))
       and has_its_water(night, hours, logs[index].intervals)
+      and has_its_service(night, hours, logs[index].intervals)
   } else {
     night.verdict is :not_judged
       and night.liters is none
@@ -293,6 +374,7 @@ fn judge(log: [Interval], hours: Hours, swapped_at: Int? = none) -> List<Night> 
   claim every night in result { is_fair(night, hours, log, swapped_at) }
   claim every night in result { is_harmless(night, hours, log) }
   claim every night in result { has_its_water(night, hours, log) }
+  claim every night in result { has_its_service(night, hours, log) }
 
   found = interruptions.find(log)
   by_night = group_by_night(log, hours)
@@ -347,20 +429,24 @@ fn summarize(
 ) -> Night {
   proved require identical(intervals, intervals_in(night_of(day, hours), log))
   proved require interruptions.are_losses_of(found, log) and interruptions.are_skips_of(found, log)
+  proved require interruptions.are_corrections_of(found, log)
   proved require flow_stopped == has_stop(night_of(day, hours), log)
   claim result.day == day
   claim is_fair(result, hours, log, swapped_at)
   claim is_harmless(result, hours, log)
   claim has_its_water(result, hours, log)
+  claim has_its_service(result, hours, log)
 
   window = hours.window(day)
   proof interruptions.losses_follow_the_log(found, log, window.start, window.end)
   proof dry_interval_is_a_stop(night_of(day, hours), log)
+  proof wrong_dates.jumps_follow_the_log(window, found, log)
   Night {
     day,
     verdict: verdict(window, intervals, found, swapped_at, flow_stopped),
     liters: if intervals.is_empty() { none } else { intervals.sum(interval => interval.liters()) },
     causes: interruptions.causes_in(window, intervals, found),
+    is_in_service: not (intervals.is_empty() and wrong_dates.jump_over(window, found)),
   }
 }
 

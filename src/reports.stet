@@ -147,9 +147,8 @@ pub fn night_flow(
   ])
 
   accounts.for_each(files, account => {
-    for each in nights.of_account(account, hours) {
+    for each in nights.in_range(account, hours, range) {
       night = each.night
-      if not range.has(night.day) { continue }
       if night.verdict is :stopped and not list_all { continue }
       report.add_row([
         account.name,
