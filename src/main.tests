@@ -912,3 +912,50 @@ test "a year that wasn't downloaded is no wrong date, and keeps its rows" with s
       """)
   })
 }
+
+test "ordinary use isn't called lost on dates before a second meter was added" with scenarios {
+  second = download_of(at(151 * 24), working_days(30), serial: "M-2")
+  with_files([old_meter((365 + 181) * 24), second], () => {
+    expect run_command("leaks --csv 0 1")
+      == prints("{leak_headings}\nMILL,2026-02-10,2026-11-10,3,3,271,200,14400,2027-06-01")
+  })
+}
+
+test "unknown nights that were dry lose nothing, whatever the range" with scenarios {
+  (busy, dry) =
+    (counts(8, 2) + counts(10, 7) + counts(6, 2), counts(8, 0) + counts(10, 5) + counts(6, 0))
+  entries = [busy, dry, dry, busy, dry, busy, dry, dry, dry, dry, dry].flat_map(day => day)
+  downloads = [
+    coarse(download_of(at(165 * 24), entries, first_entry: 64)),
+    coarse(download_of(at(173 * 24), dry + dry + dry, first_entry: 44, serial: "M-2")),
+  ]
+  with_files(downloads, () => {
+    leak = "{leak_headings}\nMILL,2027-06-15,2027-06-20,3,3,3,200,14400,"
+    expect run_command("leaks --csv 0 1") == prints("{leak}2027-06-23")
+    expect run_command("leaks --until 2027-06-21 --csv 0 1") == prints(leak)
+    expect run_command("daily --since 2027-06-22 --until 2027-06-23 --csv 0 1") == prints("""
+      {day_headings}
+      MILL,2027-06-22,5000,24:00:00,partial,meter missing
+      MILL,2027-06-23,10000,48:00:00,complete,
+      """)
+  })
+}
+
+test "an unknown night's date still loses the water of the meter that isn't judged" with scenarios {
+  entries = List.filled(5, counts(8, 2) + counts(10, 7) + counts(6, 2)).flat_map(day => day)
+  other = List.filled(5, counts(5, 0) + counts(19, 1)).flat_map(day => day)
+  downloads = [
+    coarse(download_of(at(24), entries[..48], first_entry: 534)),
+    coarse(download_of(at(24 + 55), entries[55..], first_entry: 589)),
+    coarse(download_of(at(24), other, first_entry: 3, serial: "M-2")),
+  ]
+  with_files(downloads, () => {
+    expect run_command("leaks --csv {each("0 1 2", "0 1")}")
+      == prints("{leak_headings}\nMILL,2027-01-02,2027-01-06,4,4,1,200,22600,")
+    expect run_command("daily --csv 0") == prints("""
+      {day_headings}
+      MILL,2027-01-02,9800,24:00:00,complete,
+      MILL,2027-01-03,9800,24:00:00,complete,
+      """)
+  })
+}
