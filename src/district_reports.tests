@@ -338,7 +338,7 @@ test "the leaks are those that each account's seconds call for, in their order" 
 }
 
 // `is_whole` says that nothing is missing, so that the night is clear unless it's leaking.
-data ModelNight { day: Int, flow: Int, is_whole: Bool, is_continuous: Bool }
+data ModelNight { day: Int, flow: Int, is_whole: Bool, is_continuous: Bool, judged: List<Text> }
 data LeakRow { has_ended: Bool, flow: Int, text: Text }
 
 fn account_nights(services: [Service], hours: Hours) -> List<ModelNight> {
@@ -359,6 +359,7 @@ fn account_nights(services: [Service], hours: Hours) -> List<ModelNight> {
       flow: flows.sorted()[0],
       is_whole: not serving.is_empty() and judged.size == serving.size and meters.size >= most,
       is_continuous: serving.any(each => night_row(each, day, window).contains(",continuous,")),
+      judged: judged.map(service => service.meter.serial),
     })
   }
 
@@ -396,7 +397,13 @@ fn leak_rows(
     var lost = 0
     for hour in first.day * 24..(last.day + 1) * 24 {
       so_far = leaking.filter(night => night.day <= hour / 24)
-      lost += min(so_far[so_far.size - 1].flow, hour_liters(services, hour))
+      (latest, night) = (so_far[so_far.size - 1], nights[hour / 24 - nights[0].day])
+      liters = services.sum(service => {
+        is_cleared = latest.day != night.day and night.judged.has(service.meter.serial)
+        if is_cleared { 0 } else { liters_of(ticks_in(hour, service), service) }
+      })
+
+      lost += min(latest.flow, liters)
     }
 
     dates = "{services[0].account},{date_text(first.day)},{date_text(last.day)}"

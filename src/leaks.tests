@@ -1,3 +1,4 @@
+import random
 import ./accounts { MeterLog }
 import ./helpers { account_of, at, counts, first_day, meter_log, record }
 
@@ -73,4 +74,40 @@ test "the evening before a leak's first date loses nothing" {
   logs = [meter_log(at(22), counts(5, 1))]
   expect leaks_of(logs, Hours { from: 22, to: 3 })[0].lost == 30
   expect leaks_of(logs, Hours { from: 22, to: 0 })[0].lost == 30
+}
+
+// A day's entries from a meter whose night is leaking, dry or partly unpowered.
+type Habit = leaking | dry | unpowered
+
+fn Habit.entries(self, day: Int, daytime: Int) -> List<download.Entry> {
+  night = match self {
+    :leaking => counts(5, 9)
+    :dry => counts(5, 0)
+    :unpowered => record(at(day * 24), :power_lost(at(day * 24 + 1))) + counts(4, 0)
+  }
+
+  night + counts(19, daytime)
+}
+
+test "a meter's use after its own dry night is never lost, unless the account was leaking" (
+  seed: u64,
+) {
+  var rng = random.new(seed), thrifty = List<MeterLog>(), lavish = List<MeterLog>()
+  meters = List.filled_by(rng.between(1, 3), _ => {
+    List.filled_by(rng.between(1, 9), _ => Habit.all[[0, 1, 1, 2][rng.below(4)]])
+  })
+
+  for index, habits in meters {
+    var little = List<download.Entry>(), much = List<download.Entry>()
+    for day, habit in habits {
+      is_cleared = habit is :dry and not meters.any(other => other.get(day) == Habit.leaking)
+      little.append(habit.entries(day, 1))
+      much.append(habit.entries(day, if is_cleared { 50 } else { 1 }))
+    }
+
+    thrifty.push(meter_log(at(0), little, serial: "M-{index}"))
+    lavish.push(meter_log(at(0), much, serial: "M-{index}"))
+  }
+
+  expect leaks_of(lavish) == leaks_of(thrifty)
 }
