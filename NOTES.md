@@ -1,13 +1,7 @@
 # Notes
 
 ## Open questions about the spec
-- **Should water outside `--since` and `--until` still show which meters are side by side?** It
-  does, though the ticket says that such water doesn't affect the report. Rules 7 and 9 outrank
-  that. If only the range were looked at, a meter whose downloads stopped before it wouldn't be
-  missed, and nor would any meter in a range of one or two days. Days that lack its water would be
-  billed as `complete`, and its leak could show as ended. The cost is that a range from before a
-  second meter was added, or after it was removed, still says `meter missing`, unless that meter's
-  files are left out of the run.
+None.
 
 ## Rules that must always hold
 1. Every pulse is counted exactly once, even when downloads overlap or the clock moves backward.
@@ -98,6 +92,8 @@ README.md gives the limits of these rules, and where they make exceptions to tho
 - A leak loses, in each clock hour of its dates, the flow of the latest leaking night dated on or
   before that day, or the liters that all the account's meters logged in that hour if those are
   fewer. So an hour with no intervals loses nothing, and one that passes twice loses the flow once.
+- On a date whose night is unknown, a leak takes no water from a meter whose night is judged. That
+  goes for all the meter's stays, if any of them is judged.
 - A `--nights` or `--above` of more than 9,223,372,036,854,775,807 is a wrong command line.
 - `daily`, `nights` and `leaks` take a range of dates, from `--since` to `--until`, with both ends
   included. Either may be left out. A date that isn't written YYYY-MM-DD or doesn't exist is a wrong
@@ -109,7 +105,9 @@ README.md gives the limits of these rules, and where they make exceptions to tho
 - `leaks` only looks at the nights in the range, for `--nights`, for every column and for the
   ranking. So `ended` is blank if the clear night comes after `--until`.
 - Meters are side by side for the whole run, whatever the range. That decides `meter missing`,
-  whether a night can be clear, and whether a new log is noted as `log starts` or `meter swap`.
+  whether a night can be clear, and whether a new log is noted as `log starts` or `meter swap`. So a
+  range from before a second meter was added, or after it was removed, still says `meter missing`,
+  unless that meter's files are left out of the run.
 - A damaged file or a contradiction refuses the run, even if it's outside the range.
 - A dial is only compared with its own meter. Water that flows between one meter's last reading and
   the next meter's first is unknown. Water before the first reading or after the last gets a row

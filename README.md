@@ -62,7 +62,7 @@ that weren't downloaded and a swap. `--from` and `--to` set the night's hours, a
 | `continuous` | On how many of those `nights` calls one of the account's meters `continuous` |
 | `unknown` | How many unknown nights lie between `first` and `last` |
 | `flow` | Liters an hour on its last leaking night |
-| `lost` | An estimate in liters. Each hour of its dates loses the latest leaking night's flow, or what was logged in that hour if that's less |
+| `lost` | An estimate in liters. Each hour of its dates loses the latest leaking night's flow, or what was logged in that hour if that's less. If a date's night is unknown, meters whose own night is judged lose nothing on it |
 | `ended` | The date of the first clear night after `last`, if there is one |
 
 For one billing period, give `daily`, `nights` or `leaks` a `--since`, an `--until` or both. Dates
@@ -108,6 +108,8 @@ time, since every file is still read and checked.
 - **A leak is a guess** from the night's lowest hour.
   - A customer's own use all night counts as a leak, and as lost water.
   - A leak of less than a pulse an hour is missed, since some hours have no pulse.
+  - Nights before a second meter was added are unknown, as below. Leaking nights that are months
+    apart can then make one leak, though the dry dates between them add nothing to `lost`.
   - `lost` has nothing for time that wasn't logged, even if the dial shows that water flowed.
   - An hour that a forward correction cut short isn't scaled up. So a skip of most of an hour, with
     hourly counts, can lower a night's flow or end a leak.

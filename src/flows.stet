@@ -15,6 +15,7 @@ pub data NightFlow {
   flow: Int,  // Liters in its lowest hour.
   kind: Kind,
   is_continuous: Bool,  // Whether any of the account's meters had continuous flow.
+  judged: Set<Name>,    // The meters that have a stay whose night is judged.
 }
 
 // One of the account's logs, by its index, and the meter that it's from.
@@ -87,6 +88,7 @@ spec fn follows_rows(
   is_lowest(night.flow, night_of(night.day, hours), judged, logs)
     and (night.kind is :leaking) == (night.flow > above)
     and (night.kind is :clear) == (night.flow <= above and is_whole)
+    and (every serial: Name { night.judged.has(serial) == serials_of(judged).has(serial) })
     and night.is_continuous == any row in rows { row.night.verdict is :continuous }
 }
 
@@ -251,7 +253,13 @@ fn summarize(
     :unknown
   }
 
-  NightFlow { day, flow, kind, is_continuous: rows.any(row => row.night.verdict is :continuous) }
+  NightFlow {
+    day,
+    flow,
+    kind,
+    is_continuous: rows.any(row => row.night.verdict is :continuous),
+    judged: Set.of(judged.map(stay => stay.serial)),
+  }
 }
 
 // A meter only has several logs in one night if its clock went back while it was on another

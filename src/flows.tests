@@ -17,8 +17,15 @@ test "a night's flow is its lowest hour, and has to be more than the limit" {
 
 test "a night can be leaking though its flow stopped between pulses" {
   entries = record(at(0), :interval_set(30)) + hourly_counts([0, 0, 1, 0, 0, 1, 1, 0])
-  expect of_account(account_of([meter_log(at(0), entries)]), Hours { from: 1, to: 4 }, 0)
-    == [NightFlow { day: first_day, flow: 10, kind: :leaking, is_continuous: false }]
+  expect of_account(account_of([meter_log(at(0), entries)]), Hours { from: 1, to: 4 }, 0) == [
+    NightFlow {
+      day: first_day,
+      flow: 10,
+      kind: :leaking,
+      is_continuous: false,
+      judged: Set.of(["M-1"]),
+    },
+  ]
 }
 
 test "meters are added together before the lowest hour is taken" {

@@ -2,7 +2,7 @@
 import ./clock { seconds_per_hour }
 import ./timeline { Interval }
 
-// An hour has more than 3,600 seconds if the clock went back, or if several meters logged it.
+// An hour has more than 3,600 seconds if the clock went back.
 pub data Use { liters: Int = 0, seconds: Int = 0 }
 
 // A Map with an entry for each hour would take about as long to fill as the files take to read.
@@ -23,23 +23,12 @@ pub spec fn are_totals_of(totals: Totals, log: [Interval]) -> Bool {
   }
 }
 
-pub fn Totals.new() -> Totals { Totals { by_day: Map() } }
-
 pub fn Totals.of(log: [Interval]) -> Totals {
   claim are_totals_of(result, log)
 
-  var totals = Totals()
-  totals.add(log)
+  var totals = Totals { by_day: Map() }
+  for interval in log { totals.add_interval(interval) }
   totals
-}
-
-pub fn Totals.add(edit self, log: [Interval]) {
-  claim every hour: Int {
-    @at(hour).liters == (old self).at(hour).liters + liters_in(hour, log)
-      and @at(hour).seconds == (old self).at(hour).seconds + seconds_in(hour, log)
-  }
-
-  for interval in log { @add_interval(interval) }
 }
 
 fn Totals.add_interval(edit self, interval: Interval) {

@@ -4,7 +4,7 @@ import ./daily { liters_on }
 import ./date_range { DateRange }
 import ./download { Name }
 import ./flows { NightFlow }
-import ./hourly { Totals, liters_in }
+import ./hourly { Totals, are_totals_of, liters_in }
 import ./nights { Hours }
 import ./timeline { Interval }
 
@@ -27,6 +27,9 @@ pub data Leak {
 }
 
 pub data AccountLeak { account: Name, leak: Leak }
+
+// The water in one of an account's logs, hour by hour.
+data Logged { serial: Name, totals: Totals }
 
 spec fn may_precede(a: AccountLeak, b: AccountLeak) -> Bool {
   if (a.leak.ended is none) != (b.leak.ended is none) { return a.leak.ended is none }
@@ -110,12 +113,19 @@ spec fn are_leaks_of(
     and every i in 1..leaks.size { leaks[i - 1].last < leaks[i].first }
 }
 
-spec fn logged_in(hour: Int, logs: [MeterLog]) -> Int {
-  logs.sum(log => liters_in(hour, log.intervals))
+// The water that could have leaked in an hour of this night's date.
+spec fn suspect_in(hour: Int, night: NightFlow, logs: [MeterLog]) -> Int {
+  logs.sum(log => if night.kind is :unknown and night.judged.has(log.meter.serial) {
+    0
+  } else {
+    liters_in(hour, log.intervals)
+  })
 }
 
-spec fn is_total_of(logged: Totals, logs: [MeterLog]) -> Bool {
-  every hour: Int { logged.at(hour).liters == logged_in(hour, logs) }
+spec fn is_total_of(logged: [Logged], logs: [MeterLog]) -> Bool {
+  logged.size == logs.size and every i in 0..logs.size {
+    logged[i].serial == logs[i].meter.serial and are_totals_of(logged[i].totals, logs[i].intervals)
+  }
 }
 
 spec fn latest_flow(nights: [NightFlow]) -> Int {
@@ -123,15 +133,16 @@ spec fn latest_flow(nights: [NightFlow]) -> Int {
   if last.kind is :leaking { last.flow } else { latest_flow(nights[..nights.size - 1]) }
 }
 
-spec fn lost_between(from: Int, to: Int, flow: Int, logs: [MeterLog]) -> Int {
-  range_list(from, to).sum(hour => min(flow, logged_in(hour, logs)))
+// What's lost on this night's date, up to the hour `to`.
+spec fn lost_until(to: Int, night: NightFlow, flow: Int, logs: [MeterLog]) -> Int {
+  range_list(night.day * 24, to).sum(hour => min(flow, suspect_in(hour, night, logs)))
 }
 
 // What's lost on the dates of these nights.
 spec fn estimate(nights: [NightFlow], logs: [MeterLog]) -> Int {
   last = nights.last() else return 0
   estimate(nights[..nights.size - 1], logs)
-    + lost_between(last.day * 24, (last.day + 1) * 24, latest_flow(nights), logs)
+    + lost_until((last.day + 1) * 24, last, latest_flow(nights), logs)
 }
 
 // The liters that daily.of_account is proved to give these dates.
@@ -158,12 +169,8 @@ pub fn of_account(account: Account, criteria: Criteria, range: DateRange) -> Lis
     leak.lost <= daily_total(leak.first, leak.last, account.logs)
   }
 
-  var logged = Totals()
-  for index, log in account.logs {
-    invariant is_total_of(logged, account.logs[..index])
-
-    logged.add(log.intervals)
-  }
+  logged =
+    account.logs.map(log => Logged { serial: log.meter.serial, totals: Totals.of(log.intervals) })
 
   // The nights are worked out from the whole logs, so that the range's edges spoil none of them,
   // and a meter that's side by side is still missed where the range has none of its water.
@@ -175,7 +182,7 @@ pub fn of_account(account: Account, criteria: Criteria, range: DateRange) -> Lis
 fn find(
   listed: [NightFlow],
   min_nights: NightCount,
-  logged: Totals,
+  logged: [Logged],
   logs: ProofOnly<List<MeterLog>>,
 ) -> List<Leak> {
   proved require is_consecutive(listed) and is_total_of(logged, logs)
@@ -210,7 +217,7 @@ fn leak_in(
   listed: [NightFlow],
   from: Size,
   to: Size,
-  logged: Totals,
+  logged: [Logged],
   logs: ProofOnly<List<MeterLog>>,
 ) -> Leak? {
   proved require is_consecutive(listed)
@@ -240,7 +247,7 @@ fn leak_in(
   }
 }
 
-fn water_lost(own: [NightFlow], logged: Totals, logs: ProofOnly<List<MeterLog>>) -> Int {
+fn water_lost(own: [NightFlow], logged: [Logged], logs: ProofOnly<List<MeterLog>>) -> Int {
   proved require is_total_of(logged, logs)
   claim result == estimate(own, logs)
 
@@ -250,14 +257,35 @@ fn water_lost(own: [NightFlow], logged: Totals, logs: ProofOnly<List<MeterLog>>)
 
     if night.kind is :leaking { flow = night.flow }
     for hour in night.day * 24..(night.day + 1) * 24 {
-      invariant lost
-        == estimate(own[..index], logs) + lost_between(night.day * 24, hour, flow, logs)
+      invariant lost == estimate(own[..index], logs) + lost_until(hour, night, flow, logs)
 
-      lost += min(flow, logged.at(hour).liters)
+      lost += min(flow, suspect_liters(hour, night, logged, logs))
     }
   }
 
   lost
+}
+
+// A night is only unknown if the meters that are judged show no leak, so their water is ordinary
+// use.
+fn suspect_liters(
+  hour: Int,
+  night: NightFlow,
+  logged: [Logged],
+  logs: ProofOnly<List<MeterLog>>,
+) -> Int {
+  proved require is_total_of(logged, logs)
+  claim result == suspect_in(hour, night, logs)
+
+  var liters = 0
+  for index, log in logged {
+    invariant liters == suspect_in(hour, night, logs[..index])
+
+    if night.kind is :unknown and night.judged.has(log.serial) { continue }
+    liters += log.totals.at(hour).liters
+  }
+
+  liters
 }
 
 // No hour loses more than was logged in it, and a day's hours add up to its liters.
@@ -269,7 +297,7 @@ proof fn estimate_is_logged(nights: [NightFlow], logs: [MeterLog]) {
 
   if nights.last() is some(last) {
     estimate_is_logged(nights[..nights.size - 1], logs)
-    loss_is_logged(last.day * 24, (last.day + 1) * 24, latest_flow(nights), logs)
+    loss_is_logged((last.day + 1) * 24, last, latest_flow(nights), logs)
     prove every log in logs {
       liters_between(last.day * 24, (last.day + 1) * 24, log.intervals)
         == liters_on(last.day, log.intervals)
@@ -281,14 +309,16 @@ spec fn liters_between(from: Int, to: Int, log: [Interval]) -> Int {
   log.sum(interval => if from <= interval.start / 3600 < to { interval.liters() } else { 0 })
 }
 
-proof fn loss_is_logged(from: Int, to: Int, flow: Int, logs: [MeterLog]) {
-  require from <= to
-  decreases to - from
-  claim lost_between(from, to, flow, logs)
-    <= logs.sum(log => liters_between(from, to, log.intervals))
+proof fn loss_is_logged(to: Int, night: NightFlow, flow: Int, logs: [MeterLog]) {
+  require night.day * 24 <= to
+  decreases to - night.day * 24
+  claim lost_until(to, night, flow, logs)
+    <= logs.sum(log => liters_between(night.day * 24, to, log.intervals))
 
+  from = night.day * 24
   if from < to {
-    loss_is_logged(from, to - 1, flow, logs)
+    loss_is_logged(to - 1, night, flow, logs)
+    prove suspect_in(to - 1, night, logs) <= logs.sum(log => liters_in(to - 1, log.intervals))
     prove every log in logs {
       liters_between(from, to, log.intervals)
         == liters_between(from, to - 1, log.intervals) + liters_in(to - 1, log.intervals)

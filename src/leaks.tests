@@ -12,10 +12,10 @@ fn leaks_in(pattern: Str, min_nights: NightCount) -> List<(Int, Int, Int, Int, I
       else => :unknown
     }
 
-    NightFlow { day, flow: 1, kind, is_continuous: false }
+    NightFlow { day, flow: 1, kind, is_continuous: false, judged: Set() }
   })
 
-  find(listed, min_nights, Totals(), proof_only([]))
+  find(listed, min_nights, [], proof_only([]))
     .map(leak => (leak.first, leak.last, leak.nights, leak.unknown, leak.ended))
 }
 
@@ -110,4 +110,15 @@ test "a meter's use after its own dry night is never lost, unless the account wa
   }
 
   expect leaks_of(lavish) == leaks_of(thrifty)
+}
+
+test "a meter that's judged on an unknown night loses nothing that day, even in a later stay" {
+  unpowered = counts(24, 1) + record(at(24), :power_lost(at(48))) + counts(24, 1)
+  (serial, lost) = each(("M-2", 480), ("M-3", 480 + 120))
+  logs = [
+    meter_log(at(24), counts(5, 0) + counts(3, 9), serial: "M-2"),
+    meter_log(at(36), counts(12, 9), serial: serial),
+    meter_log(at(0), unpowered),
+  ]
+  expect leaks_of(logs).map(leak => leak.lost) == [lost]
 }
