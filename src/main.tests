@@ -959,3 +959,24 @@ test "an unknown night's date still loses the water of the meter that isn't judg
       """)
   })
 }
+
+test "a day isn't complete if a wrong date hides that a meter side by side lacks hours of it"
+    with scenarios {
+  jump = each(List<download.Entry>(), record(at(105), :clock_set(at(9131 * 24 + 105))))
+  downloads = [
+    download_of(at(0), counts(216, 10)),
+    download_of(at(0), counts(105, 10) + jump, serial: "OLD"),
+    new_meter(at(158), counts(58, 10)),
+  ]
+  with_files(downloads, () => {
+    note = if jump.is_empty() { "log ends" } else { "clock set forward; meter missing" }
+    expect run_command("daily --csv --since 2027-01-04 --until 2027-01-08 0 1 2") == prints("""
+      {day_headings}
+      MILL,2027-01-04,4800,48:00:00,complete,
+      MILL,2027-01-05,3300,33:00:00,partial,{note}
+      MILL,2027-01-06,2400,24:00:00,partial,meter missing
+      MILL,2027-01-07,3400,34:00:00,partial,clock set forward; meter missing
+      MILL,2027-01-08,4800,48:00:00,complete,
+      """)
+  })
+}
