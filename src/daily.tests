@@ -96,3 +96,19 @@ test "each day's coverage and notes say which meters it has" (seed: u64) {
     expect day.coverage == expected
   }
 }
+
+test "each meter side by side may skip less than its own interval length of a complete day" {
+  (minutes, extra) = (each(15, 60), each(-1, 0))
+  skip = helpers.record(at(80), :clock_set(at(80, minutes, extra)))
+  entries = helpers.record(at(0), :interval_set(minutes))
+    + counts(80 * 60 / minutes, 1)
+    + skip
+    + counts(40 * 60 / minutes, 1)
+  logs = [helpers.meter_log(at(0), counts(100, 1)), helpers.meter_log(at(0), entries, "M-2")]
+  day = of_account(helpers.account_of(logs))[3]
+  if extra < 0 {
+    expect day.coverage is :complete and day.causes == [Cause.clock_forward]
+  } else {
+    expect day.coverage is :partial and day.causes == [Cause.clock_forward, Cause.meter_missing]
+  }
+}

@@ -226,9 +226,10 @@ fn most_side_by_side(services: [Service]) -> Int {
   meters_from.values().max() else 0
 }
 
-// Whether the meter was logging by the window's start, and its clock got as far as the end.
+// Whether the meter was logging by the window's start, filled it, and got as far as its end.
 fn Window.is_crossed_by(self, service: Service) -> Bool {
   service.known.any(tick => tick.clock <= @start)
+    and @is_filled_by(service.known.filter(tick => @has(tick)), [service])
     and (service.known.any(tick => tick.clock + tick.seconds >= @end)
       or (service.corrections + service.outages).any(jump => jump.to >= @end))
 }

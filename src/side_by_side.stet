@@ -3,6 +3,7 @@
 import ./accounts { MeterLog }
 import ./clock { seconds_per_day }
 import ./download { Name }
+import ./interruptions { is_logged, is_skipped, lacks_little }
 import ./timeline { Interval, has_anything }
 
 // What a log can have of a day.
@@ -181,7 +182,17 @@ spec fn has_share(share: Share, day: Int, log: [Interval]) -> Bool {
     :both_ends => has_interval
       and (any interval in log { has_anything(interval) and interval.start <= day * 86_400 })
       and any interval in log { interval.next_start() >= (day + 1) * 86_400 }
+      and covers(day, log)
   }
+}
+
+// Whether the log has an interval for each second of the day, but for a few that its clock skipped.
+spec fn covers(day: Int, log: [Interval]) -> Bool {
+  opaque
+  (start, end) = (day * 86_400, (day + 1) * 86_400)
+  own = log.filter(interval => has_anything(interval) and interval.start / 86_400 == day)
+  (every second in start..end { is_logged(second, own) or is_skipped(second, log) })
+    and lacks_little(start, end, own)
 }
 
 spec fn are_meters_with(share: Share, meters: MetersByDay, logs: [MeterLog]) -> Bool {
