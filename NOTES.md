@@ -52,9 +52,9 @@ README.md gives the limits of these rules, and where they make exceptions to tho
   `partial`, and its note ends with `meter missing`. A meter counts once, however many stays it has.
 - A spare that logs no water counts as a meter that's present, since the files can't tell it from a
   replacement with no flow. So it can hide a missing meter from rules 7 and 9.
-- A day is also `partial`, with `meter missing`, if it would be `complete` only by counting a log
-  that began after the day did, or never got as far as its end. That takes a clock correction at one
-  end of the log, or a last pulse at midnight.
+- A day is only `complete` if as many meters as are side by side each cover it, in one stay, with
+  the allowance for that meter's own small skips. A log that began after the day did, or never got
+  as far as its end, doesn't count. A day that fails only this is `partial`, with `meter missing`.
 - On an account with meters side by side, `daily` says `log starts` in place of `meter swap`, once a
   day at most, and not for a start at midnight.
 - Nights are judged for each meter, from its earliest interval to its latest. A night that a swap

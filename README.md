@@ -28,8 +28,8 @@ Give the files in any order, from any number of accounts. Every report takes `--
     LAUNDRY  2027-01-03   38860  23:20:00  partial   log ends; meter swap
     LAUNDRY  2027-01-06          00:00:00  missing   entries not downloaded
 
-Where meters serve an account side by side, their water is added up, and a day that lacks one of
-them is `partial`, with the note `meter missing`.
+Where meters serve an account side by side, their water is added up, and a day that lacks all or
+part of one of them is `partial`, with the note `meter missing`.
 
 `dial` has a row from each reading to the next, in liters. `unlogged` is water that the dial shows
 but the intervals lack, and `excess` is the reverse. Neither is ever added to a day. If so much time
@@ -133,7 +133,7 @@ time, since every file is still read and checked.
 - **Meters side by side are a guess** from the files in the run.
   - A meter isn't missed unless it shares three days in a row of water with the others. So a short
     download, a meter that's seldom used or one with no file at all leaves days `complete`.
-  - Meters are only counted. Any other with intervals, even a dry spare, stands in for a missing
+  - Meters are only counted. Any other that logs the day, even a dry spare, stands in for a missing
     one. And a power loss in any of them makes the day `partial`.
   - The count holds for the whole run. Days before a second meter was added, or after it was removed
     for good, say `meter missing`. So do the days around a swap, if a wrong clock makes the two logs
@@ -158,8 +158,7 @@ put in rows and printed. They use three terms:
 - A day or a night is *covered* if every second of it has an interval. The clock may have skipped
   forward over some, if together they're less than its shortest interval length.
 
-**The proofs take each meter's clock at its word,** apart from the guess at a wrong date above. Days
-that lack a meter with a wrong date can be `complete`. [REVIEWS.md](REVIEWS.md) has examples.
+**The proofs take each meter's clock at its word,** apart from the guess at a wrong date above.
 
 - **Intervals.** Each entry of an accepted download becomes one interval, with all its pulses. It
   begins and ends as FORMAT.md says, and doesn't run past the hour.
@@ -176,8 +175,8 @@ that lack a meter with a wrong date can be `complete`. [REVIEWS.md](REVIEWS.md) 
   has no lost time, and no log starts or ends in it. A replacement's log starts after any clock
   setting that's made before it has logged a second or a pulse.
 - **Meters side by side.** Say that two or more meters each logged water on the same three days in a
-  row. Then a day of that account is only `complete` if as many meters have an interval on it, and
-  a log that reaches both its ends. They needn't be the same meters, and each needn't cover the day.
+  row. Then a day of that account is only `complete` if as many meters each cover it, with a log
+  that reaches both its ends. They needn't be the same meters.
 - **The dial.** Its periods run from each reading to the next, and add up to all the water that was
   logged. Given two readings and the water between them, `unlogged` and `excess` are exactly the
   difference from the dial's advance, which is only called agreement if it's less than a pulse. The

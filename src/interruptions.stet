@@ -312,21 +312,29 @@ pub spec fn lacks_little(start: Int, end: Int, intervals: [Interval]) -> Bool {
 }
 
 // It isn't enough for every second to have an interval. When the clock is set back, an hour can be
-// logged on one pass and lost on the other. But a small step forward doesn't count against a
-// window.
+// logged on one pass and lost on the other.
 pub fn is_complete(window: Span, intervals: [Interval], interruptions: [Interruption]) -> Bool {
   claim result
     == (is_logged_or_skipped(window.start, window.end, intervals, interruptions)
       and lacks_little(window.start, window.end, intervals)
       and not has_loss(interruptions, window.start, window.end))
 
-  if intervals.is_empty() { return false }
-  if interruptions.any(each => each.cause.loses_time and each.span.overlaps(window)) {
-    return false
-  }
+  is_covered(window, intervals, interruptions)
+    and not interruptions.any(each => each.cause.loses_time and each.span.overlaps(window))
+}
 
+// Whether every second has an interval. A small step forward doesn't count against a window.
+pub fn is_covered(window: Span, intervals: [Interval], interruptions: [Interruption]) -> Bool {
+  claim result
+    == (is_logged_or_skipped(window.start, window.end, intervals, interruptions)
+      and lacks_little(window.start, window.end, intervals))
+
+  if intervals.is_empty() { return false }
   logged = intervals.map(each => Span { start: each.start, end: each.end })
   unlogged = window.seconds_outside(logged)
+  prove every second: Int { is_in_any(second, logged) == is_logged(second, intervals) }
+  prove unlogged
+    == range_list(window.start, window.end).count(second => not is_logged(second, intervals))
   if intervals.any(each => unlogged >= each.minutes * 60) { return false }
   if unlogged == 0 { return true }
   skips = interruptions.filter(each => each.cause is :clock_forward and each.span.overlaps(window))

@@ -3,14 +3,14 @@
 import ./accounts { MeterLog }
 import ./clock { seconds_per_day }
 import ./download { Name }
-import ./interruptions { is_logged, is_skipped, lacks_little }
+import ./interruptions { Span, is_logged, is_skipped, lacks_little }
 import ./timeline { Interval, has_anything }
 
 // What a log can have of a day.
 type Share =
   | water
   | interval
-  | both_ends  // It has an interval, had begun by the day's start, and got as far as its end.
+  | whole_day  // It had begun by the day's start, covers it, and got as far as its end.
 
 // A day with no meter has no entry.
 type MetersByDay = Map<Int, Set<Name>>
@@ -18,7 +18,7 @@ type MetersByDay = Map<Int, Set<Name>>
 pub type Roster {
   most: Size = 0,
   with_interval: MetersByDay = Map(),
-  with_both_ends: MetersByDay = Map(),
+  with_whole_day: MetersByDay = Map(),
 }
 
 pub fn Roster.new(logs: [MeterLog]) -> Roster {
@@ -29,7 +29,7 @@ pub fn Roster.new(logs: [MeterLog]) -> Roster {
   Roster {
     most,
     with_interval: meters_by_day(:interval, logs),
-    with_both_ends: meters_by_day(:both_ends, logs),
+    with_whole_day: meters_by_day(:whole_day, logs),
   }
 }
 
@@ -39,8 +39,8 @@ pub fn Roster.has_side_by_side(self) -> Bool { @most > 0 }
 pub fn Roster.lacks_on(self, day: Int) -> Bool { count_on(day, @with_interval) < @most }
 
 // Whether too few have the day from end to end. A log that stops short of that usually ends in the
-// day, but its clock may have been set back out of it first.
-pub fn Roster.lacks_across(self, day: Int) -> Bool { count_on(day, @with_both_ends) < @most }
+// day, but a clock correction may have taken it out of the day first.
+pub fn Roster.lacks_across(self, day: Int) -> Bool { count_on(day, @with_whole_day) < @most }
 
 fn count_on(day: Int, meters: MetersByDay) -> Size { meters.get(day)?.size else 0 }
 
@@ -137,10 +137,36 @@ fn days_with(share: Share, log: [Interval]) -> Set<Int> {
   })
 
   var days = Set.of(starts.map(start => start / seconds_per_day))
-  if share is :both_ends
+  if share is :whole_day
       and starts.min() is some(earliest)
       and log.map(each => each.next_start()).max() is some(latest) {
-    days.retain(day => earliest <= day * seconds_per_day and (day + 1) * seconds_per_day <= latest)
+    covered = days_covered(log)
+    days.retain(day => {
+      covered.has(day)
+        and earliest <= day * seconds_per_day
+        and (day + 1) * seconds_per_day <= latest
+    })
+  }
+
+  days
+}
+
+fn days_covered(log: [Interval]) -> Set<Int> {
+  claim every day: Int { result.has(day) == covers(day, log) }
+
+  found = interruptions.find(log)
+  used = log.filter(each => not each.is_empty())
+  by_day = used.group_by(each => each.start / seconds_per_day)
+  var days = Set<Int>()
+  for day, intervals in by_day {
+    invariant every done: Int {
+      days.has(done) == (by_day.has(done) and not _rest.has(done) and covers(done, log))
+    }
+
+    prove identical(intervals, used.filter(each => each.start / 86_400 == day))
+    prove identical(intervals, intervals_on(day, log))
+    window = Span { start: day * seconds_per_day, end: (day + 1) * seconds_per_day }
+    if interruptions.is_covered(window, intervals, found) { days.add(day) }
   }
 
   days
@@ -150,7 +176,7 @@ fn days_with(share: Share, log: [Interval]) -> Set<Int> {
 pub spec fn has_all_meters(day: Int, logs: [MeterLog]) -> Bool {
   every first: Int {
     together_from(first, logs) < 2
-      or together_from(first, logs) <= meters_with(:both_ends, day, logs).size()
+      or together_from(first, logs) <= meters_with(:whole_day, day, logs).size()
   }
 }
 
@@ -179,7 +205,7 @@ spec fn has_share(share: Share, day: Int, log: [Interval]) -> Bool {
   match share {
     :water => any interval in log { interval.pulses > 0 and interval.start / 86_400 == day }
     :interval => has_interval
-    :both_ends => has_interval
+    :whole_day => has_interval
       and (any interval in log { has_anything(interval) and interval.start <= day * 86_400 })
       and any interval in log { interval.next_start() >= (day + 1) * 86_400 }
       and covers(day, log)
@@ -190,9 +216,13 @@ spec fn has_share(share: Share, day: Int, log: [Interval]) -> Bool {
 spec fn covers(day: Int, log: [Interval]) -> Bool {
   opaque
   (start, end) = (day * 86_400, (day + 1) * 86_400)
-  own = log.filter(interval => has_anything(interval) and interval.start / 86_400 == day)
+  own = intervals_on(day, log)
   (every second in start..end { is_logged(second, own) or is_skipped(second, log) })
     and lacks_little(start, end, own)
+}
+
+spec fn intervals_on(day: Int, log: [Interval]) -> [Interval] {
+  log.filter(interval => has_anything(interval)).filter(interval => interval.start / 86_400 == day)
 }
 
 spec fn are_meters_with(share: Share, meters: MetersByDay, logs: [MeterLog]) -> Bool {
