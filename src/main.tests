@@ -980,3 +980,42 @@ test "a day isn't complete if a wrong date hides that a meter side by side lacks
       """)
   })
 }
+
+test "a day and a night that passed twice aren't judged on their second pass alone" with scenarios {
+  entries = working_days(4)[..81] + record(at(81), :clock_set(at(33))) + counts(87, 10)
+  with_files([download_of(at(72), entries[72..], first_entry: 72)], () => {
+    expect run_command("daily --csv 0") == prints("""
+      {day_headings}
+      MILL,2027-01-02,1500,15:00:00,partial,entries not downloaded; clock set back
+      MILL,2027-01-03,2400,24:00:00,partial,entries not downloaded
+      MILL,2027-01-04,2600,33:00:00,complete,clock set back
+      MILL,2027-01-05,2400,24:00:00,complete,
+      """)
+    expect run_command("nights --csv 0") == prints("""
+      {night_headings}
+      MILL,M-1,2027-01-03,not judged,500,entries not downloaded
+      MILL,M-1,2027-01-05,continuous,500,
+      """)
+  })
+}
+
+test "a log that ends before a night's second pass doesn't judge it, but its dial agrees"
+    with scenarios {
+  entries = record(at(0), :dial_read(0))
+    + counts(81, 10)
+    + record(at(81), :clock_set(at(33)))
+    + counts(3, 10)
+    + record(at(36), :dial_read(8400))
+  with_files([download_of(at(0), entries)], () => {
+    expect run_command("daily --csv --since 2027-01-03 --until 2027-01-03 0")
+      == prints("{day_headings}\nMILL,2027-01-03,2400,24:00:00,partial,entries not downloaded")
+    expect run_command("nights --csv 0") == prints("""
+      {night_headings}
+      MILL,M-1,2027-01-01,continuous,500,
+      MILL,M-1,2027-01-02,continuous,500,
+      MILL,M-1,2027-01-03,not judged,500,entries not downloaded
+      MILL,M-1,2027-01-04,not judged,500,entries not downloaded
+      """)
+    expect run_command("dial --csv 0").stdout.ends_with(",8400,8400,0,0,agrees to within a pulse\n")
+  })
+}
