@@ -26,6 +26,7 @@ pub data Service {
   account: Name,
   meter: Meter,
   start: Int,
+  earlier_seconds: Int,  // The number of its first entry, times its interval length.
   end: Int = 0,
   known: List<Tick> = [],  // Those whose entries were downloaded.
   lost: List<Tick> = [],
@@ -118,9 +119,15 @@ fn serve(
   edit files: List<File>,
   steady_days: Int = 0,
 ) -> Service {
-  var service = Service { account, meter: device.meter, start: device.simulator.now }
-  var records = Set<Int>()
   first = device.simulator.entry_count()
+  var service = Service {
+    account,
+    meter: device.meter,
+    start: device.simulator.now,
+    earlier_seconds: first * device.minutes * 60,
+  }
+
+  var records = Set<Int>()
   if rng.chance(0.5) { device.read_dial(edit service) }
   device.flow(edit service, 1 + duration(edit rng) + steady_days * 86_400, 9)
   for _ in 0..rng.below(9) {

@@ -133,7 +133,7 @@ fn losses(window: Window, services: [Service], is_side_by_side: Bool = false) ->
     notes.push("meter swap")
   }
 
-  if services.any(each => each.lost.any(tick => window.has(tick))) {
+  if services.any(each => each.lost.any(tick => window.has(tick)) or lacks_a_pass(window, each)) {
     notes.push("entries not downloaded")
   }
 
@@ -142,6 +142,15 @@ fn losses(window: Window, services: [Service], is_side_by_side: Bool = false) ->
   }
 
   notes
+}
+
+fn lacks_a_pass(window: Window, service: Service) -> Bool {
+  service.known.any(tick => {
+    end = tick.clock + tick.seconds
+    is_just_before =
+      max(tick.clock, service.start - service.earlier_seconds) < min(end, service.start)
+    window.has(tick) and (end > service.end or is_just_before)
+  })
 }
 
 // A correction that jumps right over a window isn't noted, unless nothing was logged there, or it

@@ -48,12 +48,21 @@ pub spec fn is_explained(loss: Interruption, log: [Interval]) -> Bool {
     :power_loss => any interval in log {
       interval.event is some(:power_lost(until)) and start == interval.end and end == until
     }
-    :not_downloaded => any i in 1..log.size {
-      log[i].entry != log[i - 1].entry + 1
-        and is_near_gap(loss.span, log[i - 1].next_start(), log[i].start)
-    }
+    :not_downloaded => (start < end and every second in start..end { lacks_a_pass(second, log) })
+      or any i in 1..log.size {
+        log[i].entry != log[i - 1].entry + 1
+          and is_near_gap(loss.span, log[i - 1].next_start(), log[i].start)
+      }
     :meter_swap | :clock_forward | :clock_back | :meter_missing => false
   }
+}
+
+// Whether the log has this second, but the clock also showed it beyond one of the log's ends.
+pub spec fn lacks_a_pass(second: Int, log: [Interval]) -> Bool {
+  first = log.first() else return false
+  is_after_end = second >= log[log.size - 1].next_start()
+  is_before_start = first.start - first.entry * first.minutes * 60 <= second < first.start
+  is_logged(second, log) and (is_after_end or is_before_start)
 }
 
 pub spec fn is_near_gap(span: Span, stopped: Int, resumed: Int) -> Bool {
@@ -66,8 +75,8 @@ pub spec fn runs_through(log: [Interval], start: Int, end: Int, margin: Int) -> 
   not ends_inside and loses_no_time(log, start, end, margin)
 }
 
-// Whether the log neither loses power nor lacks entries from `start` to `end`. Those that it lacks
-// elsewhere have to be at least `margin` seconds away.
+// Whether the log neither loses power nor lacks entries from `start` to `end`. Other gaps between
+// its entries have to be at least `margin` seconds away.
 pub spec fn loses_no_time(log: [Interval], start: Int, end: Int, margin: Int) -> Bool {
   power_stayed_on = every interval in log {
     if interval.event is some(:power_lost(until)) { until <= start or end <= interval.end }
@@ -80,7 +89,9 @@ pub spec fn loses_no_time(log: [Interval], start: Int, end: Int, margin: Int) ->
     }
   }
 
-  power_stayed_on and all_downloaded
+  power_stayed_on
+    and all_downloaded
+    and every second in start..end { not lacks_a_pass(second, log) }
 }
 
 // Every loss of time in the log has been found, and none is made up.
@@ -105,15 +116,23 @@ pub spec fn are_losses_of(found: [Interruption], log: [Interval]) -> Bool {
     }
   }
 
+  has_passes = every second: Int {
+    if lacks_a_pass(second, log) {
+      any each in found {
+        each.cause is :not_downloaded and each.span.start <= second < each.span.end
+      }
+    }
+  }
+
   has_no_others = every each in found {
     if is_loss(each.cause) { is_explained(each, log) }
   }
 
-  has_ends and has_power_losses and has_gaps and has_no_others
+  has_ends and has_power_losses and has_gaps and has_passes and has_no_others
 }
 
 pub proof fn losses_follow_the_log(found: [Interruption], log: [Interval], start: Int, end: Int) {
-  require are_losses_of(found, log)
+  require are_losses_of(found, log) and start < end
   claim if not has_loss(found, start, end) {
     runs_through(log, start, end, 0) and not starts_inside(log, start, end)
   }

@@ -1,6 +1,7 @@
 // Runs a simulated meter through a generated history, and compares the reports on its files with a
 // plain record of what happened in each minute. That record knows nothing of intervals.
 import crc
+import random
 import ./clock { Minutes }
 import ./download { Meter }
 import ./helpers { at, rows }
@@ -155,6 +156,7 @@ test "a night is judged by what happened in its minutes" (
       and unlogged.size < shortest
       and unlogged.all(clock => history.skipped.has(clock))
       and not history.lost.any(minute => begin <= minute.clock < end)
+      and minutes.all(minute => minute.clock < history.ends_at)
       and not (begin < start < end or begin < history.ends_at < end)
     flow = listed.first_where(row => row[2] == date_text(day)).map(row => "{row[3]}")
     is_in_log = history.known.any(minute => minute.clock < end)
@@ -232,6 +234,40 @@ test "a night with a minute that wasn't downloaded isn't judged" (steps: Steps, 
     ) {
       expect row[3] == "not judged"
     }
+  }
+}
+
+type HoursLogged = Int where 1 <= it <= 100
+
+test "a download that has a correction judges just the days and nights that it has every pass of" (
+  before: HoursLogged,
+  set_back: HoursLogged,
+  from: nights.Hour,
+  seed: u64,
+) {
+  // The whole log goes on for two days after its clock has caught up.
+  var rng = random.new(seed)
+  entries = helpers.counts(before, 1)
+    + helpers.record(at(before), :clock_set(at(before - set_back)))
+    + helpers.counts(set_back + 48, 1)
+  (first, end) = (rng.between(0, before), rng.between(before + 1, entries.size))
+  whole = [File { name: "", contents: download.encode(helpers.download_of(at(0), entries)) }]
+  part = helpers.download_of(at(first), entries[first..end], u32(first))
+  files = [File { name: "", contents: download.encode(part) }]
+
+  // Every hour has a pulse, so a day or a night that lacks a pass has fewer liters.
+  all_days = rows(daily_use(whole))
+  for day in rows(daily_use(files)) {
+    expect (day[4] == "complete")
+      == all_days.any(each => each[..3] == day[..3] and each[4] == "complete")
+  }
+
+  hours = Hours { from, to: (from + 5) % 24 }
+  all_nights = rows(night_flow(whole, hours, list_all: true))
+  for night in rows(night_flow(files, hours, list_all: true)) {
+    expect (night[3] == "continuous") == all_nights.any(
+      each => each[2] == night[2] and each[4] == night[4] and each[3] == "continuous"
+    )
   }
 }
 

@@ -34,6 +34,7 @@ pub fn jump_over(window: Span, found: [Interruption]) -> Bool {
 // Within a day of missing entries, time may count as lost or not.
 pub proof fn jumps_follow_the_log(window: Span, found: [Interruption], log: [Interval]) {
   require are_losses_of(found, log) and are_corrections_of(found, log)
+  require window.start < window.end
   claim if jump_over(window, found) {
     is_jumped_over(window.start, window.end, log)
       and loses_no_time(log, window.start, window.end, 0)
