@@ -35,6 +35,10 @@ README.md gives the limits of these rules, and where they make exceptions to tho
 - An hour that passes twice has to be logged both times, or its day is partial and its night isn't
   judged. A power loss has the same effect, even one of 0 seconds. But one of 0 seconds at the very
   instant that a night or a day begins falls between that and the time before, and spoils neither.
+- Time that a log has intervals for lacks a pass if it's later than where the log's clock ends. It
+  also does if it's earlier than where the log starts, by no more than the first entry's number
+  times its interval length. Days and nights count that as lost time, noted `entries not
+  downloaded`, and `dial` doesn't.
 - A correction that jumps right over a day or a night is only noted there if nothing was logged in
   it, or if it set the clock back and some of that time was logged twice.
 - Entries that weren't downloaded count as lost time. If they're too many for their gap, the clock

@@ -121,6 +121,15 @@ time, since every file is still read and checked.
   and only if the entries are too many for their gap. If it went back further, or the power also
   failed there, a night that passed twice can be `continuous`, and its day `complete`, on the one
   pass that was downloaded.
+- **A pass beyond either end of a log is a guess.** After a clock is set back, logged time counts as
+  `entries not downloaded` if it's later than where the log's clock ends. So does time before the
+  log's start, as far back as the first entry's number times its interval length.
+  - That takes the earlier entries for counts of the same length. If they were longer, or the power
+    failed or the clock jumped among them, a first pass can be missed. A log from entry 0 has none.
+  - The pass may never have happened on this account, as when a used meter is fitted with a fast
+    clock, or one is removed just after it's set back. Its days are still `partial`.
+  - A log that ends with its clock reset to an earlier year has no `complete` day or judged night
+    after that year, until a download shows the clock put right.
 - **A wrong date is a guess** from the size of a forward correction.
   - One of 300 days or less keeps its meter in service. So does a clock that starts in the future
     and logs there before it's set back, and a jump in a power loss or in entries that weren't
@@ -154,7 +163,8 @@ The proofs start from what the decoder reads in each file, and stop at the figur
 put in rows and printed. They use three terms:
 
 - A *log* is one meter's entries from one stay on an account.
-- *Lost time* is a power loss, or the time between downloads that have entries missing between them.
+- *Lost time* is a power loss, the time between downloads that have entries missing between them, or
+  logged time that lacks a pass by the guess above. `dial` only counts the first two.
 - A day or a night is *covered* if every second of it has an interval. The clock may have skipped
   forward over some, if together they're less than its shortest interval length.
 

@@ -162,7 +162,57 @@ pub fn find(log: [Interval]) -> List<Interruption> {
     if index == log.size - 1 { found.push(instant(:log_ends, interval.next_start())) }
   }
 
+  prove every each in found {
+    if is_loss(each.cause) { is_explained(each, log) }
+  }
+
+  found.append(missing_passes(log))
   found
+}
+
+// Where the clock was set back, some of the logged time may also have passed before the log's first
+// entry, or have been still to come after its last.
+fn missing_passes(log: [Interval]) -> List<Interruption> {
+  claim every each in result { each.cause is :not_downloaded and is_explained(each, log) }
+  claim every second: Int {
+    if lacks_a_pass(second, log) {
+      any each in result { each.span.start <= second < each.span.end }
+    }
+  }
+
+  (some(first), some(last)) = (log.first(), log.last()) else return []
+  before = Span { start: first.start - first.entry * first.minutes * 60, end: first.start }
+  after = Span { start: last.next_start(), end: Int.max_value() }
+  (before.logged_parts(log) + after.logged_parts(log)).map(span => Interruption {
+    cause: :not_downloaded,
+    span,
+  })
+}
+
+// Intervals that meet are joined, since every day and night has to look through all the parts.
+fn Span.logged_parts(self, log: [Interval]) -> List<Span> {
+  claim every part in result { part.start < part.end }
+  claim every second: Int {
+    is_in_any(second, result) == (@start <= second < @end and is_logged(second, log))
+  }
+
+  var parts = List<Span>()
+  for index, interval in log {
+    invariant every part in parts { part.start < part.end }
+    invariant every second: Int {
+      is_in_any(second, parts) == (@start <= second < @end and is_logged(second, log[..index]))
+    }
+
+    (start, end) = (max(@start, interval.start), min(@end, interval.end))
+    if end <= start { continue }
+    if edit parts.last() is some(last) and last.end == start {
+      last.end = end
+    } else {
+      parts.push(Span { start, end })
+    }
+  }
+
+  parts
 }
 
 // A new meter's log may begin by setting its clock, so the swap is put after the records that take

@@ -102,3 +102,18 @@ test "each interruption has its cause and its span" {
     (Cause.log_ends, 21_600, 21_600),
   ]
 }
+
+test "an earlier pass reaches as far back as the entries before the first could" {
+  (first_entry, expected) = each((0, true), (5, true), (6, false))
+  entries = record(at(9), :clock_set(at(1))) + counts(9, 1)
+  expect has_window(log_of(at(9), entries, first_entry: u32(first_entry))) == expected
+}
+
+test "only time that the log has can lack a pass" {
+  // The clock is in the window for no time, and then for a second, before it goes back for good.
+  (seconds, expected) = (each(0, 1), Span { start: at(2), end: at(2, 0, 1) })
+  entries = record(at(2, 0, seconds), :clock_set(at(-9))) + counts(2, 1)
+  found = find(log_of(at(2), entries, first_entry: 1))
+  expect found.filter(each => each.cause is :not_downloaded).map(each => each.span)
+    == List.filled(seconds, expected)
+}

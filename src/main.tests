@@ -499,7 +499,7 @@ test "a scrap of a day from the second meter doesn't make that day complete" wit
   shorter = download_of(at(0), counts(72, 1) + scrap, serial: "M-2")
   with_files([download_of(at(0), counts(96, 1)), shorter], () => {
     last_day = run_command("daily --csv 0 1").stdout.lines()[4].split(',').list()[4..].join(",")
-    note = if scrap.size == 1 { "meter missing" } else { "clock set back; meter missing" }
+    note = if scrap.size == 1 { "meter missing" } else { "entries not downloaded; clock set back" }
     expect last_day == "partial,{note}"
   })
 }

@@ -182,7 +182,8 @@ test "a night is judged by what happened in its minutes" (
 test "a night's last minutes aren't excused if the log is set back to its start and ends" {
   history = play([:outage(859, 0), :flow(627, 1), :shift_clock(-346)], [(0, 10)])
   listed = rows(night_flow(history.files, Hours { from: 17, to: 23 }, list_all: true))
-  expect listed.map(row => row[2..].join(",")) == ["2027-01-02,not judged,346,clock set back"]
+  expect listed.map(row => row[2..].join(","))
+    == ["2027-01-02,not judged,346,entries not downloaded; clock set back"]
 }
 
 test "a night with a minute that passed twice says that the clock was set back" (
