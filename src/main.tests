@@ -1019,3 +1019,15 @@ test "a log that ends before a night's second pass doesn't judge it, but its dia
     expect run_command("dial --csv 0").stdout.ends_with(",8400,8400,0,0,agrees to within a pulse\n")
   })
 }
+
+test "a little backflow through zero isn't a turn of unlogged water" with scenarios {
+  entries = record(at(0), :dial_read(3)) + counts(24, 0) + record(at(24), :dial_read(99_999_998))
+  var fitted = download_of(at(0), entries)
+  fitted.header.meter.dial_digits = 8
+  with_files([fitted], () => {
+    expect run_command("dial --csv 0") == prints("""
+      account,meter,from,to,logged,dial,unlogged,excess,note
+      MILL,M-1,2027-01-01 00:00:00,2027-01-02 00:00:00,0,-5,0,5,dial ran backward
+      """)
+  })
+}
