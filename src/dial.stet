@@ -146,9 +146,16 @@ pub fn balance(
   claim result.unlogged == max(result.shown - logged, 0)
   claim result.excess == max(logged - result.shown, 0)
 
-  // Rollovers never make the dial show less than its face does. Unless turns may be hidden, they
-  // don't invent over half a turn of water.
-  claim result.rollovers >= 0
+  // The dial only shows less than its face does for a step back through zero. That's one of less
+  // than a hundredth of a turn, which comes closer to the logged water than any step forward.
+  spec step_back = opening + meter.dial_capacity() - closing
+  claim result.rollovers >= -1
+  claim (result.rollovers == -1)
+    == (not may_hide_turns and 100 * step_back < meter.dial_capacity() and every turns: Size {
+      logged + step_back < (closing - opening + turns * meter.dial_capacity() - logged).abs()
+    })
+
+  // Unless turns may be hidden, rollovers don't invent over half a turn of water.
   claim if not may_hide_turns and result.rollovers > 0 {
     2 * result.unlogged <= meter.dial_capacity()
   }

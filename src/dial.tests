@@ -66,3 +66,23 @@ test "the most water and the longest loss that a clock can show don't overflow" 
   for edit interval in log { interval.liters_per_pulse = 0xFFFF }
   expect hidden_turns(log) == [true]
 }
+
+type SmallStep = Int where 1 <= it < 10_000
+
+test "a small step back is shown the same wherever it is on the dial" (
+  step: SmallStep,
+  opening: SmallStep,
+  logged: u16,
+) {
+  near_zero = balance(meter, opening - 1, (opening - 1 - step).floor_mod(1_000_000), logged)
+  elsewhere = balance(meter, 500_000, 500_000 - step, logged)
+  expect Balance { ..near_zero, rollovers: 0 } == elsewhere and near_zero.rollovers <= 0
+}
+
+test "a step back through zero has to be small, closest to the logged water, and in no doubt" {
+  expect balance(meter, 0, 990_001, logged: 0).shown == -9999
+  expect balance(meter, 0, 990_000, logged: 0).shown == 990_000
+  expect balance(meter, 3, 999_998, logged: 499_994).shown == -5
+  expect balance(meter, 3, 999_998, logged: 499_995).shown == 999_995
+  expect balance(meter, 3, 999_998, logged: 0, may_hide_turns: true).shown == 999_995
+}
