@@ -118,6 +118,9 @@ README.md gives the limits of these rules, and where they make exceptions to tho
   with no comparison.
 - A dial is taken to have rolled over as often as brings it closest to the logged water. If that
   leaves it behind its last reading, it's reported as having run backward.
+- A dial has stepped back through zero if that step is less than a hundredth of a turn, and closer
+  to the logged water than any step forward. It has then run backward, with no rollover noted.
+  That's never so in a period that `may have rolled over more`.
 - A period's lost time is the length of its power losses, plus how far the clock moved forward
   across each run of entries that weren't downloaded. If that would turn the dial halfway or more at
   the period's logged liters per logged second, or if it has lost time and no logged time, the dial

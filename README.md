@@ -33,7 +33,8 @@ part of one of them is `partial`, with the note `meter missing`.
 
 `dial` has a row from each reading to the next, in liters. `unlogged` is water that the dial shows
 but the intervals lack, and `excess` is the reverse. Neither is ever added to a day. If so much time
-was lost that the dial could have turned halfway, the note ends with `may have rolled over more`.
+was lost that the dial could have turned halfway, the note ends with `may have rolled over more`. A
+small step back, even through zero, is noted `dial ran backward`.
 
 `nights` lists the nights that are `continuous`, and those that are `not judged` because some or all
 of the night is missing. `--all` adds those when the flow `stopped`. A clock that's set forward by
@@ -157,6 +158,11 @@ time, since every file is still read and checked.
     behind the intervals, or ran backward, is shown as up to a turn of `unlogged` water.
   - Without it, a turn can still be missed, and shown as `excess`, if water flowed faster in the
     lost time than in the logged time, or the clock was set back in it.
+- **A step back through zero is a guess** from its size.
+  - One of a hundredth of a turn or more is shown as nearly a turn of `unlogged` water. So is a
+    smaller one in a period that `may have rolled over more`.
+  - A dial that really went forward by over 99% of a turn, with under half of that logged and no
+    such note, is shown as having run backward.
 
 ## What's proved
 The proofs start from what the decoder reads in each file, and stop at the figures, before those are
@@ -190,7 +196,8 @@ put in rows and printed. They use three terms:
 - **The dial.** Its periods run from each reading to the next, and add up to all the water that was
   logged. Given two readings and the water between them, `unlogged` and `excess` are exactly the
   difference from the dial's advance, which is only called agreement if it's less than a pulse. The
-  advance includes a guess at the rollovers. That follows the rules in NOTES.md, but can be wrong.
+  advance includes a guess at the rollovers, or at a step back through zero. That follows the rules
+  in NOTES.md, but can be wrong.
 - **Nights.** No night from an account's earliest interval to its latest is left out, except for a
   wrong date, and one between two meters' logs is never judged. Each meter's night has the liters of
   the intervals that began in it.

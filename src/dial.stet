@@ -22,10 +22,10 @@ pub table Finding | note: Str {
 }
 
 pub data Balance {
-  shown: Int,  // How far the dial advanced.
-  rollovers: Int,
-  unlogged: Int,  // Water that the dial shows but the intervals lack.
-  excess: Int,    // Water that the intervals have but the dial doesn't show.
+  shown: Int,      // How far the dial advanced.
+  rollovers: Int,  // This is -1 if it stepped back through zero.
+  unlogged: Int,   // Water that the dial shows but the intervals lack.
+  excess: Int,     // Water that the intervals have but the dial doesn't show.
   finding: Finding,
 }
 
@@ -179,7 +179,9 @@ pub fn balance(
   capacity = meter.dial_capacity()
   on_face = closing - opening
   largest_excess = if may_hide_turns { meter.liters_per_pulse - 1 } else { capacity / 2 - 1 }
-  rollovers = max((logged - on_face - largest_excess).ceil_div(capacity), 0)
+  may_have_stepped_back = not may_hide_turns and 100 * (capacity - on_face) < capacity
+  fewest = if may_have_stepped_back { -1 } else { 0 }
+  rollovers = max((logged - on_face - largest_excess).ceil_div(capacity), fewest)
   shown = on_face + rollovers * capacity
   Balance {
     shown,
