@@ -94,3 +94,16 @@ assert [row[3] for row in report("nights", *quarter)] == [
 assert [",".join(row) for row in report("leaks", *quarter)] == [
     f"MILL,2030-01-01,2030-03-31,81,81,9,{flows[1185]},{sum(lost[1096:1186])},\n"
 ]
+
+# A last entry resets the clock to 2000, so that all ten years lack their second pass.
+contents = b"WMP1" + b"MILL".ljust(16) + b"M-1".ljust(16)
+contents += struct.pack(">HBBII", LITERS_PER_PULSE, 7, 1, len(log), START + DAYS * 86_400)
+contents += record(0xFF01, START + DAYS * 86_400, struct.pack(">I", 946_684_800))
+names.append("reset.wmp")
+with open(names[-1], "wb") as file:
+    file.write(contents + struct.pack(">I", zlib.crc32(contents)))
+
+assert [(int(row[2]), row[4]) for row in report("daily")] == [
+    (liters, "partial") for liters in daily_liters
+]
+assert [row[3] for row in report("nights")] == ["not judged"] * DAYS
