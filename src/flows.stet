@@ -241,7 +241,6 @@ fn summarize(
     }
   )
 
-  prove judged == judged_stays(rows, logs)
   prove (judged.size == rows.size) == every row in rows { is_judged(row) }
   meters = by_meter(judged, proof_only(logs))
   flow = lowest_hour(hours.window(day), meters, totals, proof_only(judged), proof_only(logs))

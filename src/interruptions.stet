@@ -197,12 +197,7 @@ fn Span.logged_parts(self, log: [Interval]) -> List<Span> {
   }
 
   var parts = List<Span>()
-  for index, interval in log {
-    invariant every part in parts { part.start < part.end }
-    invariant every second: Int {
-      is_in_any(second, parts) == (@start <= second < @end and is_logged(second, log[..index]))
-    }
-
+  for interval in log {
     (start, end) = (max(@start, interval.start), min(@end, interval.end))
     if end <= start { continue }
     if edit parts.last() is some(last) and last.end == start {

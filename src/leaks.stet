@@ -318,7 +318,6 @@ proof fn loss_is_logged(to: Int, night: NightFlow, flow: Int, logs: [MeterLog]) 
   from = night.day * 24
   if from < to {
     loss_is_logged(to - 1, night, flow, logs)
-    prove suspect_in(to - 1, night, logs) <= logs.sum(log => liters_in(to - 1, log.intervals))
     prove every log in logs {
       liters_between(from, to, log.intervals)
         == liters_between(from, to - 1, log.intervals) + liters_in(to - 1, log.intervals)

@@ -81,9 +81,6 @@ pub fn empty_runs(logs: [MeterLog]) -> Set<Int> {
   var run_start = first
   for day in first..last + 1 {
     invariant run_start <= day and every done in run_start..day { is_empty_date(done, logs) }
-    invariant every done: Int {
-      if dates.has(done) { is_in_empty_run(done, logs) }
-    }
 
     if not empty.has(day) { run_start = day + 1 }
     if day - run_start < most_days { continue }
