@@ -28,8 +28,8 @@ Give the files in any order, from any number of accounts. Every report takes `--
     LAUNDRY  2027-01-03   38860  23:20:00  partial   log ends; meter swap
     LAUNDRY  2027-01-06          00:00:00  missing   entries not downloaded
 
-Where meters serve an account side by side, their water is added up, and a day that lacks all or
-part of one of them is `partial`, with the note `meter missing`.
+Where meters serve an account side by side, their water is added up, and a day is only `complete`
+if each of them covers it. One that lacks a meter is `partial`, with the note `meter missing`.
 
 `dial` has a row from each reading to the next, in liters. `unlogged` is water that the dial shows
 but the intervals lack, and `excess` is the reverse. Neither is ever added to a day. If so much time
@@ -159,8 +159,8 @@ time, since every file is still read and checked.
   - Without it, a turn can still be missed, and shown as `excess`, if water flowed faster in the
     lost time than in the logged time, or the clock was set back in it.
 - **A step back through zero is a guess** from its size.
-  - One of a hundredth of a turn or more is shown as nearly a turn of `unlogged` water. So is a
-    smaller one in a period that `may have rolled over more`.
+  - One of a hundredth of a turn or more is taken for a step forward, with the rest of the turn as
+    `unlogged` water. So is a smaller one in a period that `may have rolled over more`.
   - A dial that really went forward by over 99% of a turn, with under half of that logged and no
     such note, is shown as having run backward.
 

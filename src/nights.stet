@@ -25,7 +25,7 @@ pub data Night {
   verdict: Verdict,
   liters: Int?,                // This is none if it has no intervals at all.
   causes: List<Cause>,         // What interrupted it.
-  is_in_service: Bool = true,  // This is false if the meter only has it because of a wrong date.
+  is_in_service: Bool = true,  // This is false if all that the meter has of it is a jump.
 }
 
 // A night of an account, and which of the account's logs it's within, if any. A serial number
@@ -71,8 +71,7 @@ pub spec fn has_nothing_missing(night: (Int, Int), log: [Interval], margin: Int)
     and runs_through(log, start, end, margin)
 }
 
-// Whether a wrong date jumps right over the night, and the meter neither logged nor lost time in
-// it.
+// Whether a jump goes right over the night, and the meter neither logged nor lost time in it.
 pub spec fn is_out_of_service(night: (Int, Int), log: [Interval], margin: Int) -> Bool {
   is_jumped_over(night.0, night.1, log)
     and intervals_in(night, log).size == 0

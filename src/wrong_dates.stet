@@ -44,8 +44,7 @@ pub proof fn jumps_follow_the_log(window: Span, found: [Interruption], log: [Int
   }
 }
 
-// Whether the date is wholly inside a jump, and none of the logs has an interval or lost time on
-// it.
+// Whether the date is wholly inside a jump, and no log has an interval or lost time on it.
 spec fn is_empty_date(day: Int, logs: [MeterLog]) -> Bool {
   (start, end) = (day * 86_400, (day + 1) * 86_400)
   (any log in logs { is_jumped_over(start, end, log.intervals) }) and every log in logs {
@@ -64,7 +63,7 @@ spec fn are_empty_from(first: Int, logs: [MeterLog]) -> Bool {
   every day in first..first + 301 { is_empty_date(day, logs) }
 }
 
-// The harm: a date that has an interval is left out.
+// Each date of an empty run is itself empty, so leaving it out loses no water.
 pub proof fn empty_run_has_no_interval(day: Int, logs: [MeterLog]) {
   claim if is_in_empty_run(day, logs) { is_empty_date(day, logs) }
 }
