@@ -1031,3 +1031,81 @@ test "a little backflow through zero isn't a turn of unlogged water" with scenar
       """)
   })
 }
+
+test "daily gives the same columns for files that are repeated and out of order" with scenarios {
+  with_samples(_ => {
+    files = "laundry-new-1.wmp brewery-2.wmp brewery-1.wmp laundry-old.wmp brewery-1.wmp"
+    expect run_command("daily --until 2027-01-03 {files}") == prints("""
+      account  date        liters    logged  coverage  note
+      BREWERY  2027-01-01   87120  24:00:00  complete
+      BREWERY  2027-01-02   90420  25:00:00  complete  clock set back
+      BREWERY  2027-01-03   83640  24:00:00  complete
+      LAUNDRY  2027-01-01   43400  24:00:00  complete
+      LAUNDRY  2027-01-02   41100  24:00:00  complete
+      LAUNDRY  2027-01-03   38860  23:20:00  partial   log ends; meter swap
+      """)
+  })
+}
+
+test "intervals begins with a short count, joins an overlap and notes a gap" with scenarios {
+  downloads = [
+    coarse(download_of(at(58, 8), counts(1, 1) + counts(1, 2) + counts(1, 3), 2114, minutes: 15)),
+    coarse(download_of(at(58, 30), counts(1, 3) + counts(1, 4), 2116, minutes: 15)),
+    coarse(download_of(at(59, 30), counts(1, 7), 2120, minutes: 15)),
+  ]
+  with_files(downloads, () => {
+    expect run_command("intervals --csv 2 1 0") == prints("""
+      account,meter,entry,start,end,pulses,liters,note
+      MILL,M-1,2114,2027-01-03 10:08:00,2027-01-03 10:15:00,1,100,
+      MILL,M-1,2115,2027-01-03 10:15:00,2027-01-03 10:30:00,2,200,
+      MILL,M-1,2116,2027-01-03 10:30:00,2027-01-03 10:45:00,3,300,
+      MILL,M-1,2117,2027-01-03 10:45:00,2027-01-03 11:00:00,4,400,entries 2118 to 2119 not downloaded
+      MILL,M-1,2120,2027-01-03 11:30:00,2027-01-03 11:45:00,7,700,
+      """)
+  })
+}
+
+test "a meter that's lent and comes back leaves a night with no meter, and no water"
+    with scenarios {
+  away = counts(8, 5) + counts(6, 0) + counts(18, 5)
+  downloads = [
+    coarse(download_of(at(11 * 24), counts(16, 1), first_entry: 26_892)),
+    coarse(download_of(at(11 * 24 + 16), away, first_entry: 26_908, account: "ZOO")),
+    coarse(download_of(at(13 * 24), counts(24, 2), first_entry: 26_940)),
+  ]
+  with_files(downloads, () => {
+    expect run_command("nights --all 0 1 2") == prints("""
+      account  meter  night       flow        liters  note
+      MILL     M-1    2027-01-12  continuous     500
+      MILL            2027-01-13  not judged          meter swap
+      MILL     M-1    2027-01-14  continuous    1000
+      ZOO      M-1    2027-01-13  stopped          0
+      """)
+    expect run_command("dial 0 1 2") == prints("""
+      account  meter  from                 to                   logged  dial  unlogged  excess  note
+      MILL     M-1    2027-01-12 00:00:00  2027-01-12 16:00:00    1600                          no reading before
+      MILL     M-1    2027-01-14 00:00:00  2027-01-15 00:00:00    4800                          no reading before
+      ZOO      M-1    2027-01-12 16:00:00  2027-01-14 00:00:00   13000                          no reading before
+      """)
+  })
+}
+
+test "a changed count is refused, whether another download or the checksum shows it"
+    with scenarios {
+  good = coarse(download_of(at(24), counts(1, 1) + counts(1, 2) + counts(1, 3), 564, minutes: 15))
+  other = coarse(download_of(at(24, 30), counts(1, 9) + counts(1, 4), 566, minutes: 15))
+  var damaged = download.encode(good)
+  damaged[49] = 5  // This is the low byte of the first count.
+  with_files([good, other], () => {
+    write_file("damaged", damaged)
+    for (command, exit_code, reason) in [
+      ("daily 0 1", 1, "disagree"),
+      ("leaks 0 damaged", 1, "checksum"),
+      ("nights 0 absent.wmp", 2, "absent.wmp"),
+    ] {
+      refused = run_command(command)
+      expect refused.exit_code == exit_code and refused.stdout == ""
+      expect refused.stderr.contains(reason)
+    }
+  })
+}
