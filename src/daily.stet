@@ -4,10 +4,11 @@ import ./accounts { Account, MeterLog }
 import ./clock { seconds_per_day }
 import ./date_range { DateRange }
 import ./interruptions {
-  Cause, Interruption, Span, after_setup, are_skips_of, fitted_at, has_loss, has_skip, is_logged,
+  Cause, Interruption, after_setup, are_skips_of, fitted_at, has_loss, has_skip, is_logged,
   is_logged_or_skipped, is_skipped, lacks_little, runs_through, starts_inside,
 }
 import ./side_by_side { Roster }
+import ./spans { Span }
 import ./timeline { Interval, has_anything }
 import ./wrong_dates { empty_runs }
 

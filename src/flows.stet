@@ -3,9 +3,9 @@ import ./accounts { Account, MeterLog }
 import ./clock { seconds_per_hour }
 import ./download { Name }
 import ./hourly { Totals, are_totals_of, liters_in, seconds_in }
-import ./interruptions { Span }
 import ./nights { AccountNight, Hours, has_nothing_missing, is_out_of_service, is_within, night_of }
 import ./side_by_side { are_enough }
+import ./spans { Span }
 import ./timeline { Interval }
 
 pub type Kind = leaking | clear | unknown

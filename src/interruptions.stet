@@ -1,14 +1,7 @@
 // Finds where a meter's log doesn't run smoothly, and whether a stretch of time was fully logged.
 import ./clock { Time, seconds_per_day }
+import ./spans { Span, is_in_any }
 import ./timeline { Interval, has_anything }
-
-// Clock time from `start` up to `end`. If they're equal, it's an instant.
-pub data Span { start: Int, end: Int }
-
-// An instant only overlaps a span that it's strictly inside.
-pub fn Span.overlaps(self, other: Span) -> Bool { @start < other.end and other.start < @end }
-
-pub fn Span.contains(self, other: Span) -> Bool { @start <= other.start and other.end <= @end }
 
 // No real time passes in a clock correction. What it skips is only missing if no interval has it.
 pub table Cause  | note: Str                | loses_time: Bool {
@@ -183,22 +176,20 @@ fn missing_passes(log: [Interval]) -> List<Interruption> {
   (some(first), some(last)) = (log.first(), log.last()) else return []
   before = Span { start: first.start - first.entry * first.minutes * 60, end: first.start }
   after = Span { start: last.next_start(), end: Int.max_value() }
-  (before.logged_parts(log) + after.logged_parts(log)).map(span => Interruption {
-    cause: :not_downloaded,
-    span,
-  })
+  parts = logged_parts(before, log) + logged_parts(after, log)
+  parts.map(span => Interruption { cause: :not_downloaded, span })
 }
 
 // Intervals that meet are joined, since every day and night has to look through all the parts.
-fn Span.logged_parts(self, log: [Interval]) -> List<Span> {
+fn logged_parts(span: Span, log: [Interval]) -> List<Span> {
   claim every part in result { part.start < part.end }
   claim every second: Int {
-    is_in_any(second, result) == (@start <= second < @end and is_logged(second, log))
+    is_in_any(second, result) == (span.start <= second < span.end and is_logged(second, log))
   }
 
   var parts = List<Span>()
   for interval in log {
-    (start, end) = (max(@start, interval.start), min(@end, interval.end))
+    (start, end) = (max(span.start, interval.start), min(span.end, interval.end))
     if end <= start { continue }
     if edit parts.last() is some(last) and last.end == start {
       last.end = end
@@ -403,58 +394,4 @@ pub fn is_covered(window: Span, intervals: [Interval], interruptions: [Interrupt
   if unlogged == 0 { return true }
   skips = interruptions.filter(each => each.cause is :clock_forward and each.span.overlaps(window))
   window.seconds_outside(logged + skips.map(each => each.span)) == 0
-}
-
-spec fn is_in_any(second: Int, spans: [Span]) -> Bool {
-  any span in spans { span.start <= second < span.end }
-}
-
-spec fn count_outside(start: Int, end: Int, spans: [Span]) -> Int {
-  range_list(start, end).count(second => not is_in_any(second, spans))
-}
-
-// How many of this span's seconds are in none of the others.
-fn Span.seconds_outside(self, others: [Span]) -> Int {
-  require @start <= @end
-  claim result == count_outside(@start, @end, others)
-  claim (result == 0) == every second in @start..@end { is_in_any(second, others) }
-
-  var reached = @start, outside = 0
-  in_order = others.sorted_by(each => each.start)
-  for index, other in in_order {
-    invariant @start <= reached <= @end and outside == count_outside(@start, reached, others)
-    invariant every i in 0..index { min(in_order[i].end, @end) <= reached }
-
-    // The seconds until this span begins are outside, and those from there to its end are inside.
-    resumes = other.start.clamp(reached, @end)
-    proof count_goes_on(@start, reached, resumes, others)
-    proof count_goes_on(@start, resumes, other.end.clamp(resumes, @end), others)
-    outside += resumes - reached
-    reached = other.end.clamp(resumes, @end)
-  }
-
-  proof count_goes_on(@start, reached, @end, others)
-  proof none_outside(@start, @end, others)
-  outside + @end - reached
-}
-
-// A stretch that's outside all the spans adds its length to the count, and one inside adds nothing.
-proof fn count_goes_on(start: Int, from: Int, to: Int, spans: [Span]) {
-  require start <= from <= to
-  decreases to - from
-
-  spec added = count_outside(start, to, spans) - count_outside(start, from, spans)
-  claim if (every second in from..to { not is_in_any(second, spans) }) { added == to - from }
-  claim if (every second in from..to { is_in_any(second, spans) }) { added == 0 }
-
-  if from < to { count_goes_on(start, from, to - 1, spans) }
-}
-
-// The count is 0 just when every second is in a span.
-proof fn none_outside(start: Int, end: Int, spans: [Span]) {
-  decreases end - start
-  claim (count_outside(start, end, spans) == 0)
-    == every second in start..end { is_in_any(second, spans) }
-
-  if start < end { none_outside(start, end - 1, spans) }
 }

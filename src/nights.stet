@@ -3,9 +3,10 @@ import ./accounts { Account, MeterLog }
 import ./clock { Time, seconds_per_day, seconds_per_hour }
 import ./date_range { DateRange }
 import ./interruptions {
-  Cause, Interruption, Span, after_setup, is_logged, is_skipped, lacks_little, loses_no_time,
+  Cause, Interruption, after_setup, is_logged, is_skipped, lacks_little, loses_no_time,
   runs_through, starts_inside,
 }
+import ./spans { Span }
 import ./timeline { Interval, has_anything }
 import ./wrong_dates { empty_runs, is_jumped_over }
 

@@ -3,7 +3,8 @@
 import ./accounts { MeterLog }
 import ./clock { seconds_per_day }
 import ./download { Name }
-import ./interruptions { Span, is_logged, is_skipped, lacks_little }
+import ./interruptions { is_logged, is_skipped, lacks_little }
+import ./spans { Span }
 import ./timeline { Interval, has_anything }
 
 // What a log can have of a day.

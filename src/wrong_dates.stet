@@ -2,7 +2,8 @@
 // A new meter may log a few seconds of 2000 before its clock is first set.
 import ./accounts { MeterLog }
 import ./clock { seconds_per_day }
-import ./interruptions { Interruption, Span, are_corrections_of, are_losses_of, loses_no_time }
+import ./interruptions { Interruption, are_corrections_of, are_losses_of, loses_no_time }
+import ./spans { Span }
 import ./timeline { Interval, has_anything }
 
 // A correction of more days than this is a jump, and a longer run of empty dates isn't listed.
