@@ -2,14 +2,15 @@
 import time
 import ./accounts { Account, MeterLog }
 import ./clock { seconds_per_day }
+import ./coverage { is_logged_or_skipped, lacks_little }
 import ./date_range { DateRange }
 import ./interruptions {
-  Cause, Interruption, after_setup, are_skips_of, fitted_at, has_loss, has_skip, is_logged,
-  is_logged_or_skipped, is_skipped, lacks_little, runs_through, starts_inside,
+  Cause, Interruption, after_setup, are_skips_of, fitted_at, has_loss, has_skip, is_skipped,
+  runs_through, starts_inside,
 }
 import ./side_by_side { Roster }
 import ./spans { Span }
-import ./timeline { Interval, has_anything }
+import ./timeline { Interval, has_anything, is_logged }
 import ./wrong_dates { empty_runs }
 
 pub type Coverage = complete | partial | missing
@@ -284,9 +285,9 @@ fn days(intervals: [Interval], found: [Interruption], roster: Roster) -> List<Da
 
 fn summarize(number: Int, intervals: [Interval], found: [Interruption], roster: Roster) -> Day {
   span = Span { start: number * seconds_per_day, end: (number + 1) * seconds_per_day }
-  is_covered = interruptions.is_complete(span, intervals, found)
+  is_covered = coverage.is_complete(span, intervals, found)
   lacks_meter = if is_covered { roster.lacks_across(number) } else { roster.lacks_on(number) }
-  coverage: Coverage = if intervals.is_empty() {
+  extent: Coverage = if intervals.is_empty() {
     :missing
   } else if is_covered and not lacks_meter {
     :complete
@@ -295,12 +296,12 @@ fn summarize(number: Int, intervals: [Interval], found: [Interruption], roster: 
   }
 
   var causes = interruptions.causes_in(span, intervals, found)
-  if coverage is :partial and lacks_meter { causes.push(:meter_missing) }
+  if extent is :partial and lacks_meter { causes.push(:meter_missing) }
   Day {
     number,
     liters: intervals.sum(interval => interval.liters()),
     logged_seconds: intervals.sum(interval => interval.seconds()),
-    coverage,
+    coverage: extent,
     causes,
   }
 }

@@ -1,7 +1,7 @@
 // Finds where a meter's log doesn't run smoothly, and whether a stretch of time was fully logged.
 import ./clock { Time, seconds_per_day }
 import ./spans { Span, is_in_any }
-import ./timeline { Interval, has_anything }
+import ./timeline { Interval, has_anything, is_logged }
 
 // No real time passes in a clock correction. What it skips is only missing if no interval has it.
 pub table Cause  | note: Str                | loses_time: Bool {
@@ -310,10 +310,6 @@ fn repeats_time(intervals: [Interval]) -> Bool {
   false
 }
 
-pub spec fn is_logged(second: Int, intervals: [Interval]) -> Bool {
-  any interval in intervals { interval.start <= second < interval.end }
-}
-
 pub spec fn has_skip(found: [Interruption], second: Int) -> Bool {
   any each in found {
     each.cause is :clock_forward and each.span.start <= second < each.span.end
@@ -344,54 +340,9 @@ pub spec fn are_corrections_of(found: [Interruption], log: [Interval]) -> Bool {
   }
 }
 
-pub spec fn is_logged_or_skipped(
-  start: Int,
-  end: Int,
-  intervals: [Interval],
-  found: [Interruption],
-) -> Bool {
-  every second in start..end { is_logged(second, intervals) or has_skip(found, second) }
-}
-
 // Whether a correction in the log set the clock forward over this second.
 pub spec fn is_skipped(second: Int, log: [Interval]) -> Bool {
   any interval in log {
     interval.event is some(:clock_set(to)) and interval.end <= second < to
   }
-}
-
-// Whether the seconds that these intervals lack add up to less than the shortest of their lengths.
-pub spec fn lacks_little(start: Int, end: Int, intervals: [Interval]) -> Bool {
-  unlogged = range_list(start, end).count(second => not is_logged(second, intervals))
-  intervals.size > 0 and every interval in intervals { unlogged < interval.minutes * 60 }
-}
-
-// It isn't enough for every second to have an interval. When the clock is set back, an hour can be
-// logged on one pass and lost on the other.
-pub fn is_complete(window: Span, intervals: [Interval], interruptions: [Interruption]) -> Bool {
-  claim result
-    == (is_logged_or_skipped(window.start, window.end, intervals, interruptions)
-      and lacks_little(window.start, window.end, intervals)
-      and not has_loss(interruptions, window.start, window.end))
-
-  is_covered(window, intervals, interruptions)
-    and not interruptions.any(each => each.cause.loses_time and each.span.overlaps(window))
-}
-
-// Whether every second has an interval. A small step forward doesn't count against a window.
-pub fn is_covered(window: Span, intervals: [Interval], interruptions: [Interruption]) -> Bool {
-  claim result
-    == (is_logged_or_skipped(window.start, window.end, intervals, interruptions)
-      and lacks_little(window.start, window.end, intervals))
-
-  if intervals.is_empty() { return false }
-  logged = intervals.map(each => Span { start: each.start, end: each.end })
-  unlogged = window.seconds_outside(logged)
-  prove every second: Int { is_in_any(second, logged) == is_logged(second, intervals) }
-  prove unlogged
-    == range_list(window.start, window.end).count(second => not is_logged(second, intervals))
-  if intervals.any(each => unlogged >= each.minutes * 60) { return false }
-  if unlogged == 0 { return true }
-  skips = interruptions.filter(each => each.cause is :clock_forward and each.span.overlaps(window))
-  window.seconds_outside(logged + skips.map(each => each.span)) == 0
 }

@@ -1,13 +1,13 @@
 // Judges whether the flow through a meter ever stopped during each night.
 import ./accounts { Account, MeterLog }
 import ./clock { Time, seconds_per_day, seconds_per_hour }
+import ./coverage { lacks_little }
 import ./date_range { DateRange }
 import ./interruptions {
-  Cause, Interruption, after_setup, is_logged, is_skipped, lacks_little, loses_no_time,
-  runs_through, starts_inside,
+  Cause, Interruption, after_setup, is_skipped, loses_no_time, runs_through, starts_inside,
 }
 import ./spans { Span }
-import ./timeline { Interval, has_anything }
+import ./timeline { Interval, has_anything, is_logged }
 import ./wrong_dates { empty_runs, is_jumped_over }
 
 pub type Hour = Int where 0 <= it <= 23
@@ -459,7 +459,7 @@ fn verdict(
 ) -> Verdict {
   // What a new meter's clock skips as it's first set is time that passed before it was fitted.
   if swapped_at is some(time) and window.start < time < window.end { return :not_judged }
-  if not interruptions.is_complete(window, intervals, found) { return :not_judged }
+  if not coverage.is_complete(window, intervals, found) { return :not_judged }
   if flow_stopped { return :stopped }
 
   // A skip can leave a night too short to hold a stop, even if it's dry from end to end.

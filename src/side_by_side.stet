@@ -2,10 +2,11 @@
 // lack one of them. A meter that has several logs on the account counts once.
 import ./accounts { MeterLog }
 import ./clock { seconds_per_day }
+import ./coverage { lacks_little }
 import ./download { Name }
-import ./interruptions { is_logged, is_skipped, lacks_little }
+import ./interruptions { is_skipped }
 import ./spans { Span }
-import ./timeline { Interval, has_anything }
+import ./timeline { Interval, has_anything, is_logged }
 
 // What a log can have of a day.
 type Share =
@@ -167,7 +168,7 @@ fn days_covered(log: [Interval]) -> Set<Int> {
     prove identical(intervals, used.filter(each => each.start / 86_400 == day))
     prove identical(intervals, intervals_on(day, log))
     window = Span { start: day * seconds_per_day, end: (day + 1) * seconds_per_day }
-    if interruptions.is_covered(window, intervals, found) { days.add(day) }
+    if coverage.is_covered(window, intervals, found) { days.add(day) }
   }
 
   days

@@ -32,6 +32,10 @@ pub spec fn has_anything(interval: Interval) -> Bool {
   interval.start < interval.end or interval.pulses > 0
 }
 
+pub spec fn is_logged(second: Int, intervals: [Interval]) -> Bool {
+  any interval in intervals { interval.start <= second < interval.end }
+}
+
 pub fn Interval.next_start(self) -> Time {
   if @event is some(:clock_set(time) | :power_lost(time)) { time } else { @end }
 }
