@@ -8,6 +8,7 @@ import ./interruptions {
   Cause, Interruption, after_setup, are_skips_of, fitted_at, has_loss, has_skip, is_skipped,
   runs_through, starts_inside,
 }
+import ./notes
 import ./side_by_side { Roster }
 import ./spans { Span }
 import ./timeline { Interval, has_anything, is_logged }
@@ -21,6 +22,7 @@ pub data Day {
   logged_seconds: Int,  // This can be more than a day if the clock was set back.
   coverage: Coverage,
   causes: List<Cause>,  // What interrupted it.
+  lacks_meter: Bool,    // Whether it has some of the meters that are side by side, but too few.
 }
 
 // The days are worked out from the whole logs, so that the range's edges spoil none of them, and a
@@ -295,13 +297,12 @@ fn summarize(number: Int, intervals: [Interval], found: [Interruption], roster: 
     :partial
   }
 
-  var causes = interruptions.causes_in(span, intervals, found)
-  if extent is :partial and lacks_meter { causes.push(:meter_missing) }
   Day {
     number,
     liters: intervals.sum(interval => interval.liters()),
     logged_seconds: intervals.sum(interval => interval.seconds()),
     coverage: extent,
-    causes,
+    causes: notes.causes_in(span, intervals, found),
+    lacks_meter: extent is :partial and lacks_meter,
   }
 }

@@ -77,12 +77,12 @@ test "each day's coverage and notes say which meters it has" (seed: u64) {
     ends = stays.any(stay => stay.to / 24 == number and stay.to % 24 > 0)
     lacks_meter = 0 < present < most
 
-    var notes = List<Text>()
-    if starts { notes.push("log starts") }
-    if ends { notes.push("log ends") }
-    if not swaps.is_empty() { notes.push("meter swap") }
-    if lacks_meter { notes.push("meter missing") }
-    expect day.causes.map(cause => "{cause.note}") == notes
+    var phrases = List<Text>()
+    if starts { phrases.push("log starts") }
+    if ends { phrases.push("log ends") }
+    if not swaps.is_empty() { phrases.push("meter swap") }
+    if lacks_meter { phrases.push("meter missing") }
+    expect notes.text(day.causes, day.lacks_meter) == phrases.join("; ")
 
     is_broken = starts or ends or lacks_meter or swaps.any(stay => stay.from % 24 > 0)
     expected: Coverage = if present == 0 {
@@ -107,8 +107,8 @@ test "each meter side by side may skip less than its own interval length of a co
   logs = [helpers.meter_log(at(0), counts(100, 1)), helpers.meter_log(at(0), entries, "M-2")]
   day = of_account(helpers.account_of(logs))[3]
   if extra < 0 {
-    expect day.coverage is :complete and day.causes == [Cause.clock_forward]
+    expect day.coverage is :complete and day.causes == [Cause.clock_forward] and not day.lacks_meter
   } else {
-    expect day.coverage is :partial and day.causes == [Cause.clock_forward, Cause.meter_missing]
+    expect day.coverage is :partial and day.causes == [Cause.clock_forward] and day.lacks_meter
   }
 }

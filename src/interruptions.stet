@@ -1,18 +1,18 @@
-// Finds where a meter's log doesn't run smoothly, and whether a stretch of time was fully logged.
+// Finds where a meter's log doesn't run smoothly.
 import ./clock { Time, seconds_per_day }
 import ./spans { Span, is_in_any }
 import ./timeline { Interval, has_anything, is_logged }
 
 // No real time passes in a clock correction. What it skips is only missing if no interval has it.
-pub table Cause  | note: Str                | loses_time: Bool {
-  log_starts     | "log starts"             | true
-  log_ends       | "log ends"               | true
-  meter_swap     | "meter swap"             | true
-  not_downloaded | "entries not downloaded" | true
-  power_loss     | "power loss"             | true
-  clock_forward  | "clock set forward"      | false
-  clock_back     | "clock set back"         | false
-  meter_missing  | "meter missing"          | true
+// Notes list the causes in this order.
+pub table Cause  | loses_time: Bool {
+  log_starts     | true
+  log_ends       | true
+  meter_swap     | true
+  not_downloaded | true
+  power_loss     | true
+  clock_forward  | false
+  clock_back     | false
 }
 
 pub data Interruption { cause: Cause, span: Span }
@@ -46,7 +46,7 @@ pub spec fn is_explained(loss: Interruption, log: [Interval]) -> Bool {
         log[i].entry != log[i - 1].entry + 1
           and is_near_gap(loss.span, log[i - 1].next_start(), log[i].start)
       }
-    :meter_swap | :clock_forward | :clock_back | :meter_missing => false
+    :meter_swap | :clock_forward | :clock_back => false
   }
 }
 
@@ -274,40 +274,6 @@ fn caused_by_event(interval: Interval) -> Interruption? {
     }
     :clock_set(_) | :interval_set(_) | :dial_read(_) => none
   }
-}
-
-// What to tell a reader about a window that has these intervals.
-pub fn causes_in(
-  window: Span,
-  intervals: [Interval],
-  interruptions: [Interruption],
-) -> List<Cause> {
-  touching = interruptions.filter(each => each.touches(window))
-  Cause.all.filter(cause => {
-    spans = touching.filter(each => each.cause == cause).map(each => each.span)
-    not spans.is_empty()
-      and (spans.any(span => not span.contains(window)) or leaves_a_mark(cause, intervals))
-  })
-}
-
-// A swap at midnight costs neither day any time, but is still noted on the one that begins.
-fn Interruption.touches(self, window: Span) -> Bool {
-  @span.overlaps(window) or (@cause is :meter_swap and @span.start == window.start)
-}
-
-// Whether something that spans a whole window shows in its intervals. A clock that's corrected from
-// a wrong year jumps over windows that were logged as usual, and isn't mentioned in those.
-fn leaves_a_mark(cause: Cause, intervals: [Interval]) -> Bool {
-  cause.loses_time or intervals.is_empty() or (cause is :clock_back and repeats_time(intervals))
-}
-
-fn repeats_time(intervals: [Interval]) -> Bool {
-  in_order = intervals.sorted_by(each => (each.start, each.end))
-  for i in 1..in_order.size {
-    if in_order[i].start < in_order[i - 1].end { return true }
-  }
-
-  false
 }
 
 pub spec fn has_skip(found: [Interruption], second: Int) -> Bool {

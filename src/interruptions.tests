@@ -7,14 +7,6 @@ test "missing entries reach a day past their gap at most, even if the clock went
     == Interruption { cause: :not_downloaded, span: Span { start: at(1 - 24), end: at(5 + 24) } }
 }
 
-test "a correction over the whole window is only noted if that was logged twice or not at all" {
-  window = Span { start: at(1), end: at(4) }
-  log = log_of(at(1), counts(3, 1) + record(at(4), :clock_set(at(1))) + counts(3, 1))
-  expect causes_in(window, log[..3], find(log)).is_empty()
-  expect causes_in(window, log, find(log)) == [Cause.clock_back]
-  expect causes_in(window, [], find(log)) == [Cause.clock_back]
-}
-
 test "each interruption has its cause and its span" {
   entries = record(at(1, 5), :clock_set(at(1)))
     + record(at(1), :clock_set(at(2)))

@@ -6,6 +6,7 @@ import ./date_range { DateRange }
 import ./interruptions {
   Cause, Interruption, after_setup, is_skipped, loses_no_time, runs_through, starts_inside,
 }
+import ./notes
 import ./spans { Span }
 import ./timeline { Interval, has_anything, is_logged }
 import ./wrong_dates { empty_runs, is_jumped_over }
@@ -445,7 +446,7 @@ fn summarize(
     day,
     verdict: verdict(window, intervals, found, swapped_at, flow_stopped),
     liters: if intervals.is_empty() { none } else { intervals.sum(interval => interval.liters()) },
-    causes: interruptions.causes_in(window, intervals, found),
+    causes: notes.causes_in(window, intervals, found),
     is_in_service: not (intervals.is_empty() and wrong_dates.jump_over(window, found)),
   }
 }

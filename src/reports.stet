@@ -5,9 +5,9 @@ import ./daily
 import ./date_range { DateRange }
 import ./dial { Period }
 import ./download { Event }
-import ./interruptions { Cause }
 import ./leaks { AccountLeak, Criteria }
 import ./nights { Hours }
+import ./notes
 import ./sheet { Sheet }
 import ./timeline { Interval }
 
@@ -44,13 +44,13 @@ pub fn intervals(files: [File]) -> Sheet {
 }
 
 fn interval_note(interval: Interval, next: Interval?) -> Text {
-  var notes = List<Text>()
-  if interval.event is some(event) { notes.push(event_text(event)) }
+  var phrases = List<Text>()
+  if interval.event is some(event) { phrases.push(event_text(event)) }
   if next is some(later) and not later.follows(interval) {
-    notes.push("entries {interval.entry + 1} to {later.entry - 1} not downloaded")
+    phrases.push("entries {interval.entry + 1} to {later.entry - 1} not downloaded")
   }
 
-  notes.join("; ")
+  phrases.join("; ")
 }
 
 fn event_text(event: Event) -> Text {
@@ -80,7 +80,7 @@ pub fn daily_use(files: [File], range: DateRange = DateRange {}) -> Sheet {
         if day.coverage is :missing { "" } else { "{day.liters}" },
         duration_text(day.logged_seconds),
         day.coverage.name,
-        causes_text(day.causes),
+        notes.text(day.causes, day.lacks_meter),
       ])
     }
   })
@@ -156,7 +156,7 @@ pub fn night_flow(
         date_text(night.day),
         night.verdict.text,
         if night.liters is some(liters) { "{liters}" } else { "" },
-        causes_text(night.causes),
+        notes.text(night.causes),
       ])
     }
   })
@@ -202,5 +202,3 @@ pub fn leak_ranking(files: [File], criteria: Criteria, range: DateRange = DateRa
 
   report
 }
-
-fn causes_text(causes: [Cause]) -> Text { causes.map(cause => cause.note).join("; ") }
