@@ -1,5 +1,5 @@
 // Decides whether a window of time, such as a day or a night, was fully logged.
-import ./interruptions { Interruption, has_loss, has_skip }
+import ./interruptions { Interruption, has_break, has_skip }
 import ./spans { Span, is_in_any }
 import ./timeline { Interval, is_logged }
 
@@ -42,8 +42,8 @@ pub fn is_complete(window: Span, intervals: [Interval], found: [Interruption]) -
   claim result
     == (is_logged_or_skipped(window.start, window.end, intervals, found)
       and lacks_little(window.start, window.end, intervals)
-      and not has_loss(found, window.start, window.end))
+      and not has_break(found, window.start, window.end))
 
   is_covered(window, intervals, found)
-    and not found.any(each => each.cause.loses_time and each.span.overlaps(window))
+    and not found.any(each => each.cause.is_break and each.span.overlaps(window))
 }

@@ -5,7 +5,7 @@ import ./clock { seconds_per_day }
 import ./coverage { is_logged_or_skipped, lacks_little }
 import ./date_range { DateRange }
 import ./interruptions {
-  Cause, Interruption, after_setup, are_skips_of, fitted_at, has_loss, has_skip, is_skipped,
+  Cause, Interruption, after_setup, are_skips_of, fitted_at, has_break, has_skip, is_skipped,
   runs_through, starts_inside,
 }
 import ./notes
@@ -115,7 +115,7 @@ pub fn of_account(account: Account) -> List<Day> {
     }
 
     invariant every day: Int {
-      if not has_loss_on(day, found) {
+      if not has_break_on(day, found) {
         every i in 0..index { is_unbroken(day, account.logs[i].intervals, i > 0) }
       }
     }
@@ -182,7 +182,7 @@ proof fn fills_the_day(day: Day, intervals: [Interval], found: [Interruption], l
 fn interruptions_of(log: [Interval], is_replacement: Bool, arrival: Cause) -> List<Interruption> {
   require arrival is :log_starts | :meter_swap
   claim every day: Int {
-    if not has_loss_on(day, result) { is_unbroken(day, log, is_replacement) }
+    if not has_break_on(day, result) { is_unbroken(day, log, is_replacement) }
   }
 
   claim are_skips_of(result, log)
@@ -227,8 +227,8 @@ spec fn is_unbroken(day: Int, log: [Interval], is_replacement: Bool) -> Bool {
   runs_through(log, start, end, 0) and not begins_inside
 }
 
-spec fn has_loss_on(day: Int, found: [Interruption]) -> Bool {
-  has_loss(found, day * 86_400, (day + 1) * 86_400)
+spec fn has_break_on(day: Int, found: [Interruption]) -> Bool {
+  has_break(found, day * 86_400, (day + 1) * 86_400)
 }
 
 pub spec fn liters_on(day: Int, intervals: [Interval]) -> Int {
@@ -248,7 +248,7 @@ spec fn is_covered_as_said(day: Day, intervals: [Interval], found: [Interruption
         end,
         intervals.filter(interval => interval.start / 86_400 == day.number),
       )
-      and not has_loss_on(day.number, found)
+      and not has_break_on(day.number, found)
     :partial => has_interval
     :missing => not has_interval and day.liters == 0
   }

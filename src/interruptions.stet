@@ -3,16 +3,17 @@ import ./clock { Time, seconds_per_day }
 import ./spans { Span, is_in_any }
 import ./timeline { Interval, has_anything, is_logged }
 
-// No real time passes in a clock correction. What it skips is only missing if no interval has it.
-// Notes list the causes in this order.
-pub table Cause  | loses_time: Bool {
-  log_starts     | true
-  log_ends       | true
-  meter_swap     | true
-  not_downloaded | true
-  power_loss     | true
-  clock_forward  | false
-  clock_back     | false
+// Lost time really passed, but has no intervals. A break is lost time or an end of a log, which is
+// only an instant, and it spoils the day or the night that it falls in. A clock correction is
+// neither, since no real time passes in it. Notes list the causes in this order.
+pub table Cause  | is_break: Bool | is_lost_time: Bool {
+  log_starts     | true           | false
+  log_ends       | true           | false
+  meter_swap     | true           | false
+  not_downloaded | true           | true
+  power_loss     | true           | true
+  clock_forward  | false          | false
+  clock_back     | false          | false
 }
 
 pub data Interruption { cause: Cause, span: Span }
@@ -23,19 +24,19 @@ pub spec fn marks_gap(interruption: Interruption, stopped: Int, resumed: Int) ->
     and max(stopped, resumed) <= interruption.span.end
 }
 
-// Claims use this and not the column `loses_time`, so that they don't follow a slip in the table.
-pub spec fn is_loss(cause: Cause) -> Bool { cause is not (:clock_forward | :clock_back) }
+// Claims use this and not the column `is_break`, so that they don't follow a slip in the table.
+pub spec fn breaks_log(cause: Cause) -> Bool { cause is not (:clock_forward | :clock_back) }
 
-pub spec fn has_loss(found: [Interruption], start: Int, end: Int) -> Bool {
+pub spec fn has_break(found: [Interruption], start: Int, end: Int) -> Bool {
   any each in found {
-    is_loss(each.cause) and each.span.start < end and start < each.span.end
+    breaks_log(each.cause) and each.span.start < end and start < each.span.end
   }
 }
 
-// Whether the log gives a reason for this loss of time.
-pub spec fn is_explained(loss: Interruption, log: [Interval]) -> Bool {
-  Span { start, end } = loss.span
-  match loss.cause {
+// Whether the log gives a reason for this break.
+pub spec fn is_explained(each: Interruption, log: [Interval]) -> Bool {
+  Span { start, end } = each.span
+  match each.cause {
     :log_starts => log.size > 0 and start == end == log[0].start
     :log_ends => log.size > 0 and start == end == log[log.size - 1].next_start()
     :power_loss => any interval in log {
@@ -44,7 +45,7 @@ pub spec fn is_explained(loss: Interruption, log: [Interval]) -> Bool {
     :not_downloaded => (start < end and every second in start..end { lacks_a_pass(second, log) })
       or any i in 1..log.size {
         log[i].entry != log[i - 1].entry + 1
-          and is_near_gap(loss.span, log[i - 1].next_start(), log[i].start)
+          and is_near_gap(each.span, log[i - 1].next_start(), log[i].start)
       }
     :meter_swap | :clock_forward | :clock_back => false
   }
@@ -88,7 +89,7 @@ pub spec fn loses_no_time(log: [Interval], start: Int, end: Int, margin: Int) ->
 }
 
 // Every loss of time in the log has been found, and none is made up.
-pub spec fn are_losses_of(found: [Interruption], log: [Interval]) -> Bool {
+pub spec fn are_breaks_of(found: [Interruption], log: [Interval]) -> Bool {
   opaque
   has_ends = if log.size > 0 {
     found.has(instant(:log_starts, log[0].start))
@@ -118,19 +119,19 @@ pub spec fn are_losses_of(found: [Interruption], log: [Interval]) -> Bool {
   }
 
   has_no_others = every each in found {
-    if is_loss(each.cause) { is_explained(each, log) }
+    if breaks_log(each.cause) { is_explained(each, log) }
   }
 
   has_ends and has_power_losses and has_gaps and has_passes and has_no_others
 }
 
-pub proof fn losses_follow_the_log(found: [Interruption], log: [Interval], start: Int, end: Int) {
-  require are_losses_of(found, log) and start < end
-  claim if not has_loss(found, start, end) {
+pub proof fn breaks_follow_the_log(found: [Interruption], log: [Interval], start: Int, end: Int) {
+  require are_breaks_of(found, log) and start < end
+  claim if not has_break(found, start, end) {
     runs_through(log, start, end, 0) and not starts_inside(log, start, end)
   }
 
-  claim if has_loss(found, start, end) {
+  claim if has_break(found, start, end) {
     not runs_through(log, start, end, 86_400) or starts_inside(log, start, end)
   }
 }
@@ -140,7 +141,7 @@ pub spec fn starts_inside(log: [Interval], start: Int, end: Int) -> Bool {
 }
 
 pub fn find(log: [Interval]) -> List<Interruption> {
-  claim are_losses_of(result, log)
+  claim are_breaks_of(result, log)
   claim are_skips_of(result, log)
   claim are_corrections_of(result, log)
 
@@ -156,7 +157,7 @@ pub fn find(log: [Interval]) -> List<Interruption> {
   }
 
   prove every each in found {
-    if is_loss(each.cause) { is_explained(each, log) }
+    if breaks_log(each.cause) { is_explained(each, log) }
   }
 
   found.append(missing_passes(log))

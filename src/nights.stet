@@ -429,7 +429,7 @@ fn summarize(
   log: ProofOnly<List<Interval>>,
 ) -> Night {
   proved require identical(intervals, intervals_in(night_of(day, hours), log))
-  proved require interruptions.are_losses_of(found, log) and interruptions.are_skips_of(found, log)
+  proved require interruptions.are_breaks_of(found, log) and interruptions.are_skips_of(found, log)
   proved require interruptions.are_corrections_of(found, log)
   proved require flow_stopped == has_stop(night_of(day, hours), log)
   claim result.day == day
@@ -439,7 +439,7 @@ fn summarize(
   claim has_its_service(result, hours, log)
 
   window = hours.window(day)
-  proof interruptions.losses_follow_the_log(found, log, window.start, window.end)
+  proof interruptions.breaks_follow_the_log(found, log, window.start, window.end)
   proof dry_interval_is_a_stop(night_of(day, hours), log)
   proof wrong_dates.jumps_follow_the_log(window, found, log)
   Night {

@@ -2,7 +2,7 @@
 // A new meter may log a few seconds of 2000 before its clock is first set.
 import ./accounts { MeterLog }
 import ./clock { seconds_per_day }
-import ./interruptions { Interruption, are_corrections_of, are_losses_of, loses_no_time }
+import ./interruptions { Interruption, are_breaks_of, are_corrections_of, loses_no_time }
 import ./spans { Span }
 import ./timeline { Interval, has_anything }
 
@@ -23,18 +23,15 @@ fn is_jump(each: Interruption) -> Bool {
   each.cause is :clock_forward and each.span.end - each.span.start > most_days * seconds_per_day
 }
 
-// No time passes at the instant when a log starts or ends.
-fn is_lost_time(each: Interruption) -> Bool { each.cause is :power_loss | :not_downloaded }
-
 // Whether a jump goes right over the window, and no time was lost in it.
 pub fn jump_over(window: Span, found: [Interruption]) -> Bool {
   found.any(each => is_jump(each) and each.span.contains(window))
-    and not found.any(each => is_lost_time(each) and each.span.overlaps(window))
+    and not found.any(each => each.cause.is_lost_time and each.span.overlaps(window))
 }
 
 // Within a day of missing entries, time may count as lost or not.
 pub proof fn jumps_follow_the_log(window: Span, found: [Interruption], log: [Interval]) {
-  require are_losses_of(found, log) and are_corrections_of(found, log)
+  require are_breaks_of(found, log) and are_corrections_of(found, log)
   require window.start < window.end
   claim if jump_over(window, found) {
     is_jumped_over(window.start, window.end, log)
@@ -122,7 +119,7 @@ fn jumps_and_lost_time(logs: [MeterLog]) -> List<Interruption> {
     invariant are_found_in(found, logs[..index])
 
     found.append(
-      interruptions.find(log.intervals).filter(each => is_jump(each) or is_lost_time(each))
+      interruptions.find(log.intervals).filter(each => is_jump(each) or each.cause.is_lost_time)
     )
   }
 
@@ -140,7 +137,7 @@ spec fn are_found_in(found: [Interruption], logs: [MeterLog]) -> Bool {
   }
 
   no_other_jumps and every window: Span {
-    (any each in found { is_lost_time(each) and each.span.overlaps(window) })
+    (any each in found { each.cause.is_lost_time and each.span.overlaps(window) })
       or every log in logs { loses_no_time(log.intervals, window.start, window.end, 0) }
   }
 }
