@@ -1,7 +1,7 @@
 // Totals an account's use for each day, from its intervals alone. The dial plays no part.
 import time
 import ./accounts { Account, MeterLog }
-import ./clock { seconds_per_day }
+import ./calendar
 import ./coverage { is_logged_or_skipped, lacks_little }
 import ./date_range { DateRange }
 import ./interruptions {
@@ -10,7 +10,6 @@ import ./interruptions {
 }
 import ./notes
 import ./side_by_side { Roster }
-import ./spans { Span }
 import ./timeline { Interval, has_anything, is_logged }
 import ./wrong_dates { empty_runs }
 
@@ -270,7 +269,7 @@ fn days(intervals: [Interval], found: [Interruption], roster: Roster) -> List<Da
     if day.coverage is :complete { not roster.lacks_across(day.number) }
   }
 
-  by_day = intervals.group_by(interval => interval.start / seconds_per_day)
+  by_day = calendar.by_day(intervals)
   numbers = by_day.keys()
   (some(first), some(last)) = (numbers.min(), numbers.max()) else return []
   var listed = List<Day>()
@@ -286,7 +285,7 @@ fn days(intervals: [Interval], found: [Interruption], roster: Roster) -> List<Da
 }
 
 fn summarize(number: Int, intervals: [Interval], found: [Interruption], roster: Roster) -> Day {
-  span = Span { start: number * seconds_per_day, end: (number + 1) * seconds_per_day }
+  span = calendar.span_of(number)
   is_covered = coverage.is_complete(span, intervals, found)
   lacks_meter = if is_covered { roster.lacks_across(number) } else { roster.lacks_on(number) }
   extent: Coverage = if intervals.is_empty() {

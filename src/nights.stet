@@ -8,7 +8,7 @@ import ./interruptions {
 }
 import ./notes
 import ./spans { Span }
-import ./timeline { Interval, has_anything, is_logged }
+import ./timeline { Interval, has_anything, is_logged, starts_in }
 import ./wrong_dates { empty_runs, is_jumped_over }
 
 pub type Hour = Int where 0 <= it <= 23
@@ -342,10 +342,6 @@ pub proof fn judged_lacks_nothing(logs: [MeterLog], each: AccountNight, hours: H
       and index < logs.size
       and has_nothing_missing(night_of(each.night.day, hours), logs[index].intervals, 0)
   }
-}
-
-fn starts_in(log: [Interval]) -> List<Time> {
-  log.filter(interval => not interval.is_empty()).map(interval => interval.start)
 }
 
 // The days of the first night that ends after the earliest time, and of the last that has begun by

@@ -1,7 +1,7 @@
 // Guesses how many meters serve an account at once, since no file says, and finds the days that
 // lack one of them. A meter that has several logs on the account counts once.
 import ./accounts { MeterLog }
-import ./clock { seconds_per_day }
+import ./calendar
 import ./coverage { lacks_little }
 import ./download { Name }
 import ./interruptions { is_skipped }
@@ -132,24 +132,23 @@ fn meters_by_day(share: Share, logs: [MeterLog]) -> MetersByDay {
 fn days_with(share: Share, log: [Interval]) -> Set<Int> {
   claim every day: Int { result.has(day) == has_share(share, day, log) }
 
-  starts = log.filter_map(each => if each.is_empty() or (share is :water and each.pulses == 0) {
-    none
-  } else {
-    each.start
-  })
-
-  var days = Set.of(starts.map(start => start / seconds_per_day))
-  if share is :whole_day
-      and starts.min() is some(earliest)
-      and log.map(each => each.next_start()).max() is some(latest) {
-    covered = days_covered(log)
-    days.retain(day => {
-      covered.has(day)
-        and earliest <= day * seconds_per_day
-        and (day + 1) * seconds_per_day <= latest
-    })
+  match share {
+    :water => calendar.days_with_water(log)
+    :interval => calendar.days_logged(log)
+    :whole_day => whole_days(log)
   }
+}
 
+// A log can cover a day without reaching both its ends, since a small skip doesn't count against
+// it.
+fn whole_days(log: [Interval]) -> Set<Int> {
+  claim every day: Int { result.has(day) == has_share(:whole_day, day, log) }
+
+  start = timeline.starts_in(log).min() else return Set()
+  end = log.map(interval => interval.next_start()).max() else return Set()
+  reached = Span { start, end }
+  var days = days_covered(log)
+  days.retain(day => reached.contains(calendar.span_of(day)))
   days
 }
 
@@ -158,7 +157,7 @@ fn days_covered(log: [Interval]) -> Set<Int> {
 
   found = interruptions.find(log)
   used = log.filter(each => not each.is_empty())
-  by_day = used.group_by(each => each.start / seconds_per_day)
+  by_day = calendar.by_day(used)
   var days = Set<Int>()
   for day, intervals in by_day {
     invariant every done: Int {
@@ -167,8 +166,7 @@ fn days_covered(log: [Interval]) -> Set<Int> {
 
     prove identical(intervals, used.filter(each => each.start / 86_400 == day))
     prove identical(intervals, intervals_on(day, log))
-    window = Span { start: day * seconds_per_day, end: (day + 1) * seconds_per_day }
-    if coverage.is_covered(window, intervals, found) { days.add(day) }
+    if coverage.is_covered(calendar.span_of(day), intervals, found) { days.add(day) }
   }
 
   days

@@ -32,10 +32,6 @@ pub spec fn has_anything(interval: Interval) -> Bool {
   interval.start < interval.end or interval.pulses > 0
 }
 
-pub spec fn is_logged(second: Int, intervals: [Interval]) -> Bool {
-  any interval in intervals { interval.start <= second < interval.end }
-}
-
 pub fn Interval.next_start(self) -> Time {
   if @event is some(:clock_set(time) | :power_lost(time)) { time } else { @end }
 }
@@ -62,6 +58,15 @@ pub spec fn carries_on(before: Interval, after: Interval) -> Bool {
     some(:interval_set(minutes)) => after.start == before.end and after.minutes == minutes
     some(:dial_read(_)) | none => after.start == before.end and after.minutes == before.minutes
   }
+}
+
+pub spec fn is_logged(second: Int, intervals: [Interval]) -> Bool {
+  any interval in intervals { interval.start <= second < interval.end }
+}
+
+// When each interval that isn't empty began.
+pub fn starts_in(log: [Interval]) -> List<Time> {
+  log.filter_map(interval => if interval.is_empty() { none } else { interval.start })
 }
 
 pub fn place(download: Download) -> List<Interval> {

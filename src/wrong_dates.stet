@@ -1,6 +1,7 @@
 // Takes a long forward correction for a wrong date, and not for time that the meter failed to log.
 // A new meter may log a few seconds of 2000 before its clock is first set.
 import ./accounts { MeterLog }
+import ./calendar
 import ./clock { seconds_per_day }
 import ./interruptions { Interruption, are_breaks_of, are_corrections_of, loses_no_time }
 import ./spans { Span }
@@ -100,12 +101,11 @@ fn empty_dates(logs: [MeterLog]) -> Set<Int> {
   var dates = Set<Int>()
   found = jumps_and_lost_time(logs)
   jumps = found.filter(is_jump)
-  first = jumps.map(jump => jump.span.start / seconds_per_day).min() else return dates
-  end = jumps.map(jump => jump.span.end / seconds_per_day).max() else return dates
-  logged = days_logged(logs)
+  first = jumps.map(jump => calendar.day_of(jump.span.start)).min() else return dates
+  end = jumps.map(jump => calendar.day_of(jump.span.end)).max() else return dates
+  logged = days_logged_by_any(logs)
   for day in first..end {
-    window = Span { start: day * seconds_per_day, end: (day + 1) * seconds_per_day }
-    if not logged.has(day) and jump_over(window, found) { dates.add(day) }
+    if not logged.has(day) and jump_over(calendar.span_of(day), found) { dates.add(day) }
   }
 
   dates
@@ -142,7 +142,7 @@ spec fn are_found_in(found: [Interruption], logs: [MeterLog]) -> Bool {
   }
 }
 
-fn days_logged(logs: [MeterLog]) -> Set<Int> {
+fn days_logged_by_any(logs: [MeterLog]) -> Set<Int> {
   claim every log in logs {
     every interval in log.intervals {
       if has_anything(interval) { result.has(interval.start / 86_400) }
@@ -150,11 +150,6 @@ fn days_logged(logs: [MeterLog]) -> Set<Int> {
   }
 
   var days = Set<Int>()
-  for log in logs {
-    for interval in log.intervals {
-      if not interval.is_empty() { days.add(interval.start / seconds_per_day) }
-    }
-  }
-
+  for log in logs { days.add_all(calendar.days_logged(log.intervals)) }
   days
 }
