@@ -266,7 +266,7 @@ fn days(intervals: [Interval], found: [Interruption], roster: Roster) -> List<Da
 
   claim every day in result { is_covered_as_said(day, intervals, found) }
   claim every day in result {
-    if day.coverage is :complete { not roster.lacks_across(day.number) }
+    if day.coverage is :complete { not roster.too_few_all_day(day.number) }
   }
 
   by_day = calendar.by_day(intervals)
@@ -286,22 +286,28 @@ fn days(intervals: [Interval], found: [Interruption], roster: Roster) -> List<Da
 
 fn summarize(number: Int, intervals: [Interval], found: [Interruption], roster: Roster) -> Day {
   span = calendar.span_of(number)
-  is_covered = coverage.is_complete(span, intervals, found)
-  lacks_meter = if is_covered { roster.lacks_across(number) } else { roster.lacks_on(number) }
-  extent: Coverage = if intervals.is_empty() {
-    :missing
-  } else if is_covered and not lacks_meter {
-    :complete
+  is_complete_together = coverage.is_complete(span, intervals, found)
+
+  // One meter's intervals can hide the hours that another lacks, so a day that looks complete needs
+  // each meter from end to end. A day that's partial anyway only misses one that has none of it.
+  lacks_meter = if is_complete_together {
+    roster.too_few_all_day(number)
   } else {
-    :partial
+    not intervals.is_empty() and roster.too_few_present(number)
   }
 
   Day {
     number,
     liters: intervals.sum(interval => interval.liters()),
     logged_seconds: intervals.sum(interval => interval.seconds()),
-    coverage: extent,
+    coverage: if intervals.is_empty() {
+      :missing
+    } else if is_complete_together and not lacks_meter {
+      :complete
+    } else {
+      :partial
+    },
     causes: notes.causes_in(span, intervals, found),
-    lacks_meter: extent is :partial and lacks_meter,
+    lacks_meter,
   }
 }

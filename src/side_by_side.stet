@@ -24,7 +24,7 @@ pub type Roster {
 }
 
 pub fn Roster.new(logs: [MeterLog]) -> Roster {
-  claim every day: Int { result.lacks_across(day) == not has_all_meters(day, logs) }
+  claim every day: Int { result.too_few_all_day(day) == not has_all_meters(day, logs) }
 
   most = most_meters(logs)
   if most == 0 { return Roster {} }
@@ -38,11 +38,11 @@ pub fn Roster.new(logs: [MeterLog]) -> Roster {
 pub fn Roster.has_side_by_side(self) -> Bool { @most > 0 }
 
 // Whether too few meters have an interval on this day.
-pub fn Roster.lacks_on(self, day: Int) -> Bool { count_on(day, @with_interval) < @most }
+pub fn Roster.too_few_present(self, day: Int) -> Bool { count_on(day, @with_interval) < @most }
 
 // Whether too few have the day from end to end. A log that stops short of that usually ends in the
 // day, but a clock correction may have taken it out of the day first.
-pub fn Roster.lacks_across(self, day: Int) -> Bool { count_on(day, @with_whole_day) < @most }
+pub fn Roster.too_few_all_day(self, day: Int) -> Bool { count_on(day, @with_whole_day) < @most }
 
 fn count_on(day: Int, meters: MetersByDay) -> Size { meters.get(day)?.size else 0 }
 
