@@ -5,11 +5,11 @@ import ./calendar
 import ./coverage { is_logged_or_skipped, lacks_little }
 import ./date_range { DateRange }
 import ./interruptions {
-  Cause, Interruption, after_setup, are_skips_of, fitted_at, has_break, has_skip, is_skipped,
-  runs_through, starts_inside,
+  Cause, Interruption, are_skips_of, has_break, has_skip, is_skipped, runs_through, starts_inside,
 }
 import ./notes
 import ./side_by_side { Roster }
+import ./swaps { after_setup }
 import ./timeline { Interval, has_anything, is_logged }
 import ./wrong_dates { empty_runs }
 
@@ -104,9 +104,7 @@ pub fn of_account(account: Account) -> List<Day> {
     if day.coverage is :complete { side_by_side.has_all_meters(day.number, account.logs) }
   }
 
-  // Where meters serve side by side, one that starts needn't be replacing another.
   roster = Roster(account.logs)
-  arrival: Cause = if roster.has_side_by_side() { :log_starts } else { :meter_swap }
   var intervals = List<Interval>(), found = List<Interruption>()
   for index, log in account.logs {
     invariant every interval in intervals {
@@ -136,7 +134,7 @@ pub fn of_account(account: Account) -> List<Day> {
     }
 
     used = log.intervals.filter(interval => not interval.is_empty())
-    found.append(interruptions_of(log.intervals, is_replacement: index > 0, arrival: arrival))
+    found.append(interruptions_of(account.logs, index, roster))
     intervals.append(used)
   }
 
@@ -178,18 +176,20 @@ proof fn fills_the_day(day: Day, intervals: [Interval], found: [Interruption], l
     <= range_list(start, end).count(second => not is_logged(second, own))
 }
 
-fn interruptions_of(log: [Interval], is_replacement: Bool, arrival: Cause) -> List<Interruption> {
-  require arrival is :log_starts | :meter_swap
+// For the account, a replacement's log only starts at its swap. Where meters serve side by side,
+// one that starts needn't be replacing another, so it isn't noted as a swap.
+fn interruptions_of(logs: [MeterLog], index: Size, roster: Roster) -> List<Interruption> {
+  require index < logs.size
   claim every day: Int {
-    if not has_break_on(day, result) { is_unbroken(day, log, is_replacement) }
+    if not has_break_on(day, result) { is_unbroken(day, logs[index].intervals, index > 0) }
   }
 
-  claim are_skips_of(result, log)
+  claim are_skips_of(result, logs[index].intervals)
 
-  found = interruptions.find(log)
-  if not is_replacement or log.is_empty() { return found }
-  fitted = interruptions.instant(arrival, fitted_at(log))
-  found.map(each => if each.cause is :log_starts { fitted } else { each })
+  found = interruptions.find(logs[index].intervals)
+  var arrival = swaps.of_log(logs, index) else return found
+  if roster.has_side_by_side() { arrival.cause = :log_starts }
+  found.map(each => if each.cause is :log_starts { arrival } else { each })
 }
 
 // Whether a clock skipped each second of the day that no meter logged, and those seconds add up to

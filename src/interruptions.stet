@@ -1,7 +1,7 @@
 // Finds where a meter's log doesn't run smoothly.
-import ./clock { Time, seconds_per_day }
+import ./clock { seconds_per_day }
 import ./spans { Span, is_in_any }
-import ./timeline { Interval, has_anything, is_logged }
+import ./timeline { Interval, is_logged }
 
 part interruptions_rules
 
@@ -122,37 +122,4 @@ fn logged_parts(span: Span, log: [Interval]) -> List<Span> {
   }
 
   parts
-}
-
-// A new meter's log may begin by setting its clock, so the swap is put after the records that take
-// no time. Time does pass in a power loss, and may have in entries that are missing.
-pub fn fitted_at(log: [Interval]) -> Time {
-  require not log.is_empty()
-  claim result == after_setup(log)
-
-  var at = log[0].start
-  for index, interval in log {
-    invariant every i in 0..index { is_setup(log, i) }
-    invariant at == if index == 0 { log[0].start } else { log[index - 1].next_start() }
-
-    is_after_gap = interval.entry != log[0].entry + index
-    if is_after_gap or not interval.is_empty() or interval.event is some(:power_lost(_)) { break }
-    at = interval.next_start()
-  }
-
-  at
-}
-
-spec fn is_setup(log: [Interval], i: Int) -> Bool {
-  log.get(i) is some(interval)
-    and interval.entry == log[0].entry + i
-    and not has_anything(interval)
-    and interval.event is not some(:power_lost(_))
-}
-
-pub spec fn after_setup(log: [Interval]) -> Int {
-  require log.size > 0
-
-  count = range_list(0, log.size).find_where(i => not is_setup(log, i)) else log.size
-  if count == 0 { log[0].start } else { log[count - 1].next_start() }
 }

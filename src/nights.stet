@@ -4,10 +4,11 @@ import ./clock { Time, seconds_per_day, seconds_per_hour }
 import ./coverage { lacks_little }
 import ./date_range { DateRange }
 import ./interruptions {
-  Cause, Interruption, after_setup, is_skipped, loses_no_time, runs_through, starts_inside,
+  Cause, Interruption, is_skipped, loses_no_time, runs_through, starts_inside,
 }
 import ./notes
 import ./spans { Span }
+import ./swaps { swap_time }
 import ./timeline { Interval, has_anything, is_logged, starts_in }
 import ./wrong_dates { empty_runs, is_jumped_over }
 
@@ -127,21 +128,11 @@ spec fn has_pulse(night: (Int, Int), log: [Interval]) -> Bool {
   any interval in log { night.0 <= interval.start < night.1 and interval.pulses > 0 }
 }
 
-// When this log's meter took over from another, unless it's the account's first.
-spec fn swap_time(logs: [MeterLog], index: Int) -> Int? {
-  if 0 < index < logs.size and logs[index].intervals.size > 0 {
-    after_setup(logs[index].intervals)
-  } else {
-    none
-  }
-}
-
 // What the log has to show for a night to get its verdict. Within a day of missing entries, a
 // night may be judged or not.
-spec fn is_fair(night: Night, hours: Hours, log: [Interval], swapped_at: Int?) -> Bool {
+spec fn is_fair(night: Night, hours: Hours, log: [Interval]) -> Bool {
   opaque
   span = night_of(night.day, hours)
-  if swapped_at is some(time) and span.0 < time < span.1 { return night.verdict is :not_judged }
   match night.verdict {
     :continuous =>
       has_nothing_missing(span, log, 0) and has_pulse(span, log) and not has_stop(span, log)
@@ -262,20 +253,10 @@ fn every_night(account: Account, hours: Hours) -> List<AccountNight> {
   claim every each in result { is_right_for(account.logs, each, hours) }
 
   var listed = List<AccountNight>()
-  for index, log in account.logs {
+  for index in 0..account.logs.size {
     invariant every i in 0..index { lists_nights_of(account.logs, i, listed, hours) }
 
-    is_replacement = index > 0 and not log.intervals.is_empty()
-    swapped_at: Int? = if is_replacement { interruptions.fitted_at(log.intervals) } else { none }
-    own = judge(log.intervals, hours, swapped_at)
-      .map(night => AccountNight { log_index: index, night })
-    prove every day: Int {
-      if is_within(night_of(day, hours), log.intervals) {
-        own[day - own[0].night.day].night.day == day
-      }
-    }
-
-    listed.append(own)
+    listed.append(of_log(account.logs, index, hours))
   }
 
   metered = Set.of(listed.map(each => each.night.day))
@@ -300,6 +281,32 @@ fn every_night(account: Account, hours: Hours) -> List<AccountNight> {
   listed
 }
 
+// The night that a swap falls in isn't judged. The log alone may excuse what its clock skipped as
+// it was first set, but that's time which passed before the meter was fitted.
+fn of_log(logs: [MeterLog], index: Size, hours: Hours) -> List<AccountNight> {
+  require index < logs.size
+  claim lists_nights_of(logs, index, result, hours)
+  claim every each in result { is_right_for(logs, each, hours) }
+  claim every each in result { is_harmless(each.night, hours, logs[index].intervals) }
+
+  swap = swaps.of_log(logs, index)
+  listed = judge(logs[index].intervals, hours).map(night => {
+    has_swap = swap is some(each) and each.span.overlaps(hours.window(night.day))
+    AccountNight {
+      log_index: index,
+      night: if has_swap { Night { ..night, verdict: :not_judged } } else { night },
+    }
+  })
+
+  prove every day: Int {
+    if is_within(night_of(day, hours), logs[index].intervals) {
+      listed[day - listed[0].night.day].night.day == day
+    }
+  }
+
+  listed
+}
+
 spec fn lists_nights_of(
   logs: [MeterLog],
   index: Int,
@@ -319,12 +326,18 @@ spec fn has_row(index: Int, day: Int, listed: [AccountNight]) -> Bool {
   }
 }
 
+spec fn is_fair_after(swapped_at: Int?, night: Night, hours: Hours, log: [Interval]) -> Bool {
+  (start, end) = night_of(night.day, hours)
+  if swapped_at is some(time) and start < time < end { return night.verdict is :not_judged }
+  is_fair(night, hours, log)
+}
+
 // A night has what its own meter's log calls for. It only has no meter if it's within no log.
 pub spec fn is_right_for(logs: [MeterLog], each: AccountNight, hours: Hours) -> Bool {
   night = each.night
   if each.log_index is some(index) {
     index < logs.size
-      and is_fair(night, hours, logs[index].intervals, swap_time(logs, index))
+      and is_fair_after(swap_time(logs, index), night, hours, logs[index].intervals)
       and has_its_water(night, hours, logs[index].intervals)
       and has_its_service(night, hours, logs[index].intervals)
   } else {
@@ -359,7 +372,7 @@ fn nights_spanned(times: [Time], hours: Hours) -> (Int, Int) {
 }
 
 // Lists every night from the log's earliest interval to its latest.
-fn judge(log: [Interval], hours: Hours, swapped_at: Int? = none) -> List<Night> {
+fn judge(log: [Interval], hours: Hours) -> List<Night> {
   // Each night within the log is listed once, in order, and no other.
   claim every i in 0..result.size { result[i].day == result[0].day + i }
   claim every day: Int {
@@ -368,7 +381,7 @@ fn judge(log: [Interval], hours: Hours, swapped_at: Int? = none) -> List<Night> 
   }
 
   // Each has the verdict and the liters that its intervals call for.
-  claim every night in result { is_fair(night, hours, log, swapped_at) }
+  claim every night in result { is_fair(night, hours, log) }
   claim every night in result { is_harmless(night, hours, log) }
   claim every night in result { has_its_water(night, hours, log) }
   claim every night in result { has_its_service(night, hours, log) }
@@ -386,9 +399,7 @@ fn judge(log: [Interval], hours: Hours, swapped_at: Int? = none) -> List<Night> 
     invariant nights.size == day - first
 
     intervals = by_night.get(day) else []
-    nights.push(
-      summarize(day, hours, intervals, found, swapped_at, stops.has(day), proof_only(log))
-    )
+    nights.push(summarize(day, hours, intervals, found, stops.has(day), proof_only(log)))
   }
 
   nights
@@ -420,7 +431,6 @@ fn summarize(
   hours: Hours,
   intervals: [Interval],
   found: [Interruption],
-  swapped_at: Int?,
   flow_stopped: Bool,
   log: ProofOnly<List<Interval>>,
 ) -> Night {
@@ -429,7 +439,7 @@ fn summarize(
   proved require interruptions.are_corrections_of(found, log)
   proved require flow_stopped == has_stop(night_of(day, hours), log)
   claim result.day == day
-  claim is_fair(result, hours, log, swapped_at)
+  claim is_fair(result, hours, log)
   claim is_harmless(result, hours, log)
   claim has_its_water(result, hours, log)
   claim has_its_service(result, hours, log)
@@ -440,7 +450,7 @@ fn summarize(
   proof wrong_dates.jumps_follow_the_log(window, found, log)
   Night {
     day,
-    verdict: verdict(window, intervals, found, swapped_at, flow_stopped),
+    verdict: verdict(window, intervals, found, flow_stopped),
     liters: if intervals.is_empty() { none } else { intervals.sum(interval => interval.liters()) },
     causes: notes.causes_in(window, intervals, found),
     is_in_service: not (intervals.is_empty() and wrong_dates.jump_over(window, found)),
@@ -451,11 +461,8 @@ fn verdict(
   window: Span,
   intervals: [Interval],
   found: [Interruption],
-  swapped_at: Int?,
   flow_stopped: Bool,
 ) -> Verdict {
-  // What a new meter's clock skips as it's first set is time that passed before it was fitted.
-  if swapped_at is some(time) and window.start < time < window.end { return :not_judged }
   if not coverage.is_complete(window, intervals, found) { return :not_judged }
   if flow_stopped { return :stopped }
 
