@@ -5,7 +5,7 @@ import ./date_range { DateRange }
 import ./district { Service, Tick }
 import ./helpers { first_day }
 import ./leaks { Criteria }
-import ./nights { Hour, Hours }
+import ./night_hours { Hour, Hours }
 import ./reports
 import ./sheet { Sheet }
 

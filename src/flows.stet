@@ -3,7 +3,8 @@ import ./accounts { Account, MeterLog }
 import ./clock { seconds_per_hour }
 import ./download { Name }
 import ./hourly { Totals, are_totals_of, liters_in, seconds_in }
-import ./nights { AccountNight, Hours, has_nothing_missing, is_out_of_service, is_within, night_of }
+import ./night_hours { Hours, night_of }
+import ./nights { AccountNight, has_nothing_missing, is_out_of_service, is_within }
 import ./side_by_side { are_enough }
 import ./spans { Span }
 import ./timeline { Interval }

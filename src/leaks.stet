@@ -5,7 +5,7 @@ import ./date_range { DateRange }
 import ./download { Name }
 import ./flows { NightFlow }
 import ./hourly { Totals, are_totals_of, liters_in }
-import ./nights { Hours }
+import ./night_hours { Hours }
 import ./timeline { Interval }
 
 pub type NightCount = Int where it >= 1

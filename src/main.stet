@@ -6,8 +6,8 @@ import time { Date }
 import ./accounts { File, Refusal }
 import ./date_range { DateRange }
 import ./leaks { Criteria, LitersAnHour, NightCount }
-import ./nights { Hour, Hours }
-import ./reports
+import ./night_hours { Hour, Hours }
+import ./reports { intervals }
 import ./samples
 import ./sheet { Sheet }
 

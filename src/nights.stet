@@ -1,21 +1,16 @@
 // Judges whether the flow through a meter ever stopped during each night.
 import ./accounts { Account, MeterLog }
-import ./clock { Time, seconds_per_day, seconds_per_hour }
 import ./coverage { lacks_little }
 import ./date_range { DateRange }
 import ./interruptions {
   Cause, Interruption, is_skipped, loses_no_time, runs_through, starts_inside,
 }
+import ./night_hours { Hours, night_of, nights_spanned }
 import ./notes
 import ./spans { Span }
 import ./swaps { swap_time }
 import ./timeline { Interval, has_anything, is_logged, starts_in }
 import ./wrong_dates { empty_runs, is_jumped_over }
-
-pub type Hour = Int where 0 <= it <= 23
-
-// When night is. If `from` is the later hour, a night begins on the evening before its date.
-pub data Hours { from: Hour, to: Hour } where from != to
 
 pub table Verdict | text: Str {
   continuous      | "continuous"
@@ -34,28 +29,6 @@ pub data Night {
 // A night of an account, and which of the account's logs it's within, if any. A serial number
 // wouldn't say that, since a meter has a log for each stay.
 pub data AccountNight { log_index: Size?, night: Night }
-
-fn Hours.start_offset(self) -> Int {
-  (if @from > @to { @from - 24 } else { @from }) * seconds_per_hour
-}
-
-pub fn Hours.window(self, day: Int) -> Span {
-  midnight = day * seconds_per_day
-  Span { start: midnight + @start_offset(), end: midnight + @to * seconds_per_hour }
-}
-
-// The day of the last night that began at or before this time.
-fn Hours.latest_night(self, time: Time) -> Int {
-  (time - @start_offset()).floor_div(seconds_per_day)
-}
-
-fn Hours.includes(self, time: Time) -> Bool { time < @window(@latest_night(time)).end }
-
-// The night of this day, stated apart from the code that works it out.
-pub spec fn night_of(day: Int, hours: Hours) -> (Int, Int) {
-  first_day = if hours.from < hours.to { day } else { day - 1 }
-  (first_day * 86_400 + hours.from * 3600, day * 86_400 + hours.to * 3600)
-}
 
 // The intervals that began in a night, in the order that they were logged. Those with no time and
 // no water are left out.
@@ -355,20 +328,6 @@ pub proof fn judged_lacks_nothing(logs: [MeterLog], each: AccountNight, hours: H
       and index < logs.size
       and has_nothing_missing(night_of(each.night.day, hours), logs[index].intervals, 0)
   }
-}
-
-// The days of the first night that ends after the earliest time, and of the last that has begun by
-// the latest. If there's no such night, the first is after the last.
-fn nights_spanned(times: [Time], hours: Hours) -> (Int, Int) {
-  claim every day: Int {
-    (start, end) = night_of(day, hours)
-    (result.0 <= day <= result.1)
-      == ((any time in times { time < end }) and any time in times { start <= time })
-  }
-
-  (some(earliest), some(latest)) = (times.min(), times.max()) else return (0, -1)
-  first = hours.latest_night(earliest) + if hours.includes(earliest) { 0 } else { 1 }
-  (first, hours.latest_night(latest))
 }
 
 // Lists every night from the log's earliest interval to its latest.

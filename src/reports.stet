@@ -6,7 +6,8 @@ import ./date_range { DateRange }
 import ./dial { Period }
 import ./download { Event }
 import ./leaks { AccountLeak, Criteria }
-import ./nights { Hours }
+import ./night_hours { Hours }
+import ./nights
 import ./notes
 import ./sheet { Sheet }
 import ./timeline { Interval }

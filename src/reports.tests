@@ -5,6 +5,7 @@ import random
 import ./clock { Minutes }
 import ./download { Meter }
 import ./helpers { at, rows }
+import ./night_hours { Hour }
 import ./simulator { Simulator }
 
 type Length = Int where 1 <= it <= 900
@@ -137,11 +138,7 @@ test "the dial report has exactly the water that the days lack" (steps: Steps, p
   expect column_total(report, 7) == 0
 }
 
-test "a night is judged by what happened in its minutes" (
-  steps: Steps,
-  from: nights.Hour,
-  to: nights.Hour,
-) {
+test "a night is judged by what happened in its minutes" (steps: Steps, from: Hour, to: Hour) {
   if from == to { return }
   history = play(steps, [(0, 10), (3, 6)])
   listed = rows(night_flow(history.files, Hours { from, to }, list_all: true))
@@ -243,7 +240,7 @@ type HoursLogged = Int where 1 <= it <= 100
 test "a download that has a correction judges just the days and nights that it has every pass of" (
   before: HoursLogged,
   set_back: HoursLogged,
-  from: nights.Hour,
+  from: Hour,
   seed: u64,
 ) {
   // The whole log goes on for two days after its clock has caught up.
@@ -275,7 +272,7 @@ test "a download that has a correction judges just the days and nights that it h
 test "a leak that never stops is one leak that hasn't ended, whatever is missing" (
   steps: Steps,
   parts: Parts,
-  from: nights.Hour,
+  from: Hour,
 ) {
   leaking = steps.map(step => match step {
     :flow(minutes, liters) => Step.flow(minutes, max(liters, 1))

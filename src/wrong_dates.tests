@@ -5,7 +5,7 @@ import ./clock { date_text }
 import ./download { Download, Entry }
 import ./helpers { at, counts, download_of, first_day, record, rows }
 import ./leaks { Criteria }
-import ./nights { Hour, Hours }
+import ./night_hours { Hour, Hours }
 import ./reports
 
 fn files_of(downloads: [Download]) -> List<File> {
