@@ -4,7 +4,8 @@ import ./clock { seconds_per_hour }
 import ./download { Name }
 import ./hourly { Totals, are_totals_of, liters_in, seconds_in }
 import ./night_hours { Hours, night_of }
-import ./nights { AccountNight, has_nothing_missing, is_out_of_service, is_within }
+import ./night_rows { AccountNight }
+import ./nights { has_nothing_missing, is_out_of_service, is_within }
 import ./side_by_side { are_enough }
 import ./spans { Span }
 import ./timeline { Interval }
@@ -130,12 +131,12 @@ spec fn are_totals_for(totals: [Totals], logs: [MeterLog]) -> Bool {
 // Lists every night from the account's first to its last.
 pub fn of_account(account: Account, hours: Hours, above: Int) -> List<NightFlow> {
   claim every i in 0..result.size { result[i].day == result[0].day + i }
-  claim every row in nights.of_account(account, hours) {
+  claim every row in night_rows.of_account(account, hours) {
     result.size > 0 and 0 <= row.night.day - result[0].day < result.size
   }
 
   claim every night in result {
-    rows = nights.of_account(account, hours).filter(row => row.night.day == night.day)
+    rows = night_rows.of_account(account, hours).filter(row => row.night.day == night.day)
     follows_rows(night, rows, account.logs, hours, above)
   }
 
@@ -145,13 +146,13 @@ pub fn of_account(account: Account, hours: Hours, above: Int) -> List<NightFlow>
   }
 
   claim every night in result {
-    rows = nights.of_account(account, hours).filter(row => row.night.day == night.day)
+    rows = night_rows.of_account(account, hours).filter(row => row.night.day == night.day)
     rests_on_judged_water(night, rows, account.logs, hours)
   }
 
   totals = account.logs.map(log => Totals.of(log.intervals))
   most = side_by_side.most_meters(account.logs)
-  by_day = nights.of_account(account, hours).group_by(row => row.night.day)
+  by_day = night_rows.of_account(account, hours).group_by(row => row.night.day)
   days = by_day.keys()
   (some(first), some(last)) = (days.min(), days.max()) else return []
   var listed = List<NightFlow>()
@@ -178,7 +179,7 @@ proof fn clear_lacks_nothing(
 ) {
   require follows_rows(night, rows, logs, hours, above)
   require every row in rows {
-    row.night.day == night.day and nights.is_right_for(logs, row, hours)
+    row.night.day == night.day and night_rows.is_right_for(logs, row, hours)
   }
 
   require every i in 0..logs.size {
@@ -197,7 +198,7 @@ proof fn clear_lacks_nothing(
         and has_nothing_missing(span, logs[index].intervals, 0)
     }
   } by {
-    nights.judged_lacks_nothing(logs, row, hours)
+    night_rows.judged_lacks_nothing(logs, row, hours)
   }
 
   whole = SpecSet.of(

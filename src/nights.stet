@@ -1,16 +1,13 @@
 // Judges whether the flow through a meter ever stopped during each night.
-import ./accounts { Account, MeterLog }
 import ./coverage { lacks_little }
-import ./date_range { DateRange }
 import ./interruptions {
   Cause, Interruption, is_skipped, loses_no_time, runs_through, starts_inside,
 }
 import ./night_hours { Hours, night_of, nights_spanned }
 import ./notes
 import ./spans { Span }
-import ./swaps { swap_time }
 import ./timeline { Interval, has_anything, is_logged, starts_in }
-import ./wrong_dates { empty_runs, is_jumped_over }
+import ./wrong_dates { is_jumped_over }
 
 pub table Verdict | text: Str {
   continuous      | "continuous"
@@ -25,10 +22,6 @@ pub data Night {
   causes: List<Cause>,         // What interrupted it.
   is_in_service: Bool = true,  // This is false if all that the meter has of it is a jump.
 }
-
-// A night of an account, and which of the account's logs it's within, if any. A serial number
-// wouldn't say that, since a meter has a log for each stay.
-pub data AccountNight { log_index: Size?, night: Night }
 
 // The intervals that began in a night, in the order that they were logged. Those with no time and
 // no water are left out.
@@ -55,7 +48,7 @@ pub spec fn is_out_of_service(night: (Int, Int), log: [Interval], margin: Int) -
 }
 
 // Within a day of missing entries, a meter may be out of service or not.
-spec fn has_its_service(night: Night, hours: Hours, log: [Interval]) -> Bool {
+pub spec fn has_its_service(night: Night, hours: Hours, log: [Interval]) -> Bool {
   opaque
   span = night_of(night.day, hours)
   if night.is_in_service {
@@ -103,7 +96,7 @@ spec fn has_pulse(night: (Int, Int), log: [Interval]) -> Bool {
 
 // What the log has to show for a night to get its verdict. Within a day of missing entries, a
 // night may be judged or not.
-spec fn is_fair(night: Night, hours: Hours, log: [Interval]) -> Bool {
+pub spec fn is_fair(night: Night, hours: Hours, log: [Interval]) -> Bool {
   opaque
   span = night_of(night.day, hours)
   match night.verdict {
@@ -115,8 +108,15 @@ spec fn is_fair(night: Night, hours: Hours, log: [Interval]) -> Bool {
   }
 }
 
+// `is_fair` is opaque, so this tells other modules what a judged night means.
+pub proof fn judged_lacks_nothing(night: Night, hours: Hours, log: [Interval]) {
+  claim if is_fair(night, hours, log) and night.verdict is not :not_judged {
+    has_nothing_missing(night_of(night.day, hours), log, 0)
+  }
+}
+
 // The harms: a leak is reported where a whole interval was dry, or dismissed where none was.
-spec fn is_harmless(night: Night, hours: Hours, log: [Interval]) -> Bool {
+pub spec fn is_harmless(night: Night, hours: Hours, log: [Interval]) -> Bool {
   opaque
   (start, end) = night_of(night.day, hours)
   match night.verdict {
@@ -130,7 +130,7 @@ spec fn is_harmless(night: Night, hours: Hours, log: [Interval]) -> Bool {
   }
 }
 
-spec fn has_its_water(night: Night, hours: Hours, log: [Interval]) -> Bool {
+pub spec fn has_its_water(night: Night, hours: Hours, log: [Interval]) -> Bool {
   opaque
   intervals = intervals_in(night_of(night.day, hours), log)
   liters = night.liters else return intervals.size == 0
@@ -138,11 +138,11 @@ spec fn has_its_water(night: Night, hours: Hours, log: [Interval]) -> Bool {
     and liters == intervals.sum(interval => interval.pulses * interval.liters_per_pulse)
 }
 
-spec fn has_interval_before(time: Int, log: [Interval]) -> Bool {
+pub spec fn has_interval_before(time: Int, log: [Interval]) -> Bool {
   any interval in log { has_anything(interval) and interval.start < time }
 }
 
-spec fn has_interval_from(time: Int, log: [Interval]) -> Bool {
+pub spec fn has_interval_from(time: Int, log: [Interval]) -> Bool {
   any interval in log { has_anything(interval) and time <= interval.start }
 }
 
@@ -152,186 +152,8 @@ pub spec fn is_within(night: (Int, Int), log: [Interval]) -> Bool {
   has_interval_before(night.1, log) and has_interval_from(night.0, log)
 }
 
-// The same, where the two intervals may be in different logs.
-spec fn is_within_account(night: (Int, Int), logs: [MeterLog]) -> Bool {
-  (any log in logs { has_interval_before(night.1, log.intervals) })
-    and any log in logs { has_interval_from(night.0, log.intervals) }
-}
-
-// The rows to report. Leaks are found from `of_account`, since a row that's left out here may still
-// have lost time on the evening before its date.
-pub fn in_range(account: Account, hours: Hours, range: DateRange) -> List<AccountNight> {
-  claim every each in result {
-    range.has(each.night.day) and of_account(account, hours).has(each)
-  }
-
-  claim every each in of_account(account, hours) {
-    if range.has(each.night.day) and not result.has(each) {
-      each.night.liters is none and wrong_dates.is_in_empty_run(each.night.day, account.logs)
-    }
-  }
-
-  left_out = empty_runs(account.logs)
-  of_account(account, hours).filter(each => {
-    night = each.night
-    range.has(night.day) and (night.liters is not none or not left_out.has(night.day))
-  })
-}
-
-// Lists the account's nights in order of date. A meter that's out of service has no row on a night
-// when another is in service.
-pub fn of_account(account: Account, hours: Hours) -> List<AccountNight> {
-  // No night from the account's earliest interval to its latest is left out, since it would be
-  // taken for a quiet one. Nor is any meter's, unless it's out of service.
-  claim every day: Int {
-    if is_within_account(night_of(day, hours), account.logs) {
-      any each in result { each.night.day == day }
-    }
-  }
-
-  claim every i in 0..account.logs.size {
-    every day: Int {
-      (night, log) = (night_of(day, hours), account.logs[i].intervals)
-      if is_within(night, log) and not is_out_of_service(night, log, 0) { has_row(i, day, result) }
-    }
-  }
-
-  claim every each in result { is_right_for(account.logs, each, hours) }
-
-  // The harm: a meter with a wrong date casts doubt on a night that another meter logged.
-  claim every each in result {
-    night = night_of(each.night.day, hours)
-    if each.log_index is some(i) and is_out_of_service(night, account.logs[i].intervals, 86_400) {
-      every log in account.logs {
-        if is_within(night, log.intervals) { is_out_of_service(night, log.intervals, 0) }
-      }
-    }
-  }
-
-  var listed = every_night(account, hours)
-  served = Set.of(listed.filter(each => each.night.is_in_service).map(each => each.night.day))
-  listed.retain(each => each.night.is_in_service or not served.has(each.night.day))
-  listed
-}
-
-// Lists the nights of all the account's meters, and those between their logs, in order of date.
-fn every_night(account: Account, hours: Hours) -> List<AccountNight> {
-  claim every day: Int {
-    if is_within_account(night_of(day, hours), account.logs) {
-      any each in result { each.night.day == day }
-    }
-  }
-
-  claim every i in 0..account.logs.size { lists_nights_of(account.logs, i, result, hours) }
-  claim every each in result { is_right_for(account.logs, each, hours) }
-
-  var listed = List<AccountNight>()
-  for index in 0..account.logs.size {
-    invariant every i in 0..index { lists_nights_of(account.logs, i, listed, hours) }
-
-    listed.append(of_log(account.logs, index, hours))
-  }
-
-  metered = Set.of(listed.map(each => each.night.day))
-  (first, last) = nights_spanned(account.logs.flat_map(log => starts_in(log.intervals)), hours)
-  prove every day: Int {
-    if is_within_account(night_of(day, hours), account.logs) { first <= day <= last }
-  }
-
-  for day in first..last + 1 {
-    invariant every done: Int {
-      if first <= done < day or metered.has(done) {
-        any each in listed { each.night.day == done }
-      }
-    }
-
-    if metered.has(day) { continue }
-    night = Night { day, verdict: :not_judged, liters: none, causes: [:meter_swap] }
-    listed.push(AccountNight { log_index: none, night })
-  }
-
-  listed.sort_by(each => each.night.day)
-  listed
-}
-
-// The night that a swap falls in isn't judged. The log alone may excuse what its clock skipped as
-// it was first set, but that's time which passed before the meter was fitted.
-fn of_log(logs: [MeterLog], index: Size, hours: Hours) -> List<AccountNight> {
-  require index < logs.size
-  claim lists_nights_of(logs, index, result, hours)
-  claim every each in result { is_right_for(logs, each, hours) }
-  claim every each in result { is_harmless(each.night, hours, logs[index].intervals) }
-
-  swap = swaps.of_log(logs, index)
-  listed = judge(logs[index].intervals, hours).map(night => {
-    has_swap = swap is some(each) and each.span.overlaps(hours.window(night.day))
-    AccountNight {
-      log_index: index,
-      night: if has_swap { Night { ..night, verdict: :not_judged } } else { night },
-    }
-  })
-
-  prove every day: Int {
-    if is_within(night_of(day, hours), logs[index].intervals) {
-      listed[day - listed[0].night.day].night.day == day
-    }
-  }
-
-  listed
-}
-
-spec fn lists_nights_of(
-  logs: [MeterLog],
-  index: Int,
-  listed: [AccountNight],
-  hours: Hours,
-) -> Bool {
-  every day: Int {
-    if logs.get(index) is some(log) and is_within(night_of(day, hours), log.intervals) {
-      has_row(index, day, listed)
-    }
-  }
-}
-
-spec fn has_row(index: Int, day: Int, listed: [AccountNight]) -> Bool {
-  any each in listed {
-    each.night.day == day and each.log_index is some(i) and i == index
-  }
-}
-
-spec fn is_fair_after(swapped_at: Int?, night: Night, hours: Hours, log: [Interval]) -> Bool {
-  (start, end) = night_of(night.day, hours)
-  if swapped_at is some(time) and start < time < end { return night.verdict is :not_judged }
-  is_fair(night, hours, log)
-}
-
-// A night has what its own meter's log calls for. It only has no meter if it's within no log.
-pub spec fn is_right_for(logs: [MeterLog], each: AccountNight, hours: Hours) -> Bool {
-  night = each.night
-  if each.log_index is some(index) {
-    index < logs.size
-      and is_fair_after(swap_time(logs, index), night, hours, logs[index].intervals)
-      and has_its_water(night, hours, logs[index].intervals)
-      and has_its_service(night, hours, logs[index].intervals)
-  } else {
-    night.verdict is :not_judged
-      and night.liters is none
-      and every log in logs { not is_within(night_of(night.day, hours), log.intervals) }
-  }
-}
-
-// `is_fair` is opaque, so this tells other modules what a judged night means.
-pub proof fn judged_lacks_nothing(logs: [MeterLog], each: AccountNight, hours: Hours) {
-  require is_right_for(logs, each, hours)
-  claim if each.night.verdict is not :not_judged {
-    each.log_index is some(index)
-      and index < logs.size
-      and has_nothing_missing(night_of(each.night.day, hours), logs[index].intervals, 0)
-  }
-}
-
 // Lists every night from the log's earliest interval to its latest.
-fn judge(log: [Interval], hours: Hours) -> List<Night> {
+pub fn judge(log: [Interval], hours: Hours) -> List<Night> {
   // Each night within the log is listed once, in order, and no other.
   claim every i in 0..result.size { result[i].day == result[0].day + i }
   claim every day: Int {

@@ -7,7 +7,7 @@ import ./dial { Period }
 import ./download { Event }
 import ./leaks { AccountLeak, Criteria }
 import ./night_hours { Hours }
-import ./nights
+import ./night_rows
 import ./notes
 import ./sheet { Sheet }
 import ./timeline { Interval }
@@ -148,7 +148,7 @@ pub fn night_flow(
   ])
 
   accounts.for_each(files, account => {
-    for each in nights.in_range(account, hours, range) {
+    for each in night_rows.in_range(account, hours, range) {
       night = each.night
       if night.verdict is :stopped and not list_all { continue }
       report.add_row([
