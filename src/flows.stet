@@ -131,12 +131,12 @@ spec fn are_totals_for(totals: [Totals], logs: [MeterLog]) -> Bool {
 // Lists every night from the account's first to its last.
 pub fn of_account(account: Account, hours: Hours, above: Int) -> List<NightFlow> {
   claim every i in 0..result.size { result[i].day == result[0].day + i }
-  claim every row in night_rows.of_account(account, hours) {
+  claim every row in night_rows.of_serving_meters(account, hours) {
     result.size > 0 and 0 <= row.night.day - result[0].day < result.size
   }
 
   claim every night in result {
-    rows = night_rows.of_account(account, hours).filter(row => row.night.day == night.day)
+    rows = night_rows.of_serving_meters(account, hours).filter(row => row.night.day == night.day)
     follows_rows(night, rows, account.logs, hours, above)
   }
 
@@ -146,13 +146,13 @@ pub fn of_account(account: Account, hours: Hours, above: Int) -> List<NightFlow>
   }
 
   claim every night in result {
-    rows = night_rows.of_account(account, hours).filter(row => row.night.day == night.day)
+    rows = night_rows.of_serving_meters(account, hours).filter(row => row.night.day == night.day)
     rests_on_judged_water(night, rows, account.logs, hours)
   }
 
   totals = account.logs.map(log => Totals.of(log.intervals))
   most = side_by_side.most_meters(account.logs)
-  by_day = night_rows.of_account(account, hours).group_by(row => row.night.day)
+  by_day = night_rows.of_serving_meters(account, hours).group_by(row => row.night.day)
   days = by_day.keys()
   (some(first), some(last)) = (days.min(), days.max()) else return []
   var listed = List<NightFlow>()

@@ -74,21 +74,21 @@ pub proof fn judged_lacks_nothing(logs: [MeterLog], each: AccountNight, hours: H
   }
 }
 
-// The rows to report. Leaks are found from `of_account`, since a row that's left out here may still
-// have lost time on the evening before its date.
+// The rows to report. Leaks are found from `of_serving_meters`, since a row that's left out here
+// may still have lost time on the evening before its date.
 pub fn in_range(account: Account, hours: Hours, range: DateRange) -> List<AccountNight> {
   claim every each in result {
-    range.has(each.night.day) and of_account(account, hours).has(each)
+    range.has(each.night.day) and of_serving_meters(account, hours).has(each)
   }
 
-  claim every each in of_account(account, hours) {
+  claim every each in of_serving_meters(account, hours) {
     if range.has(each.night.day) and not result.has(each) {
       each.night.liters is none and wrong_dates.is_in_empty_run(each.night.day, account.logs)
     }
   }
 
   left_out = empty_runs(account.logs)
-  of_account(account, hours).filter(each => {
+  of_serving_meters(account, hours).filter(each => {
     night = each.night
     range.has(night.day) and (night.liters is not none or not left_out.has(night.day))
   })
@@ -96,7 +96,7 @@ pub fn in_range(account: Account, hours: Hours, range: DateRange) -> List<Accoun
 
 // Lists the account's nights in order of date. A meter that's out of service has no row on a night
 // when another is in service.
-pub fn of_account(account: Account, hours: Hours) -> List<AccountNight> {
+pub fn of_serving_meters(account: Account, hours: Hours) -> List<AccountNight> {
   // No night from the account's earliest interval to its latest is left out, since it would be
   // taken for a quiet one. Nor is any meter's, unless it's out of service.
   claim every day: Int {
@@ -124,14 +124,16 @@ pub fn of_account(account: Account, hours: Hours) -> List<AccountNight> {
     }
   }
 
-  var listed = every_night(account, hours)
-  served = Set.of(listed.filter(each => each.night.is_in_service).map(each => each.night.day))
-  listed.retain(each => each.night.is_in_service or not served.has(each.night.day))
+  var listed = of_all_meters(account, hours)
+  served =
+    Set.of(listed.filter(each => not each.night.is_out_of_service).map(each => each.night.day))
+  listed.retain(each => not (each.night.is_out_of_service and served.has(each.night.day)))
   listed
 }
 
-// Lists the nights of all the account's meters, and those between their logs, in order of date.
-fn every_night(account: Account, hours: Hours) -> List<AccountNight> {
+// Lists the nights of all the account's meters, in service or not, and those between their logs, in
+// order of date.
+fn of_all_meters(account: Account, hours: Hours) -> List<AccountNight> {
   claim every day: Int {
     if is_within_account(night_of(day, hours), account.logs) {
       any each in result { each.night.day == day }

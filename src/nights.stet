@@ -18,9 +18,9 @@ pub table Verdict | text: Str {
 pub data Night {
   day: Int,  // The day on which it ends, counted from 1970-01-01.
   verdict: Verdict,
-  liters: Int?,                // This is none if it has no intervals at all.
-  causes: List<Cause>,         // What interrupted it.
-  is_in_service: Bool = true,  // This is false if all that the meter has of it is a jump.
+  liters: Int?,                     // This is none if it has no intervals at all.
+  causes: List<Cause>,              // What interrupted it.
+  is_out_of_service: Bool = false,  // Whether all that the meter has of it is a jump.
 }
 
 // The intervals that began in a night, in the order that they were logged. Those with no time and
@@ -51,10 +51,10 @@ pub spec fn is_out_of_service(night: (Int, Int), log: [Interval], margin: Int) -
 pub spec fn has_its_service(night: Night, hours: Hours, log: [Interval]) -> Bool {
   opaque
   span = night_of(night.day, hours)
-  if night.is_in_service {
-    not is_out_of_service(span, log, 86_400)
-  } else {
+  if night.is_out_of_service {
     is_out_of_service(span, log, 0)
+  } else {
+    not is_out_of_service(span, log, 86_400)
   }
 }
 
@@ -234,7 +234,7 @@ fn summarize(
     verdict: verdict(window, intervals, found, flow_stopped),
     liters: if intervals.is_empty() { none } else { intervals.sum(interval => interval.liters()) },
     causes: notes.causes_in(window, intervals, found),
-    is_in_service: not (intervals.is_empty() and wrong_dates.jump_over(window, found)),
+    is_out_of_service: intervals.is_empty() and wrong_dates.jump_over(window, found),
   }
 }
 
