@@ -2,7 +2,7 @@
 import ./accounts { Account, MeterLog }
 import ./clock { seconds_per_hour }
 import ./download { Name }
-import ./hourly { Totals, are_totals_of, liters_in, seconds_in }
+import ./hourly { Totals, are_totals_of_each, liters_in, seconds_in }
 import ./night_hours { Hours, night_of }
 import ./night_rows { AccountNight }
 import ./nights { has_nothing_missing, is_out_of_service, is_within }
@@ -123,13 +123,9 @@ spec fn rests_on_judged_water(
   }
 }
 
-spec fn are_totals_for(totals: [Totals], logs: [MeterLog]) -> Bool {
-  totals.size == logs.size
-    and every i in 0..logs.size { are_totals_of(totals[i], logs[i].intervals) }
-}
-
 // Lists every night from the account's first to its last.
-pub fn of_account(account: Account, hours: Hours, above: Int) -> List<NightFlow> {
+pub fn of_account(account: Account, totals: [Totals], hours: Hours, above: Int) -> List<NightFlow> {
+  proved require are_totals_of_each(totals, account.logs)
   claim every i in 0..result.size { result[i].day == result[0].day + i }
   claim every row in night_rows.of_serving_meters(account, hours) {
     result.size > 0 and 0 <= row.night.day - result[0].day < result.size
@@ -150,7 +146,6 @@ pub fn of_account(account: Account, hours: Hours, above: Int) -> List<NightFlow>
     rests_on_judged_water(night, rows, account.logs, hours)
   }
 
-  totals = account.logs.map(log => Totals.of(log.intervals))
   most = side_by_side.most_meters(account.logs)
   by_day = night_rows.of_serving_meters(account, hours).group_by(row => row.night.day)
   days = by_day.keys()
@@ -229,7 +224,7 @@ fn summarize(
   hours: Hours,
   above: Int,
 ) -> NightFlow {
-  proved require are_rows_of(rows, logs) and are_totals_for(totals, logs)
+  proved require are_rows_of(rows, logs) and are_totals_of_each(totals, logs)
   proved require every count: Size { (count >= most_meters) == are_enough(count, logs) }
   claim result.day == day
   claim follows_rows(result, rows, logs, hours, above)
@@ -319,7 +314,7 @@ fn lowest_hour(
   judged: ProofOnly<List<Stay>>,
   logs: ProofOnly<List<MeterLog>>,
 ) -> Int {
-  proved require are_totals_for(totals, logs) and are_meters_of(meters, judged, logs)
+  proved require are_totals_of_each(totals, logs) and are_meters_of(meters, judged, logs)
   claim is_lowest(result, (night.start, night.end), judged, logs)
 
   (first, end) = (night.start / seconds_per_hour, night.end / seconds_per_hour)
@@ -337,7 +332,7 @@ fn lowest_hour(
 }
 
 fn meter_flow(hour: Int, meter: [Stay], totals: [Totals], logs: ProofOnly<List<MeterLog>>) -> Int {
-  proved require are_totals_for(totals, logs)
+  proved require are_totals_of_each(totals, logs)
   claim result == meter_flow_in(hour, meter, logs)
 
   at_most_an_hour(

@@ -2,9 +2,13 @@ import ./accounts { MeterLog }
 import ./download { Entry }
 import ./helpers { account_of, at, counts, first_day, meter_log, record }
 
-// Each night's kind and flow, where night is from 01:00 to 04:00.
+// Night is from 01:00 to 04:00.
+fn nights_of(logs: [MeterLog], above: Int = 0) -> List<NightFlow> {
+  of_account(account_of(logs), hourly.of_logs(logs), Hours { from: 1, to: 4 }, above)
+}
+
 fn flows_of(logs: [MeterLog], above: Int = 0) -> List<(Kind, Int)> {
-  of_account(account_of(logs), Hours { from: 1, to: 4 }, above).map(each => (each.kind, each.flow))
+  nights_of(logs, above).map(each => (each.kind, each.flow))
 }
 
 fn hourly_counts(pulses: [Int]) -> List<Entry> { pulses.flat_map(each => counts(1, each)) }
@@ -17,7 +21,7 @@ test "a night's flow is its lowest hour, and has to be more than the limit" {
 
 test "a night can be leaking though its flow stopped between pulses" {
   entries = record(at(0), :interval_set(30)) + hourly_counts([0, 0, 1, 0, 0, 1, 1, 0])
-  expect of_account(account_of([meter_log(at(0), entries)]), Hours { from: 1, to: 4 }, 0) == [
+  expect nights_of([meter_log(at(0), entries)]) == [
     NightFlow {
       day: first_day,
       flow: 10,

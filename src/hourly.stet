@@ -1,4 +1,5 @@
 // Adds up intervals by the clock hour in which they began. Hours are counted from 1970-01-01.
+import ./accounts { MeterLog }
 import ./clock { seconds_per_hour }
 import ./timeline { Interval }
 
@@ -16,14 +17,26 @@ pub spec fn seconds_in(hour: Int, log: [Interval]) -> Int {
   log.sum(interval => if interval.start / 3600 == hour { interval.end - interval.start } else { 0 })
 }
 
-pub spec fn are_totals_of(totals: Totals, log: [Interval]) -> Bool {
+spec fn are_totals_of(totals: Totals, log: [Interval]) -> Bool {
   every hour: Int {
     totals.at(hour).liters == liters_in(hour, log)
       and totals.at(hour).seconds == seconds_in(hour, log)
   }
 }
 
-pub fn Totals.of(log: [Interval]) -> Totals {
+pub spec fn are_totals_of_each(totals: [Totals], logs: [MeterLog]) -> Bool {
+  totals.size == logs.size
+    and every i in 0..logs.size { are_totals_of(totals[i], logs[i].intervals) }
+}
+
+// The totals of each log, in the same order.
+pub fn of_logs(logs: [MeterLog]) -> List<Totals> {
+  claim are_totals_of_each(result, logs)
+
+  logs.map(log => Totals.of(log.intervals))
+}
+
+fn Totals.of(log: [Interval]) -> Totals {
   claim are_totals_of(result, log)
 
   var totals = Totals { by_day: Map() }

@@ -4,7 +4,7 @@ import ./daily { liters_on }
 import ./date_range { DateRange }
 import ./download { Name }
 import ./flows { NightFlow }
-import ./hourly { Totals, are_totals_of, liters_in }
+import ./hourly { Totals, are_totals_of_each, liters_in }
 import ./night_hours { Hours }
 import ./timeline { Interval }
 
@@ -27,9 +27,6 @@ pub data Leak {
 }
 
 pub data AccountLeak { account: Name, leak: Leak }
-
-// The water in one of an account's logs, hour by hour.
-data Logged { serial: Name, totals: Totals }
 
 spec fn may_precede(a: AccountLeak, b: AccountLeak) -> Bool {
   if (a.leak.ended is none) != (b.leak.ended is none) { return a.leak.ended is none }
@@ -122,12 +119,6 @@ spec fn suspect_in(hour: Int, night: NightFlow, logs: [MeterLog]) -> Int {
   })
 }
 
-spec fn is_total_of(logged: [Logged], logs: [MeterLog]) -> Bool {
-  logged.size == logs.size and every i in 0..logs.size {
-    logged[i].serial == logs[i].meter.serial and are_totals_of(logged[i].totals, logs[i].intervals)
-  }
-}
-
 spec fn latest_flow(nights: [NightFlow]) -> Int {
   last = nights.last() else return 0
   if last.kind is :leaking { last.flow } else { latest_flow(nights[..nights.size - 1]) }
@@ -154,7 +145,8 @@ spec fn daily_total(first: Int, last: Int, logs: [MeterLog]) -> Int {
 pub fn of_account(account: Account, criteria: Criteria, range: DateRange) -> List<Leak> {
   claim are_leaks_of(
     result,
-    flows.of_account(account, criteria.hours, criteria.above).filter(night => range.has(night.day)),
+    flows.of_account(account, hourly.of_logs(account.logs), criteria.hours, criteria.above)
+      .filter(night => range.has(night.day)),
     criteria.min_nights,
     account.logs,
   )
@@ -169,23 +161,22 @@ pub fn of_account(account: Account, criteria: Criteria, range: DateRange) -> Lis
     leak.lost <= daily_total(leak.first, leak.last, account.logs)
   }
 
-  logged =
-    account.logs.map(log => Logged { serial: log.meter.serial, totals: Totals.of(log.intervals) })
+  totals = hourly.of_logs(account.logs)
 
   // The nights are worked out from the whole logs, so that the range's edges spoil none of them,
   // and a meter that's side by side is still missed where the range has none of its water.
-  listed =
-    flows.of_account(account, criteria.hours, criteria.above).filter(night => range.has(night.day))
-  find(listed, criteria.min_nights, logged, proof_only(account.logs))
+  listed = flows.of_account(account, totals, criteria.hours, criteria.above)
+    .filter(night => range.has(night.day))
+  find(listed, criteria.min_nights, totals, account.logs)
 }
 
 fn find(
   listed: [NightFlow],
   min_nights: NightCount,
-  logged: [Logged],
-  logs: ProofOnly<List<MeterLog>>,
+  totals: [Totals],
+  logs: [MeterLog],
 ) -> List<Leak> {
-  proved require is_consecutive(listed) and is_total_of(logged, logs)
+  proved require is_consecutive(listed) and are_totals_of_each(totals, logs)
   claim are_leaks_of(result, listed, min_nights, logs)
   claim every leak in result { leak.lost <= daily_total(leak.first, leak.last, logs) }
 
@@ -202,7 +193,7 @@ fn find(
     }
 
     if to < listed.size and listed[to].kind is not :clear { continue }
-    if leak_in(listed, from, to, logged, logs) is some(leak) and leak.nights >= min_nights {
+    if leak_in(listed, from, to, totals, logs) is some(leak) and leak.nights >= min_nights {
       leaks.push(leak)
     }
 
@@ -213,16 +204,10 @@ fn find(
 }
 
 // Unknown nights at either end of listed[from..to] aren't part of its leak.
-fn leak_in(
-  listed: [NightFlow],
-  from: Size,
-  to: Size,
-  logged: [Logged],
-  logs: ProofOnly<List<MeterLog>>,
-) -> Leak? {
+fn leak_in(listed: [NightFlow], from: Size, to: Size, totals: [Totals], logs: [MeterLog]) -> Leak? {
   proved require is_consecutive(listed)
     and is_stretch(listed, from, to)
-    and is_total_of(logged, logs)
+    and are_totals_of_each(totals, logs)
   claim if result is some(leak) {
     is_leak_in(leak, listed, from, to, logs)
       and leak.lost <= daily_total(leak.first, leak.last, logs)
@@ -242,13 +227,13 @@ fn leak_in(
     continuous: own.count(night => night.kind is :leaking and night.is_continuous),
     unknown: own.count(night => night.kind is :unknown),
     flow: listed[last].flow,
-    lost: water_lost(own, logged, logs),
+    lost: water_lost(own, totals, logs),
     ended: listed.get(to)?.day,
   }
 }
 
-fn water_lost(own: [NightFlow], logged: [Logged], logs: ProofOnly<List<MeterLog>>) -> Int {
-  proved require is_total_of(logged, logs)
+fn water_lost(own: [NightFlow], totals: [Totals], logs: [MeterLog]) -> Int {
+  proved require are_totals_of_each(totals, logs)
   claim result == estimate(own, logs)
 
   var flow = 0, lost = 0
@@ -259,7 +244,7 @@ fn water_lost(own: [NightFlow], logged: [Logged], logs: ProofOnly<List<MeterLog>
     for hour in night.day * 24..(night.day + 1) * 24 {
       invariant lost == estimate(own[..index], logs) + lost_until(hour, night, flow, logs)
 
-      lost += min(flow, suspect_liters(hour, night, logged, logs))
+      lost += min(flow, suspect_liters(hour, night, totals, logs))
     }
   }
 
@@ -268,21 +253,16 @@ fn water_lost(own: [NightFlow], logged: [Logged], logs: ProofOnly<List<MeterLog>
 
 // A night is only unknown if the meters that are judged show no leak, so their water is ordinary
 // use.
-fn suspect_liters(
-  hour: Int,
-  night: NightFlow,
-  logged: [Logged],
-  logs: ProofOnly<List<MeterLog>>,
-) -> Int {
-  proved require is_total_of(logged, logs)
+fn suspect_liters(hour: Int, night: NightFlow, totals: [Totals], logs: [MeterLog]) -> Int {
+  proved require are_totals_of_each(totals, logs)
   claim result == suspect_in(hour, night, logs)
 
   var liters = 0
-  for index, log in logged {
+  for index, log in logs {
     invariant liters == suspect_in(hour, night, logs[..index])
 
-    if night.kind is :unknown and night.judged.has(log.serial) { continue }
-    liters += log.totals.at(hour).liters
+    if night.kind is :unknown and night.judged.has(log.meter.serial) { continue }
+    liters += totals[index].at(hour).liters
   }
 
   liters

@@ -15,7 +15,7 @@ fn leaks_in(pattern: Str, min_nights: NightCount) -> List<(Int, Int, Int, Int, I
     NightFlow { day, flow: 1, kind, is_continuous: false, judged: Set() }
   })
 
-  find(listed, min_nights, [], proof_only([]))
+  find(listed, min_nights, [], [])
     .map(leak => (leak.first, leak.last, leak.nights, leak.unknown, leak.ended))
 }
 
