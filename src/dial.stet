@@ -21,11 +21,16 @@ pub table Finding | note: Str {
   ran_backward    | "dial ran backward"
 }
 
+pub type Rollovers = Int where it >= 0
+
+// How the dial is taken to have passed zero between two readings.
+pub type Turns = rolled_over(times: Rollovers) | back_through_zero
+
 pub data Balance {
-  shown: Int,      // How far the dial advanced.
-  rollovers: Int,  // This is -1 if it stepped back through zero.
-  unlogged: Int,   // Water that the dial shows but the intervals lack.
-  excess: Int,     // Water that the intervals have but the dial doesn't show.
+  shown: Int,  // How far the dial advanced.
+  turns: Turns,
+  unlogged: Int,  // Water that the dial shows but the intervals lack.
+  excess: Int,    // Water that the intervals have but the dial doesn't show.
   finding: Finding,
 }
 
@@ -129,9 +134,7 @@ pub fn Period.may_hide_turns(self, meter: Meter, log: [Interval]) -> Bool {
   lost_seconds > 0 and i128(lost_seconds) * @logged >= i128(half_turn) * logged_seconds
 }
 
-// A dial doesn't say how often it rolled over, so this takes the count that comes closest to what
-// was logged. A small step back is then reported as one, and not as almost a whole turn of water.
-// But if lost time may hide turns, it takes the fewest that account for what was logged.
+// Compares the water that was logged between two readings with how far the dial advanced.
 pub fn balance(
   meter: Meter,
   opening: DialLiters,
@@ -142,21 +145,25 @@ pub fn balance(
   require logged >= 0
 
   // Every liter of difference is reported, on one side only.
-  claim result.shown == closing - opening + result.rollovers * meter.dial_capacity()
+  claim result.shown == match result.turns {
+    :rolled_over(times) => closing - opening + times * meter.dial_capacity()
+    :back_through_zero => closing - opening - meter.dial_capacity()
+  }
+
   claim result.unlogged == max(result.shown - logged, 0)
   claim result.excess == max(logged - result.shown, 0)
 
   // The dial only shows less than its face does for a step back through zero. That's one of less
   // than a hundredth of a turn, which comes closer to the logged water than any step forward.
   spec step_back = opening + meter.dial_capacity() - closing
-  claim result.rollovers >= -1
-  claim (result.rollovers == -1)
+  claim (result.shown < closing - opening) == (result.turns is :back_through_zero)
+  claim (result.turns is :back_through_zero)
     == (not may_hide_turns and 100 * step_back < meter.dial_capacity() and every turns: Size {
       logged + step_back < (closing - opening + turns * meter.dial_capacity() - logged).abs()
     })
 
   // Unless turns may be hidden, rollovers don't invent over half a turn of water.
-  claim if not may_hide_turns and result.rollovers > 0 {
+  claim if not may_hide_turns and result.turns is :rolled_over(times) and times > 0 {
     2 * result.unlogged <= meter.dial_capacity()
   }
 
@@ -164,7 +171,7 @@ pub fn balance(
 
   // If they may, the dial is never a pulse behind the intervals, but would be with one turn less.
   claim if may_hide_turns { result.excess < meter.liters_per_pulse }
-  claim if may_hide_turns and result.rollovers > 0 {
+  claim if may_hide_turns and result.turns is :rolled_over(times) and times > 0 {
     logged - (result.shown - meter.dial_capacity()) >= meter.liters_per_pulse
   }
 
@@ -178,18 +185,46 @@ pub fn balance(
 
   capacity = meter.dial_capacity()
   on_face = closing - opening
-  largest_excess = if may_hide_turns { meter.liters_per_pulse - 1 } else { capacity / 2 - 1 }
-  may_have_stepped_back = not may_hide_turns and 100 * (capacity - on_face) < capacity
-  fewest = if may_have_stepped_back { -1 } else { 0 }
-  rollovers = max((logged - on_face - largest_excess).ceil_div(capacity), fewest)
-  shown = on_face + rollovers * capacity
+
+  // A dial doesn't say how often it passed zero, so that's guessed from the logged water.
+  turns: Turns = if may_hide_turns {
+    :rolled_over(fewest_rollovers(logged - on_face, capacity, meter.liters_per_pulse))
+  } else if is_small_step_back(capacity - on_face, logged, capacity) {
+    :back_through_zero
+  } else {
+    :rolled_over(closest_rollovers(logged - on_face, capacity))
+  }
+
+  shown = match turns {
+    :rolled_over(times) => on_face + times * capacity
+    :back_through_zero => on_face - capacity
+  }
+
   Balance {
     shown,
-    rollovers,
+    turns,
     unlogged: max(shown - logged, 0),
     excess: max(logged - shown, 0),
     finding: finding(shown, logged, meter.liters_per_pulse),
   }
+}
+
+// The shortfall is how far the dial's face is behind the logged water. A healthy dial shows about
+// what was logged, so this rounds that to the nearest whole turn, and half a turn up.
+fn closest_rollovers(shortfall: Int, capacity: Int) -> Rollovers {
+  max((shortfall + capacity / 2).floor_div(capacity), 0)
+}
+
+// Lost time can put the dial any distance ahead of the intervals, but never behind them. So this
+// rounds the shortfall up to whole turns, apart from the part of a pulse that counts as agreement.
+fn fewest_rollovers(shortfall: Int, capacity: Int, liters_per_pulse: Int) -> Rollovers {
+  max((shortfall - (liters_per_pulse - 1)).ceil_div(capacity), 0)
+}
+
+// A step back through zero leaves the same reading as the rest of a turn forward. The two are a
+// turn apart, so the step back is closer to the logged water if it's under half a turn from that.
+fn is_small_step_back(step: Int, logged: Int, capacity: Int) -> Bool {
+  100 * step < capacity and logged + step < capacity / 2
 }
 
 // The dial moves between pulses, so a healthy meter can differ by anything less than one.

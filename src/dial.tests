@@ -4,31 +4,54 @@ const meter = Meter { serial: "M-1", liters_per_pulse: 10, dial_digits: 6 }
 
 test "a difference of a whole pulse is a finding" {
   expect balance(meter, 100, each(191, 200, 209), logged: 100).finding == :agrees
-  expect balance(meter, 100, 210, logged: 100)
-    == Balance { shown: 110, rollovers: 0, unlogged: 10, excess: 0, finding: :water_lacked }
+  expect balance(meter, 100, 210, logged: 100) == Balance {
+    shown: 110,
+    turns: :rolled_over(0),
+    unlogged: 10,
+    excess: 0,
+    finding: :water_lacked,
+  }
+
   expect balance(meter, 100, 190, logged: 100)
-    == Balance { shown: 90, rollovers: 0, unlogged: 0, excess: 10, finding: :excess }
+    == Balance { shown: 90, turns: :rolled_over(0), unlogged: 0, excess: 10, finding: :excess }
 }
 
 test "a dial may roll over, more than once" {
-  expect balance(meter, 999_990, 40, logged: 0)
-    == Balance { shown: 50, rollovers: 1, unlogged: 50, excess: 0, finding: :water_lacked }
-  expect balance(meter, 0, 40, logged: 2_000_040)
-    == Balance { shown: 2_000_040, rollovers: 2, unlogged: 0, excess: 0, finding: :agrees }
+  expect balance(meter, 999_990, 40, logged: 0) == Balance {
+    shown: 50,
+    turns: :rolled_over(1),
+    unlogged: 50,
+    excess: 0,
+    finding: :water_lacked,
+  }
+
+  expect balance(meter, 0, 40, logged: 2_000_040) == Balance {
+    shown: 2_000_040,
+    turns: :rolled_over(2),
+    unlogged: 0,
+    excess: 0,
+    finding: :agrees,
+  }
 }
 
 test "a small step back isn't a rollover, and a large step forward isn't a step back" {
-  expect balance(meter, 500, 480, logged: 0)
-    == Balance { shown: -20, rollovers: 0, unlogged: 0, excess: 20, finding: :ran_backward }
+  expect balance(meter, 500, 480, logged: 0) == Balance {
+    shown: -20,
+    turns: :rolled_over(0),
+    unlogged: 0,
+    excess: 20,
+    finding: :ran_backward,
+  }
+
   expect balance(meter, 0, 900_000, logged: 0).unlogged == 900_000
 }
 
 test "where turns may be hidden, the dial rolls over once it's a whole pulse behind" {
   expect balance(meter, 0, 91, logged: 100, may_hide_turns: true)
-    == Balance { shown: 91, rollovers: 0, unlogged: 0, excess: 9, finding: :agrees }
+    == Balance { shown: 91, turns: :rolled_over(0), unlogged: 0, excess: 9, finding: :agrees }
   expect balance(meter, 0, 90, logged: 100, may_hide_turns: true) == Balance {
     shown: 1_000_090,
-    rollovers: 1,
+    turns: :rolled_over(1),
     unlogged: 999_990,
     excess: 0,
     finding: :water_lacked,
@@ -76,7 +99,8 @@ test "a small step back is shown the same wherever it is on the dial" (
 ) {
   near_zero = balance(meter, opening - 1, (opening - 1 - step).floor_mod(1_000_000), logged)
   elsewhere = balance(meter, 500_000, 500_000 - step, logged)
-  expect Balance { ..near_zero, rollovers: 0 } == elsewhere and near_zero.rollovers <= 0
+  expect Balance { ..near_zero, turns: :rolled_over(0) } == elsewhere
+  expect near_zero.turns is :rolled_over(0) | :back_through_zero
 }
 
 test "a step back through zero has to be small, closest to the logged water, and in no doubt" {

@@ -126,7 +126,7 @@ fn balance_cells(log: MeterLog, period: Period) -> List<Text> {
   may_hide_turns = period.may_hide_turns(log.meter, log.intervals)
   balance = dial.balance(log.meter, opening, closing, period.logged, may_hide_turns)
   var note = "{balance.finding.note}"
-  if balance.rollovers > 0 { note.add("; rollovers: {balance.rollovers}") }
+  if balance.turns is :rolled_over(times) and times > 0 { note.add("; rollovers: {times}") }
   if may_hide_turns { note.add("; may have rolled over more") }
   ["{balance.shown}", "{balance.unlogged}", "{balance.excess}", note]
 }
