@@ -5,8 +5,8 @@ import ./timeline { Interval, is_logged }
 
 part interruptions_rules
 
-// Lost time really passed, but has no intervals. A break is lost time or an end of a log, which is
-// only an instant, and it spoils the day or the night that it falls in. A clock correction is
+// Lost time really passed, but has no intervals. A break is either lost time or the instant when a
+// log starts or ends, and it spoils the day or the night that it falls in. A clock correction is
 // neither, since no real time passes in it. Notes list the causes in this order.
 pub table Cause  | is_break: Bool | is_lost_time: Bool {
   log_starts     | true           | false

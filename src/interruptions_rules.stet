@@ -83,7 +83,7 @@ pub spec fn is_explained(each: Interruption, log: [Interval]) -> Bool {
   }
 }
 
-// Every loss of time in the log has been found, and none is made up.
+// Every break in the log has been found, and none is made up.
 pub spec fn are_breaks_of(found: [Interruption], log: [Interval]) -> Bool {
   opaque
   has_ends = if log.size > 0 {

@@ -14,7 +14,7 @@ import ./wrong_dates { empty_runs }
 // wouldn't say that, since a meter has a log for each stay.
 pub data AccountNight { log_index: Size?, night: Night }
 
-// The same, where the two intervals may be in different logs.
+// Like `is_within`, but the two intervals may be in different logs.
 spec fn is_within_account(night: (Int, Int), logs: [MeterLog]) -> Bool {
   (any log in logs { has_interval_before(night.1, log.intervals) })
     and any log in logs { has_interval_from(night.0, log.intervals) }
@@ -39,6 +39,7 @@ spec fn lists_nights_of(
   }
 }
 
+// Like `is_fair`, but the night that a swap falls in is never judged.
 spec fn is_fair_after(swapped_at: Int?, night: Night, hours: Hours, log: [Interval]) -> Bool {
   (start, end) = night_of(night.day, hours)
   if swapped_at is some(time) and start < time < end { return night.verdict is :not_judged }
