@@ -3,6 +3,12 @@ import server/scenarios { CommandResult, read_file, run_command, start_command, 
 import ./download { Download }
 import ./helpers { at, counts, download_of, record }
 
+const interval_headings = "account,meter,entry,start,end,pulses,liters,note"
+const day_headings = "account,date,liters,logged,coverage,note"
+const dial_headings = "account,meter,from,to,logged,dial,unlogged,excess,note"
+const night_headings = "account,meter,night,flow,liters,note"
+const leak_headings = "account,first,last,nights,continuous,unknown,flow,lost,ended"
+
 // Saves the downloads as the files 0, 1 and so on, and then runs the scene.
 fn with_files(downloads: [Download], scene: fn()) {
   scenarios.run(main, autostart: false, () => {
@@ -11,7 +17,50 @@ fn with_files(downloads: [Download], scene: fn()) {
   })
 }
 
+// Writes the samples, and runs the scene with their names.
+fn with_samples(scene: fn(Str)) {
+  with_files([], () => {
+    expect run_command("sample .").exit_code == 0
+    scene(samples.files().map(file => file.name).join(" "))
+  })
+}
+
 fn prints(lines: Str) -> CommandResult { CommandResult { stdout: "{lines}\n" } }
+
+const year_2000 = 946_684_800
+
+// From 2027-01-01 to 2052-01-01 is 25 years, six of which have a leap day.
+const hours_to_2052 = (25 * 365 + 6) * 24
+
+// A download from a meter that has 100 liters to a pulse.
+fn coarse(take each: Download) -> Download {
+  each.header.meter.liters_per_pulse = 100
+  each
+}
+
+// Hourly counts for a customer who uses `open` pulses an hour from 07:00 to 19:00, and leaks each
+// day's own number at all hours.
+fn leaking_days(leak_by_day: [Int], open: Int = 20) -> List<download.Entry> {
+  leak_by_day.flat_map(leak => counts(7, leak) + counts(12, leak + open) + counts(5, leak))
+}
+
+// Hourly counts for a customer who uses 20 pulses an hour from 08:00 to 18:00. On the busy days,
+// which are counted from 0, that goes on at all hours.
+fn working_days(days: Size, busy: [Int] = []) -> List<download.Entry> {
+  List.filled_by(days * 24, hour => download.Entry {
+    pulses: if 8 <= hour % 24 < 18 or busy.has(hour / 24) { 20 } else { 0 },
+  })
+}
+
+// It logs from 2026-01-01, and has flow all day on February 10, June 10 and November 10.
+fn old_meter(hours: Size) -> Download {
+  download_of(at(-365 * 24), working_days(hours / 24 + 1, [40, 160, 313])[..hours], serial: "OLD")
+}
+
+// It logs 30 seconds of 2000 before its clock is set.
+fn new_meter(fitted: Int, entries: [download.Entry]) -> Download {
+  download_of(year_2000, record(year_2000 + 30, :clock_set(fitted)) + entries, serial: "NEW")
+}
 
 test "intervals lists each entry once, with its times and what happened" with scenarios {
   entries = counts(1, 7)
@@ -22,7 +71,7 @@ test "intervals lists each entry once, with its times and what happened" with sc
   later = download_of(at(4), counts(1, 4), first_entry: 9, minutes: 15)
   with_files([download_of(at(0), entries), download_of(at(0), entries[..2]), later], () => {
     expect run_command("intervals --csv 2 1 0 0") == prints("""
-      account,meter,entry,start,end,pulses,liters,note
+      {interval_headings}
       MILL,M-1,0,2027-01-01 00:00:00,2027-01-01 01:00:00,7,70,
       MILL,M-1,1,2027-01-01 01:00:00,2027-01-01 01:10:00,2,20,clock set to 2027-01-01 00:50:00
       MILL,M-1,2,2027-01-01 00:50:00,2027-01-01 00:55:00,1,10,power lost until 2027-01-01 03:00:00
@@ -114,7 +163,7 @@ test "daily leaves a day with no intervals blank, whatever the dial shows" with 
     + record(at(72), :dial_read(90_000))
   with_files([download_of(at(22), entries)], () => {
     expect run_command("daily --csv 0") == prints("""
-      account,date,liters,logged,coverage,note
+      {day_headings}
       MILL,2027-01-01,10,01:00:00,partial,log starts; power loss
       MILL,2027-01-02,,00:00:00,missing,power loss
       MILL,2027-01-03,220,22:00:00,partial,power loss
@@ -128,7 +177,7 @@ test "daily adds up both meters on the day of a swap, each at its own pulse size
   fitted.header.meter.liters_per_pulse = 1000
   with_files([download_of(at(-24), counts(34, 1)), fitted], () => {
     expect run_command("daily --csv 0 1") == prints("""
-      account,date,liters,logged,coverage,note
+      {day_headings}
       MILL,2026-12-31,240,24:00:00,complete,
       MILL,2027-01-01,13100,23:00:00,partial,log ends; meter swap; clock set forward
       MILL,2027-01-02,24000,24:00:00,complete,
@@ -141,7 +190,7 @@ test "the day of a swap is partial, even if the old meter logged all of it" with
   fitted = download_of(at(23), counts(25, 1), serial: "M-2")
   with_files([download_of(at(0), counts(24, 1)), fitted], () => {
     expect run_command("daily --csv 0 1") == prints("""
-      account,date,liters,logged,coverage,note
+      {day_headings}
       MILL,2027-01-01,250,25:00:00,partial,meter swap
       MILL,2027-01-02,240,24:00:00,complete,
       """)
@@ -162,7 +211,7 @@ test "a swap is noted on its own day, even if the new meter's first counts are l
   with_files([removed, fitted, later, unpowered], () => {
     for (files, cause) in [("0 1 2", "entries not downloaded"), ("0 3", "power loss")] {
       expect run_command("daily --csv {files}") == prints("""
-        account,date,liters,logged,coverage,note
+        {day_headings}
         MILL,2027-01-01,90,09:00:00,partial,log ends; meter swap; {cause}
         MILL,2027-01-02,180,18:00:00,partial,{cause}
         """)
@@ -174,11 +223,11 @@ test "a log that starts in an hour that passes twice lacks some of the first pas
   entries = record(at(0, 40), :clock_set(at(0)), 1) + counts(24, 1)
   with_files([download_of(at(0, 30), entries)], () => {
     expect run_command("daily --csv 0") == prints("""
-      account,date,liters,logged,coverage,note
+      {day_headings}
       MILL,2027-01-01,250,24:10:00,partial,log starts; clock set back
       """)
     expect run_command("nights --csv 0") == prints("""
-      account,meter,night,flow,liters,note
+      {night_headings}
       MILL,M-1,2027-01-01,not judged,60,log starts; clock set back
       """)
   })
@@ -195,7 +244,7 @@ test "dial reports each period by itself, so a lack and an excess don't cancel" 
     + counts(1, 2)
   with_files([download_of(at(0), entries)], () => {
     expect run_command("dial --csv 0") == prints("""
-      account,meter,from,to,logged,dial,unlogged,excess,note
+      {dial_headings}
       MILL,M-1,2027-01-01 00:00:00,2027-01-01 01:30:00,40,,,,no reading before
       MILL,M-1,2027-01-01 01:30:00,2027-01-01 04:00:00,50,250,200,0,intervals lack water; rollovers: 1
       MILL,M-1,2027-01-01 04:00:00,2027-01-01 05:00:00,300,100,0,200,intervals exceed the dial
@@ -210,7 +259,7 @@ test "dial compares across entries that weren't downloaded, but not across a swa
   entries = record(at(7), :dial_read(0)) + counts(1, 1) + record(at(8), :dial_read(14))
   with_files([before, after, download_of(at(7), entries, serial: "M-2")], () => {
     expect run_command("dial --csv 0 1 2") == prints("""
-      account,meter,from,to,logged,dial,unlogged,excess,note
+      {dial_headings}
       MILL,M-1,2027-01-01 00:00:00,2027-01-01 06:00:00,50,500,450,0,intervals lack water
       MILL,M-2,2027-01-01 07:00:00,2027-01-01 08:00:00,10,14,4,0,agrees to within a pulse
       """)
@@ -231,7 +280,7 @@ test "dial has a row for whatever was logged before the first reading" with scen
   ]
   with_files(downloads, () => {
     expect run_command("dial --csv 0 1 2 3") == prints("""
-      account,meter,from,to,logged,dial,unlogged,excess,note
+      {dial_headings}
       A,M-1,2027-01-01 00:00:00,2027-01-01 01:00:00,30,,,,no reading before
       B,M-2,2027-01-01 00:00:00,2027-01-01 00:10:00,0,,,,no reading before
       C,M-3,2027-01-01 00:00:00,2027-01-01 00:00:00,20,,,,no reading before
@@ -245,7 +294,7 @@ test "a dial period starts at its reading, even if the entries after that are mi
   after = download_of(at(5), counts(1, 2) + record(at(6), :dial_read(600)), first_entry: 6)
   with_files([before, after], () => {
     expect run_command("dial --csv 0 1") == prints("""
-      account,meter,from,to,logged,dial,unlogged,excess,note
+      {dial_headings}
       MILL,M-1,2027-01-01 00:00:00,2027-01-01 06:00:00,20,500,480,0,intervals lack water
       """)
     expect run_command("dial 0 1") == prints("""
@@ -269,7 +318,7 @@ test "nights lists continuous flow and what it couldn't judge, and the rest on r
       MILL     M-1    2027-01-03  not judged      40  power loss
       """)
     expect run_command("nights --csv --all --from 23 --to 2 0") == prints("""
-      account,meter,night,flow,liters,note
+      {night_headings}
       MILL,M-1,2027-01-01,not judged,20,log starts
       MILL,M-1,2027-01-02,stopped,20,
       MILL,M-1,2027-01-03,continuous,30,
@@ -284,7 +333,7 @@ test "a night in which the meter is swapped isn't judged" with scenarios {
     [download_of(at(0), counts(2, 1)), download_of(at(2), counts(9, 1), serial: "M-2")],
     () => {
       expect run_command("nights --csv 0 1") == prints("""
-        account,meter,night,flow,liters,note
+        {night_headings}
         MILL,M-1,2027-01-01,not judged,20,log ends
         MILL,M-2,2027-01-01,not judged,30,log starts
         """)
@@ -298,7 +347,7 @@ test "a night between two meters' logs is listed as not judged" with scenarios {
   fitted = download_of(at(58), counts(24, 1), serial: "M-2")
   with_files([removed, fitted], () => {
     expect run_command("nights --csv 0 1") == prints("""
-      account,meter,night,flow,liters,note
+      {night_headings}
       MILL,,2027-01-02,not judged,,meter swap
       MILL,,2027-01-03,not judged,,meter swap
       MILL,M-2,2027-01-04,continuous,50,
@@ -319,14 +368,14 @@ test "a meter that comes back to an account doesn't bring the other account's wa
   ]
   with_files(downloads, () => {
     expect run_command("dial --csv 0 1 2 3") == prints("""
-      account,meter,from,to,logged,dial,unlogged,excess,note
+      {dial_headings}
       MILL,M-1,2027-01-01 00:00:00,2027-01-02 00:00:00,240,240,0,0,agrees to within a pulse
       MILL,M-2,2027-01-02 00:00:00,2027-01-03 00:00:00,480,,,,no reading before
       MILL,M-1,2027-01-03 00:00:00,2027-01-04 00:00:00,240,240,0,0,agrees to within a pulse
       ZOO,M-1,2027-01-02 00:00:00,2027-01-03 00:00:00,24000,,,,no reading before
       """)
     expect run_command("nights --csv 0 1 2 3") == prints("""
-      account,meter,night,flow,liters,note
+      {night_headings}
       MILL,M-1,2027-01-01,continuous,50,
       MILL,M-2,2027-01-02,continuous,100,
       MILL,M-1,2027-01-03,continuous,50,
@@ -340,12 +389,12 @@ test "a whole day or night that passes twice says that the clock was set back" w
   entries = counts(48, 1) + record(at(48), :clock_set(at(24))) + counts(24, 1)
   with_files([download_of(at(0), entries)], () => {
     expect run_command("daily --csv 0") == prints("""
-      account,date,liters,logged,coverage,note
+      {day_headings}
       MILL,2027-01-01,240,24:00:00,complete,
       MILL,2027-01-02,480,48:00:00,complete,clock set back
       """)
     expect run_command("nights --csv 0") == prints("""
-      account,meter,night,flow,liters,note
+      {night_headings}
       MILL,M-1,2027-01-01,continuous,50,
       MILL,M-1,2027-01-02,continuous,100,clock set back
       """)
@@ -356,7 +405,7 @@ test "a swap at midnight is noted on the day that begins" with scenarios {
   fitted = download_of(at(48), counts(24, 1), serial: "M-2")
   with_files([download_of(at(0), counts(24, 1)), fitted], () => {
     expect run_command("daily --csv 0 1") == prints("""
-      account,date,liters,logged,coverage,note
+      {day_headings}
       MILL,2027-01-01,240,24:00:00,complete,
       MILL,2027-01-02,,00:00:00,missing,
       MILL,2027-01-03,240,24:00:00,complete,meter swap
@@ -375,17 +424,15 @@ test "a clock that's set 2 seconds forward each night doesn't hide a leak" with 
   nights = dates.map(date => "MILL,M-1,{date},continuous,4000,clock set forward").join("\n")
   days = dates.map(date => "MILL,{date},19200,23:59:58,complete,clock set forward").join("\n")
   with_files([download_of(at(0), entries, minutes: 15)], () => {
-    expect run_command("nights --csv 0") == prints("account,meter,night,flow,liters,note\n{nights}")
-    expect run_command("daily --csv 0")
-      == prints("account,date,liters,logged,coverage,note\n{days}")
+    expect run_command("nights --csv 0") == prints("{night_headings}\n{nights}")
+    expect run_command("daily --csv 0") == prints("{day_headings}\n{days}")
   })
 }
 
 test "the school's three skipped minutes spoil neither its day nor its night" with scenarios {
-  with_files([], () => {
-    expect run_command("sample s").exit_code == 0
-    expect run_command("daily --csv s/school.wmp") == prints("""
-      account,date,liters,logged,coverage,note
+  with_samples(_ => {
+    expect run_command("daily --csv school.wmp") == prints("""
+      {day_headings}
       SCHOOL,2027-01-01,14280,24:00:00,complete,
       SCHOOL,2027-01-02,13440,23:57:00,complete,clock set forward
       SCHOOL,2027-01-03,15840,24:00:00,complete,
@@ -394,8 +441,8 @@ test "the school's three skipped minutes spoil neither its day nor its night" wi
       SCHOOL,2027-01-06,20040,24:00:00,complete,
       SCHOOL,2027-01-07,20220,24:00:00,complete,
       """)
-    expect run_command("nights --from 11 --to 13 --csv s/school.wmp") == prints("""
-      account,meter,night,flow,liters,note
+    expect run_command("nights --from 11 --to 13 --csv school.wmp") == prints("""
+      {night_headings}
       SCHOOL,S-330,2027-01-01,continuous,2760,
       SCHOOL,S-330,2027-01-02,continuous,1920,clock set forward
       SCHOOL,S-330,2027-01-03,continuous,2220,
@@ -412,7 +459,7 @@ test "2 seconds that weren't downloaded still spoil a night" with scenarios {
   after = download_of(at(50, 0, 2), counts(22, 20), first_entry: 823)
   with_files([before, after], () => {
     expect run_command("nights --csv 0 1") == prints("""
-      account,meter,night,flow,liters,note
+      {night_headings}
       MILL,M-1,2027-01-01,continuous,1000,
       MILL,M-1,2027-01-02,continuous,1000,
       MILL,M-1,2027-01-03,not judged,1000,entries not downloaded
@@ -425,7 +472,7 @@ test "a night isn't judged if a new meter's clock is first set to just after it 
   fitted = download_of(0, record(0, :clock_set(at(24, 10))) + counts(24, 1), serial: "M-2")
   with_files([download_of(at(0), counts(24, 1)), fitted], () => {
     expect run_command("nights --csv 0 1") == prints("""
-      account,meter,night,flow,liters,note
+      {night_headings}
       MILL,M-1,2027-01-01,continuous,50,
       MILL,M-2,2027-01-02,not judged,50,clock set forward
       """)
@@ -437,7 +484,7 @@ test "a night with no water isn't continuous, though a skip leaves it too short 
   entries = counts(2, 0) + record(at(2), :clock_set(at(2, 0, 2))) + counts(3, 0)
   with_files([download_of(at(0), entries)], () => {
     expect run_command("nights --csv --from 2 --to 3 0") == prints("""
-      account,meter,night,flow,liters,note
+      {night_headings}
       MILL,M-1,2027-01-01,not judged,0,clock set forward
       """)
   })
@@ -447,7 +494,7 @@ test "a day that lacks one of two meters side by side is partial" with scenarios
   longer = download_of(at(0), counts(120, 20))
   with_files([longer, download_of(at(0), counts(72, 10), serial: "M-2")], () => {
     expect run_command("daily --csv 0 1") == prints("""
-      account,date,liters,logged,coverage,note
+      {day_headings}
       MILL,2027-01-01,7200,48:00:00,complete,
       MILL,2027-01-02,7200,48:00:00,complete,
       MILL,2027-01-03,7200,48:00:00,complete,
@@ -461,7 +508,7 @@ test "meters that only share two days of water aren't side by side" with scenari
   shorter = download_of(at(0), counts(48, 10) + counts(24, 0), serial: "M-2")
   with_files([download_of(at(0), counts(120, 20)), shorter], () => {
     expect run_command("daily --csv 0 1") == prints("""
-      account,date,liters,logged,coverage,note
+      {day_headings}
       MILL,2027-01-01,7200,48:00:00,complete,meter swap
       MILL,2027-01-02,7200,48:00:00,complete,
       MILL,2027-01-03,4800,48:00:00,complete,
@@ -479,7 +526,7 @@ test "a new meter takes the place of one that was side by side, and its log star
   ]
   with_files(downloads, () => {
     expect run_command("daily --csv 0 1 2") == prints("""
-      account,date,liters,logged,coverage,note
+      {day_headings}
       MILL,2027-01-01,7200,48:00:00,complete,
       MILL,2027-01-02,7200,48:00:00,complete,
       MILL,2027-01-03,7200,48:00:00,complete,
@@ -520,7 +567,7 @@ test "a dial that turns most of the way in a week that wasn't downloaded shows u
   entries = counts(24, 360) + record(at(9 * 24), :dial_read(677_600))
   with_files([before, download_of(at(8 * 24), entries, first_entry: 1 + 8 * 24)], () => {
     expect run_command("dial --csv 0 1") == prints("""
-      account,meter,from,to,logged,dial,unlogged,excess,note
+      {dial_headings}
       MILL,M-1,2027-01-01 00:00:00,2027-01-10 00:00:00,172800,777600,604800,0,intervals lack water; rollovers: 1; may have rolled over more
       """)
     expect run_command("daily --csv 0 1").stdout
@@ -532,17 +579,15 @@ test "a dial that turns most of the way in a week that wasn't downloaded shows u
 }
 
 test "the samples' short losses leave their dials in no doubt" with scenarios {
-  with_files([], () => {
-    expect run_command("sample .").exit_code == 0
-    expect run_command("dial --csv {samples.files().map(file => file.name).join(" ")}")
-      == prints("""
-        account,meter,from,to,logged,dial,unlogged,excess,note
-        BREWERY,B-1001,2027-01-01 00:00:00,2027-01-04 00:00:00,261180,261180,0,0,agrees to within a pulse; rollovers: 1
-        BREWERY,B-1001,2027-01-04 00:00:00,2027-01-08 00:00:00,328690,343690,15000,0,intervals lack water
-        LAUNDRY,L-17,2027-01-01 00:00:00,2027-01-03 10:10:00,95600,95620,20,0,agrees to within a pulse
-        LAUNDRY,L-2040,2027-01-03 10:50:00,2027-01-08 00:00:00,141940,200260,58320,0,intervals lack water
-        SCHOOL,S-330,2027-01-01 00:00:00,2027-01-08 00:00:00,123200,123360,160,0,intervals lack water
-        """)
+  with_samples(files => {
+    expect run_command("dial --csv {files}") == prints("""
+      {dial_headings}
+      BREWERY,B-1001,2027-01-01 00:00:00,2027-01-04 00:00:00,261180,261180,0,0,agrees to within a pulse; rollovers: 1
+      BREWERY,B-1001,2027-01-04 00:00:00,2027-01-08 00:00:00,328690,343690,15000,0,intervals lack water
+      LAUNDRY,L-17,2027-01-01 00:00:00,2027-01-03 10:10:00,95600,95620,20,0,agrees to within a pulse
+      LAUNDRY,L-2040,2027-01-03 10:50:00,2027-01-08 00:00:00,141940,200260,58320,0,intervals lack water
+      SCHOOL,S-330,2027-01-01 00:00:00,2027-01-08 00:00:00,123200,123360,160,0,intervals lack water
+      """)
   })
 }
 
@@ -561,18 +606,14 @@ test "a download whose entry numbers would wrap is refused, and isn't counted tw
       }
 
     expect run_command("daily --csv 2") == prints("""
-      account,date,liters,logged,coverage,note
+      {day_headings}
       MILL,2027-01-01,20,02:00:00,partial,log ends
       """)
   })
 }
 
-const leak_headings = "account,first,last,nights,continuous,unknown,flow,lost,ended"
-
 test "leaks finds the school's leak in the samples, and others at other hours" with scenarios {
-  files = samples.files().map(file => file.name).join(" ")
-  with_files([], () => {
-    expect run_command("sample .").exit_code == 0
+  with_samples(files => {
     expect run_command("leaks --csv {files}")
       == prints("{leak_headings}\nSCHOOL,2027-01-04,2027-01-07,3,3,1,240,22880,")
     expect run_command("leaks --from 10 --to 11 --nights 2 --above 4440 {files}") == prints("""
@@ -601,22 +642,10 @@ test "leaks refuses a wrong command line, and names the option" with scenarios {
   })
 }
 
-// Hourly counts for a customer who uses `open` pulses an hour from 07:00 to 19:00, and leaks each
-// day's own number at all hours.
-fn leaking_days(leak_by_day: [Int], open: Int = 20) -> List<download.Entry> {
-  leak_by_day.flat_map(leak => counts(7, leak) + counts(12, leak + open) + counts(5, leak))
-}
-
-// A download from a meter that has 100 liters to a pulse.
-fn coarse(take each: Download) -> Download {
-  each.header.meter.liters_per_pulse = 100
-  each
-}
-
 test "leaks finds a slow leak that nights takes for a stop" with scenarios {
   entries = List.filled(72, counts(1, 0) + counts(3, 1)).flat_map(hour => hour)
   with_files([coarse(download_of(at(24), entries, minutes: 15))], () => {
-    expect run_command("nights --csv 0") == prints("account,meter,night,flow,liters,note")
+    expect run_command("nights --csv 0") == prints("{night_headings}")
     expect run_command("leaks --csv 0")
       == prints("{leak_headings}\nMILL,2027-01-02,2027-01-04,3,0,0,300,21600,")
   })
@@ -625,10 +654,13 @@ test "leaks finds a slow leak that nights takes for a stop" with scenarios {
 test "leaks that haven't ended come first, then by flow, then by account" with scenarios {
   var dairy = leaking_days([5, 5, 5, 5, 4, 3])
   dairy[50].pulses = 0
+
+  // The bakery's first leak is mended at 19:00 on the third day.
+  bakery = leaking_days([9, 9, 8])[..67] + counts(5, 0) + leaking_days([0, 1, 1, 2])
   downloads = [
     coarse(download_of(at(24), leaking_days([2, 2, 2, 2]))),
     coarse(download_of(at(24), dairy, serial: "D-1", account: "DAIRY")),
-    coarse(download_of(at(24), bakery_counts(), serial: "B-1", account: "BAKERY")),
+    coarse(download_of(at(24), bakery, serial: "B-1", account: "BAKERY")),
   ]
   with_files(downloads, () => {
     expect run_command("leaks --csv 0 1 2") == prints("""
@@ -639,11 +671,6 @@ test "leaks that haven't ended come first, then by flow, then by account" with s
       BAKERY,2027-01-02,2027-01-04,3,3,0,800,58400,2027-01-05
       """)
   })
-}
-
-// Its first leak is mended at 19:00 on the third day.
-fn bakery_counts() -> List<download.Entry> {
-  leaking_days([9, 9, 8])[..67] + counts(5, 0) + leaking_days([0, 1, 1, 2])
 }
 
 test "an account's leaks with the same flow are in order of date" with scenarios {
@@ -673,16 +700,6 @@ test "a leak goes on through a meter swap" with scenarios {
   with_files([removed, fitted], () => {
     expect run_command("leaks --csv 0 1")
       == prints("{leak_headings}\nMILL,2027-02-03,2027-02-07,3,3,2,400,28500,2027-02-08")
-  })
-}
-
-const day_headings = "account,date,liters,logged,coverage,note"
-
-// Writes the samples, and runs the scene with their names.
-fn with_samples(scene: fn(Str)) {
-  with_files([], () => {
-    expect run_command("sample .").exit_code == 0
-    scene(samples.files().map(file => file.name).join(" "))
   })
 }
 
@@ -768,8 +785,6 @@ test "files that contradict each other outside the range are still refused" with
   })
 }
 
-const night_headings = "account,meter,night,flow,liters,note"
-
 test "a night that's dated in the range is taken whole, with the evening before" with scenarios {
   with_samples(files => {
     range = "--since 2027-01-06 --until 2027-01-06"
@@ -829,26 +844,6 @@ test "a range that's too short to show meters side by side doesn't end a leak" w
   })
 }
 
-const year_2000 = 946_684_800
-
-// Hourly counts for a customer who uses 20 pulses an hour from 08:00 to 18:00. On the busy days,
-// which are counted from 0, that goes on at all hours.
-fn working_days(days: Size, busy: [Int] = []) -> List<download.Entry> {
-  List.filled_by(days * 24, hour => download.Entry {
-    pulses: if 8 <= hour % 24 < 18 or busy.has(hour / 24) { 20 } else { 0 },
-  })
-}
-
-// It logs from 2026-01-01, and has flow all day on February 10, June 10 and November 10.
-fn old_meter(hours: Size) -> Download {
-  download_of(at(-365 * 24), working_days(hours / 24 + 1, [40, 160, 313])[..hours], serial: "OLD")
-}
-
-// It logs 30 seconds of 2000 before its clock is set.
-fn new_meter(fitted: Int, entries: [download.Entry]) -> Download {
-  download_of(year_2000, record(year_2000 + 30, :clock_set(fitted)) + entries, serial: "NEW")
-}
-
 test "a replacement's unset clock makes no leak, and no empty rows" with scenarios {
   with_files([old_meter(365 * 24 + 12), new_meter(at(12), working_days(9)[12..])], () => {
     expect run_command("leaks --csv 0 1") == prints(leak_headings)
@@ -871,11 +866,10 @@ test "a meter that's out of service counts as absent, so it's missed if it's sid
     with scenarios {
   // M-2 leaks, and then its clock spends the fourth and fifth nights in 2052.
   (open, ended) = each((0, "2027-01-04"), (20, "2027-01-06"))
-  later = 9131 * 24
   entries = leaking_days([2, 2, 2])
-    + record(at(72), :clock_set(at(later)))
+    + record(at(72), :clock_set(at(hours_to_2052)))
     + leaking_days([2, 2])
-    + record(at(later + 48), :clock_set(at(120)))
+    + record(at(hours_to_2052 + 48), :clock_set(at(120)))
     + leaking_days([0])
   other = download_of(at(0), leaking_days([0, 0, 0, 0, 0, 0], open))
   with_files([other, download_of(at(0), entries, serial: "M-2")], () => {
@@ -887,10 +881,10 @@ test "a meter that's out of service counts as absent, so it's missed if it's sid
 test "a night that's left out after a power loss the evening before still ends no leak"
     with scenarios {
   // M-2 loses power on the fourth evening. At midnight, M-1's clock jumps to 2052.
-  dry = counts(96, 0) + record(at(96), :clock_set(at(9131 * 24))) + counts(24, 0)
+  dry = counts(96, 0) + record(at(96), :clock_set(at(hours_to_2052))) + counts(24, 0)
   leaking = counts(94, 1)
     + record(at(94), :power_lost(at(96)))
-    + record(at(96), :clock_set(at(9131 * 24)))
+    + record(at(96), :clock_set(at(hours_to_2052)))
     + counts(1, 0)
   with_files([download_of(at(0), dry), download_of(at(0), leaking, serial: "M-2")], () => {
     expect run_command(
@@ -962,7 +956,7 @@ test "an unknown night's date still loses the water of the meter that isn't judg
 
 test "a day isn't complete if a wrong date hides that a meter side by side lacks hours of it"
     with scenarios {
-  jump = each(List<download.Entry>(), record(at(105), :clock_set(at(9131 * 24 + 105))))
+  jump = each(List<download.Entry>(), record(at(105), :clock_set(at(hours_to_2052 + 105))))
   downloads = [
     download_of(at(0), counts(216, 10)),
     download_of(at(0), counts(105, 10) + jump, serial: "OLD"),
@@ -1026,7 +1020,7 @@ test "a little backflow through zero isn't a turn of unlogged water" with scenar
   fitted.header.meter.dial_digits = 8
   with_files([fitted], () => {
     expect run_command("dial --csv 0") == prints("""
-      account,meter,from,to,logged,dial,unlogged,excess,note
+      {dial_headings}
       MILL,M-1,2027-01-01 00:00:00,2027-01-02 00:00:00,0,-5,0,5,dial ran backward
       """)
   })
@@ -1055,7 +1049,7 @@ test "intervals begins with a short count, joins an overlap and notes a gap" wit
   ]
   with_files(downloads, () => {
     expect run_command("intervals --csv 2 1 0") == prints("""
-      account,meter,entry,start,end,pulses,liters,note
+      {interval_headings}
       MILL,M-1,2114,2027-01-03 10:08:00,2027-01-03 10:15:00,1,100,
       MILL,M-1,2115,2027-01-03 10:15:00,2027-01-03 10:30:00,2,200,
       MILL,M-1,2116,2027-01-03 10:30:00,2027-01-03 10:45:00,3,300,
