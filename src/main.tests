@@ -1,16 +1,20 @@
-// These tests run the real main on a simulated machine.
+// These tests run the real main on a simulated machine. They cover the command line, refusals and
+// `sample`. Each report's tests are in commands/, and use the helpers here.
 import server/scenarios { CommandResult, read_file, run_command, start_command, write_file }
+import ./commands/customers {
+  coarse, hours_to_2052, leaking_days, new_meter, old_meter, working_days,
+}
 import ./download { Download }
 import ./helpers { at, counts, download_of, record }
 
-const interval_headings = "account,meter,entry,start,end,pulses,liters,note"
-const day_headings = "account,date,liters,logged,coverage,note"
-const dial_headings = "account,meter,from,to,logged,dial,unlogged,excess,note"
-const night_headings = "account,meter,night,flow,liters,note"
-const leak_headings = "account,first,last,nights,continuous,unknown,flow,lost,ended"
+pub const interval_headings = "account,meter,entry,start,end,pulses,liters,note"
+pub const day_headings = "account,date,liters,logged,coverage,note"
+pub const dial_headings = "account,meter,from,to,logged,dial,unlogged,excess,note"
+pub const night_headings = "account,meter,night,flow,liters,note"
+pub const leak_headings = "account,first,last,nights,continuous,unknown,flow,lost,ended"
 
 // Saves the downloads as the files 0, 1 and so on, and then runs the scene.
-fn with_files(downloads: [Download], scene: fn()) {
+pub fn with_files(downloads: [Download], scene: fn()) {
   scenarios.run(main, autostart: false, () => {
     for index, each in downloads { write_file("{index}", download.encode(each)) }
     scene()
@@ -18,73 +22,14 @@ fn with_files(downloads: [Download], scene: fn()) {
 }
 
 // Writes the samples, and runs the scene with their names.
-fn with_samples(scene: fn(Str)) {
+pub fn with_samples(scene: fn(Str)) {
   with_files([], () => {
     expect run_command("sample .").exit_code == 0
     scene(samples.files().map(file => file.name).join(" "))
   })
 }
 
-fn prints(lines: Str) -> CommandResult { CommandResult { stdout: "{lines}\n" } }
-
-const year_2000 = 946_684_800
-
-// From 2027-01-01 to 2052-01-01 is 25 years, six of which have a leap day.
-const hours_to_2052 = (25 * 365 + 6) * 24
-
-// A download from a meter that has 100 liters to a pulse.
-fn coarse(take each: Download) -> Download {
-  each.header.meter.liters_per_pulse = 100
-  each
-}
-
-// Hourly counts for a customer who uses `open` pulses an hour from 07:00 to 19:00, and leaks each
-// day's own number at all hours.
-fn leaking_days(leak_by_day: [Int], open: Int = 20) -> List<download.Entry> {
-  leak_by_day.flat_map(leak => counts(7, leak) + counts(12, leak + open) + counts(5, leak))
-}
-
-// Hourly counts for a customer who uses 20 pulses an hour from 08:00 to 18:00. On the busy days,
-// which are counted from 0, that goes on at all hours.
-fn working_days(days: Size, busy: [Int] = []) -> List<download.Entry> {
-  List.filled_by(days * 24, hour => download.Entry {
-    pulses: if 8 <= hour % 24 < 18 or busy.has(hour / 24) { 20 } else { 0 },
-  })
-}
-
-// It logs from 2026-01-01, and has flow all day on February 10, June 10 and November 10.
-fn old_meter(hours: Size) -> Download {
-  download_of(at(-365 * 24), working_days(hours / 24 + 1, [40, 160, 313])[..hours], serial: "OLD")
-}
-
-// It logs 30 seconds of 2000 before its clock is set.
-fn new_meter(fitted: Int, entries: [download.Entry]) -> Download {
-  download_of(year_2000, record(year_2000 + 30, :clock_set(fitted)) + entries, serial: "NEW")
-}
-
-test "intervals lists each entry once, with its times and what happened" with scenarios {
-  entries = counts(1, 7)
-    + record(at(1, 10), :clock_set(at(0, 50)), 2)
-    + record(at(0, 55), :power_lost(at(3)), 1)
-    + record(at(3), :interval_set(15))
-    + record(at(3, 5), :dial_read(1234), 3)
-  later = download_of(at(4), counts(1, 4), first_entry: 9, minutes: 15)
-  with_files([download_of(at(0), entries), download_of(at(0), entries[..2]), later], () => {
-    expect run_command("intervals --csv 2 1 0 0") == prints("""
-      {interval_headings}
-      MILL,M-1,0,2027-01-01 00:00:00,2027-01-01 01:00:00,7,70,
-      MILL,M-1,1,2027-01-01 01:00:00,2027-01-01 01:10:00,2,20,clock set to 2027-01-01 00:50:00
-      MILL,M-1,2,2027-01-01 00:50:00,2027-01-01 00:55:00,1,10,power lost until 2027-01-01 03:00:00
-      MILL,M-1,3,2027-01-01 03:00:00,2027-01-01 03:00:00,0,0,interval set to 15 min
-      MILL,M-1,4,2027-01-01 03:00:00,2027-01-01 03:05:00,3,30,dial read 1234; entries 5 to 8 not downloaded
-      MILL,M-1,9,2027-01-01 04:00:00,2027-01-01 04:15:00,4,40,
-      """)
-    expect run_command("intervals 2") == prints("""
-      account  meter  entry  start                end                  pulses  liters  note
-      MILL     M-1        9  2027-01-01 04:00:00  2027-01-01 04:15:00       4      40
-      """)
-  })
-}
+pub fn prints(lines: Str) -> CommandResult { CommandResult { stdout: "{lines}\n" } }
 
 test "a run that's refused prints no figures" with scenarios {
   good = download_of(at(0), counts(1, 1), serial: "G", account: "A")
@@ -229,77 +174,6 @@ test "a log that starts in an hour that passes twice lacks some of the first pas
     expect run_command("nights --csv 0") == prints("""
       {night_headings}
       MILL,M-1,2027-01-01,not judged,60,log starts; clock set back
-      """)
-  })
-}
-
-test "dial reports each period by itself, so a lack and an excess don't cancel" with scenarios {
-  entries = counts(1, 3)
-    + record(at(1, 30), :dial_read(999_900), 1)
-    + counts(1, 5)
-    + record(at(2), :power_lost(at(4)))
-    + record(at(4), :dial_read(150))
-    + counts(1, 30)
-    + record(at(5), :dial_read(250))
-    + counts(1, 2)
-  with_files([download_of(at(0), entries)], () => {
-    expect run_command("dial --csv 0") == prints("""
-      {dial_headings}
-      MILL,M-1,2027-01-01 00:00:00,2027-01-01 01:30:00,40,,,,no reading before
-      MILL,M-1,2027-01-01 01:30:00,2027-01-01 04:00:00,50,250,200,0,intervals lack water; rollovers: 1
-      MILL,M-1,2027-01-01 04:00:00,2027-01-01 05:00:00,300,100,0,200,intervals exceed the dial
-      MILL,M-1,2027-01-01 05:00:00,2027-01-01 06:00:00,20,,,,no reading after
-      """)
-  })
-}
-
-test "dial compares across entries that weren't downloaded, but not across a swap" with scenarios {
-  before = download_of(at(0), record(at(0), :dial_read(100)) + counts(1, 3))
-  after = download_of(at(5), counts(1, 2) + record(at(6), :dial_read(600)), first_entry: 6)
-  entries = record(at(7), :dial_read(0)) + counts(1, 1) + record(at(8), :dial_read(14))
-  with_files([before, after, download_of(at(7), entries, serial: "M-2")], () => {
-    expect run_command("dial --csv 0 1 2") == prints("""
-      {dial_headings}
-      MILL,M-1,2027-01-01 00:00:00,2027-01-01 06:00:00,50,500,450,0,intervals lack water
-      MILL,M-2,2027-01-01 07:00:00,2027-01-01 08:00:00,10,14,4,0,agrees to within a pulse
-      """)
-  })
-}
-
-test "dial has a row for whatever was logged before the first reading" with scenarios {
-  // Each log has an empty interval before its first reading. Only the last has nothing else.
-  water = counts(1, 3) + record(at(1), :dial_read(500))
-  time_alone = record(at(0), :interval_set(30)) + record(at(0, 10), :dial_read(500))
-  water_alone = record(at(0), :interval_set(30)) + record(at(0), :dial_read(500), 2)
-  neither = record(at(0), :interval_set(30)) + record(at(0), :dial_read(500))
-  downloads = [
-    download_of(at(0), water, serial: "M-1", account: "A"),
-    download_of(at(0), time_alone, serial: "M-2", account: "B"),
-    download_of(at(0), water_alone, serial: "M-3", account: "C"),
-    download_of(at(0), neither, serial: "M-4", account: "D"),
-  ]
-  with_files(downloads, () => {
-    expect run_command("dial --csv 0 1 2 3") == prints("""
-      {dial_headings}
-      A,M-1,2027-01-01 00:00:00,2027-01-01 01:00:00,30,,,,no reading before
-      B,M-2,2027-01-01 00:00:00,2027-01-01 00:10:00,0,,,,no reading before
-      C,M-3,2027-01-01 00:00:00,2027-01-01 00:00:00,20,,,,no reading before
-      """)
-  })
-}
-
-test "a dial period starts at its reading, even if the entries after that are missing"
-    with scenarios {
-  before = download_of(at(0), record(at(0), :dial_read(100)))
-  after = download_of(at(5), counts(1, 2) + record(at(6), :dial_read(600)), first_entry: 6)
-  with_files([before, after], () => {
-    expect run_command("dial --csv 0 1") == prints("""
-      {dial_headings}
-      MILL,M-1,2027-01-01 00:00:00,2027-01-01 06:00:00,20,500,480,0,intervals lack water
-      """)
-    expect run_command("dial 0 1") == prints("""
-      account  meter  from                 to                   logged  dial  unlogged  excess  note
-      MILL     M-1    2027-01-01 00:00:00  2027-01-01 06:00:00      20   500       480       0  intervals lack water
       """)
   })
 }
@@ -558,36 +432,6 @@ test "the day when a second meter is fitted is partial, whichever log ends first
   with_files([download_of(at(0), counts(96, 1)), fitted], () => {
     expect run_command("daily --csv 0 1").stdout.lines()[1]
       == "MILL,2027-01-01,380,38:00:00,partial,{note}"
-  })
-}
-
-test "a dial that turns most of the way in a week that wasn't downloaded shows unlogged water"
-    with scenarios {
-  before = download_of(at(0), record(at(0), :dial_read(900_000)) + counts(24, 360))
-  entries = counts(24, 360) + record(at(9 * 24), :dial_read(677_600))
-  with_files([before, download_of(at(8 * 24), entries, first_entry: 1 + 8 * 24)], () => {
-    expect run_command("dial --csv 0 1") == prints("""
-      {dial_headings}
-      MILL,M-1,2027-01-01 00:00:00,2027-01-10 00:00:00,172800,777600,604800,0,intervals lack water; rollovers: 1; may have rolled over more
-      """)
-    expect run_command("daily --csv 0 1").stdout
-        .lines()[1..]
-        .map(row => row.split(',').list()[2])
-        .join(" ")
-      == "86400        86400"
-  })
-}
-
-test "the samples' short losses leave their dials in no doubt" with scenarios {
-  with_samples(files => {
-    expect run_command("dial --csv {files}") == prints("""
-      {dial_headings}
-      BREWERY,B-1001,2027-01-01 00:00:00,2027-01-04 00:00:00,261180,261180,0,0,agrees to within a pulse; rollovers: 1
-      BREWERY,B-1001,2027-01-04 00:00:00,2027-01-08 00:00:00,328690,343690,15000,0,intervals lack water
-      LAUNDRY,L-17,2027-01-01 00:00:00,2027-01-03 10:10:00,95600,95620,20,0,agrees to within a pulse
-      LAUNDRY,L-2040,2027-01-03 10:50:00,2027-01-08 00:00:00,141940,200260,58320,0,intervals lack water
-      SCHOOL,S-330,2027-01-01 00:00:00,2027-01-08 00:00:00,123200,123360,160,0,intervals lack water
-      """)
   })
 }
 
@@ -1014,18 +858,6 @@ test "a log that ends before a night's second pass doesn't judge it, but its dia
   })
 }
 
-test "a little backflow through zero isn't a turn of unlogged water" with scenarios {
-  entries = record(at(0), :dial_read(3)) + counts(24, 0) + record(at(24), :dial_read(99_999_998))
-  var fitted = download_of(at(0), entries)
-  fitted.header.meter.dial_digits = 8
-  with_files([fitted], () => {
-    expect run_command("dial --csv 0") == prints("""
-      {dial_headings}
-      MILL,M-1,2027-01-01 00:00:00,2027-01-02 00:00:00,0,-5,0,5,dial ran backward
-      """)
-  })
-}
-
 test "daily gives the same columns for files that are repeated and out of order" with scenarios {
   with_samples(_ => {
     files = "laundry-new-1.wmp brewery-2.wmp brewery-1.wmp laundry-old.wmp brewery-1.wmp"
@@ -1037,24 +869,6 @@ test "daily gives the same columns for files that are repeated and out of order"
       LAUNDRY  2027-01-01   43400  24:00:00  complete
       LAUNDRY  2027-01-02   41100  24:00:00  complete
       LAUNDRY  2027-01-03   38860  23:20:00  partial   log ends; meter swap
-      """)
-  })
-}
-
-test "intervals begins with a short count, joins an overlap and notes a gap" with scenarios {
-  downloads = [
-    coarse(download_of(at(58, 8), counts(1, 1) + counts(1, 2) + counts(1, 3), 2114, minutes: 15)),
-    coarse(download_of(at(58, 30), counts(1, 3) + counts(1, 4), 2116, minutes: 15)),
-    coarse(download_of(at(59, 30), counts(1, 7), 2120, minutes: 15)),
-  ]
-  with_files(downloads, () => {
-    expect run_command("intervals --csv 2 1 0") == prints("""
-      {interval_headings}
-      MILL,M-1,2114,2027-01-03 10:08:00,2027-01-03 10:15:00,1,100,
-      MILL,M-1,2115,2027-01-03 10:15:00,2027-01-03 10:30:00,2,200,
-      MILL,M-1,2116,2027-01-03 10:30:00,2027-01-03 10:45:00,3,300,
-      MILL,M-1,2117,2027-01-03 10:45:00,2027-01-03 11:00:00,4,400,entries 2118 to 2119 not downloaded
-      MILL,M-1,2120,2027-01-03 11:30:00,2027-01-03 11:45:00,7,700,
       """)
   })
 }
