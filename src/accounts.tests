@@ -1,14 +1,10 @@
 import ./download { Download }
-import ./helpers { at, counts, download_of, record }
+import ./helpers { at, counts, download_of, files_of, record }
 
-// The account, serial number and pulses of each log. The files are named file0, file1 and so on.
+// The account, serial number and pulses of each log.
 fn totals(downloads: [Download]) -> List<Text> {
-  var files = List<File>(), lines = List<Text>()
-  for index, each in downloads {
-    files.push(File { name: "file{index}", contents: download.encode(each) })
-  }
-
-  for_each(files, account => {
+  var lines = List<Text>()
+  for_each(files_of(downloads), account => {
     for log in account.logs {
       lines.push("{account.name} {log.meter.serial} {log.intervals.sum(each => each.pulses)}")
     }

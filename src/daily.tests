@@ -1,17 +1,10 @@
 import random { Rng }
-import ./accounts { MeterLog }
-import ./clock { Time }
-import ./helpers { at, counts, download_of, first_day, log_of }
 import ./download
-
-fn log_from(start: Time, serial: Str) -> MeterLog {
-  meter = download_of(start, [], serial: serial).header.meter
-  MeterLog { meter, intervals: log_of(start, counts(30, 1)) }
-}
+import ./helpers { account_of, at, counts, first_day, meter_log, record }
 
 test "a swap is noted once, on the day when the new log starts, whatever the time" {
   fitted = at(each(1..=72), 0, each(-1, 0, 1))
-  account = Account { name: "MILL", logs: [log_from(at(0), "M-1"), log_from(fitted, "M-2")] }
+  account = account_of([meter_log(at(0), counts(30, 1)), meter_log(fitted, counts(30, 1), "M-2")])
   noted = of_account(account).filter(day => day.causes.has(:meter_swap))
   expect noted.map(day => day.number) == [fitted / 86_400]
 }
@@ -25,10 +18,10 @@ fn Stay.has_water(self, day: Int) -> Bool { @is_on(day) and not @dry_days.has(da
 
 // The log has a reading at each end, which takes no time.
 fn Stay.log(self) -> MeterLog {
-  entries = helpers.record(at(@from), :dial_read(0))
+  entries = record(at(@from), :dial_read(0))
     + List.filled_by(@to - @from, i => download.Entry { pulses: Int(@has_water((@from + i) / 24)) })
-    + helpers.record(at(@to), :dial_read(0))
-  MeterLog { ..log_from(at(0), @serial), intervals: log_of(at(@from), entries) }
+    + record(at(@to), :dial_read(0))
+  meter_log(at(@from), entries, @serial)
 }
 
 // Up to four meters, with one or two stays each, in the order that they end. Half of their times
@@ -68,7 +61,7 @@ test "each day's coverage and notes say which meters it has" (seed: u64) {
   var rng = random.new(seed)
   stays = draw_stays(edit rng)
   most = most_side_by_side(stays)
-  for day in of_account(Account { name: "MILL", logs: stays.map(stay => stay.log()) }) {
+  for day in of_account(account_of(stays.map(stay => stay.log()))) {
     number = day.number - first_day
     present = Set.of(stays.filter(stay => stay.is_on(number)).map(stay => stay.serial)).size
     starting = (if most > 1 { stays[..] } else { stays[..1] })
@@ -99,13 +92,13 @@ test "each day's coverage and notes say which meters it has" (seed: u64) {
 
 test "each meter side by side may skip less than its own interval length of a complete day" {
   (minutes, extra) = (each(15, 60), each(-1, 0))
-  skip = helpers.record(at(80), :clock_set(at(80, minutes, extra)))
-  entries = helpers.record(at(0), :interval_set(minutes))
+  skip = record(at(80), :clock_set(at(80, minutes, extra)))
+  entries = record(at(0), :interval_set(minutes))
     + counts(80 * 60 / minutes, 1)
     + skip
     + counts(40 * 60 / minutes, 1)
-  logs = [helpers.meter_log(at(0), counts(100, 1)), helpers.meter_log(at(0), entries, "M-2")]
-  day = of_account(helpers.account_of(logs))[3]
+  logs = [meter_log(at(0), counts(100, 1)), meter_log(at(0), entries, "M-2")]
+  day = of_account(account_of(logs))[3]
   if extra < 0 {
     expect day.coverage is :complete and day.causes == [Cause.clock_forward] and not day.lacks_meter
   } else {

@@ -3,17 +3,10 @@
 import ./clock { date_text, duration_text, time_text }
 import ./date_range { DateRange }
 import ./district { Service, Tick }
-import ./helpers { first_day }
+import ./helpers { cells_of, first_day, lines, number, rows }
 import ./leaks { Criteria }
 import ./night_hours { Hour, Hours }
 import ./reports
-import ./sheet { Sheet }
-
-fn lines(report: Sheet) -> List<Text> {
-  var bytes = List<u8>()
-  report.write_csv(piece => bytes.extend(piece))
-  (bytes.utf8() else panic("a report is text")).lines()[1..].map(line => "{line}")
-}
 
 fn liters_of(ticks: [Tick], service: Service) -> Int {
   ticks.sum(tick => tick.pulses) * service.meter.liters_per_pulse
@@ -33,8 +26,7 @@ test "every downloaded second is in one interval, on its own account and meter" 
 
   // The record has no ticks for an interval with no time in it, and knows nothing of the notes.
   var listed = List<Text>()
-  for line in lines(reports.intervals(generated.files)) {
-    cells = line.split(',').list()
+  for cells in rows(reports.intervals(generated.files)) {
     if cells[3] != cells[4] or cells[6] != "0" { listed.push(cells[..7].join(",")) }
   }
 
@@ -178,7 +170,7 @@ test "each day has the water of all its account's meters, whatever entries are m
     == daily_rows(generated.services).map(up_to_coverage)
 }
 
-fn up_to_coverage(row: Text) -> Text { row.split(',').list()[..4].join(",") }
+fn up_to_coverage(row: Text) -> Text { cells_of(row)[..4].join(",") }
 
 test "each day's coverage and notes say what was lost in it" (seed: u64) {
   generated = district.generate(seed, :only_counts)
@@ -435,17 +427,13 @@ test "no leak loses more than daily shows for its dates, whatever entries are mi
   from: Hour,
 ) {
   files = district.generate(seed, :any_entries).files
-  days = lines(reports.daily_use(files)).map(cells_of)
+  days = rows(reports.daily_use(files))
   criteria = Criteria { hours: Hours { from, to: (from + 2) % 24 }, min_nights: 1, above: 0 }
-  for leak in lines(reports.leak_ranking(files, criteria)).map(cells_of) {
+  for leak in rows(reports.leak_ranking(files, criteria)) {
     own = days.filter(day => day[0] == leak[0] and leak[1] <= day[1] <= leak[2] and day[2] != "")
     expect number(leak[7]) <= own.sum(day => number(day[2]))
   }
 }
-
-fn cells_of(row: Text) -> List<Text> { row.split(',').map(cell => "{cell}") }
-
-fn number(cell: Str) -> Int { cell.to_int() else panic("the cell holds a number") }
 
 // Days from the district's first, which is when most of its history happens.
 type Offset = Int where -1 <= it <= 5
@@ -477,7 +465,7 @@ test "ranges that follow one another share out the water, whatever entries are m
     DateRange { since, until },
     DateRange { since: until + 1 },
   ]
-  days = ranges.flat_map(range => lines(reports.daily_use(generated.files, range))).map(cells_of)
+  days = ranges.flat_map(range => rows(reports.daily_use(generated.files, range)))
   for services in generated.services.chunks_by(service => service.account) {
     expect days
         .filter(day => day[0] == services[0].account and day[2] != "")

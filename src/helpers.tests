@@ -1,5 +1,5 @@
 // Short ways to write a meter's log in a test, and to read a report.
-import ./accounts { Account, MeterLog }
+import ./accounts { Account, File, MeterLog }
 import ./clock { Minutes, Time }
 import ./download { Download, Entry, Event, Header, Meter, Pulses, Record }
 import ./sheet { Sheet }
@@ -32,6 +32,14 @@ pub fn download_of(
   Download { header: Header { account, meter, first_entry, start, minutes }, entries }
 }
 
+// The files are named file0, file1 and so on.
+pub fn files_of(downloads: [Download]) -> List<File> {
+  List.filled_by(downloads.size, i => File {
+    name: "file{i}",
+    contents: download.encode(downloads[i]),
+  })
+}
+
 // The intervals of an hourly log that was downloaded in one piece.
 pub fn log_of(start: Time, entries: [Entry], first_entry: u32 = 0) -> List<Interval> {
   timeline.place(download_of(start, entries, first_entry)) catch _ {
@@ -46,9 +54,15 @@ pub fn meter_log(start: Time, entries: [Entry], serial: Str = "M-1") -> MeterLog
 
 pub fn account_of(logs: [MeterLog]) -> Account { Account { name: "MILL", logs } }
 
-pub fn rows(report: Sheet) -> List<List<Text>> {
+// The report's rows as lines of CSV, without its headings.
+pub fn lines(report: Sheet) -> List<Text> {
   var bytes = List<u8>()
   report.write_csv(piece => bytes.extend(piece))
-  lines = (bytes.utf8() else panic("a report is text")).lines()
-  lines[1..].map(line => line.split(',').map(cell => "{cell}"))
+  (bytes.utf8() else panic("a report is text")).lines()[1..].map(line => "{line}")
 }
+
+pub fn cells_of(line: Text) -> List<Text> { line.split(',').map(cell => "{cell}") }
+
+pub fn rows(report: Sheet) -> List<List<Text>> { lines(report).map(cells_of) }
+
+pub fn number(cell: Str) -> Int { cell.to_int() else panic("the cell holds a number") }

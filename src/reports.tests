@@ -4,7 +4,7 @@ import crc
 import random
 import ./clock { Minutes }
 import ./download { Meter }
-import ./helpers { at, rows }
+import ./helpers { at, counts, download_of, files_of, first_day, number, record, rows }
 import ./night_hours { Hour }
 import ./simulator { Simulator }
 
@@ -109,8 +109,6 @@ fn has_entry(ranges: [(Int, Int)], entry: Int) -> Bool {
   ranges.any(((from, to)) => from <= entry < to)
 }
 
-fn number(cell: Str) -> Int { cell.to_int() else panic("the cell holds a number") }
-
 fn column_total(report: Sheet, column: Size) -> Int { rows(report).sum(row => number(row[column])) }
 
 test "each day has the water of its downloaded minutes, once" (steps: Steps, parts: Parts) {
@@ -142,7 +140,7 @@ test "a night is judged by what happened in its minutes" (steps: Steps, from: Ho
   if from == to { return }
   history = play(steps, [(0, 10), (3, 6)])
   listed = rows(night_flow(history.files, Hours { from, to }, list_all: true))
-  for day in helpers.first_day - 7..helpers.first_day + 16 {
+  for day in first_day - 7..first_day + 16 {
     end = day * 86_400 + to * 3600
     begin = end - (to - from).floor_mod(24) * 3600
     minutes = history.known.filter(minute => begin <= minute.clock < end)
@@ -245,13 +243,12 @@ test "a download that has a correction judges just the days and nights that it h
 ) {
   // The whole log goes on for two days after its clock has caught up.
   var rng = random.new(seed)
-  entries = helpers.counts(before, 1)
-    + helpers.record(at(before), :clock_set(at(before - set_back)))
-    + helpers.counts(set_back + 48, 1)
+  entries = counts(before, 1)
+    + record(at(before), :clock_set(at(before - set_back)))
+    + counts(set_back + 48, 1)
   (first, end) = (rng.between(0, before), rng.between(before + 1, entries.size))
-  whole = [File { name: "", contents: download.encode(helpers.download_of(at(0), entries)) }]
-  part = helpers.download_of(at(first), entries[first..end], u32(first))
-  files = [File { name: "", contents: download.encode(part) }]
+  whole = files_of([download_of(at(0), entries)])
+  files = files_of([download_of(at(first), entries[first..end], u32(first))])
 
   // Every hour has a pulse, so a day or a night that lacks a pass has fewer liters.
   all_days = rows(daily_use(whole))
@@ -358,18 +355,15 @@ test "steady water that wasn't logged is shown in full, or else with a warning, 
 ) {
   (liters_per_hour, lost) = (pulses * 10, unpowered + not_downloaded)
   closing = (opening + (logged + lost) * liters_per_hour) % 1_000_000
-  entries = helpers.record(at(0), :dial_read(opening))
-    + helpers.counts(logged, pulses)
-    + helpers.record(at(logged), :power_lost(at(logged + unpowered)))
-  last = helpers.record(at(logged + lost), :dial_read(closing))
+  entries = record(at(0), :dial_read(opening))
+    + counts(logged, pulses)
+    + record(at(logged), :power_lost(at(logged + unpowered)))
+  last = record(at(logged + lost), :dial_read(closing))
   downloads = [
-    helpers.download_of(at(0), entries),
-    helpers.download_of(at(logged + lost), last, first_entry: u32(entries.size + not_downloaded)),
+    download_of(at(0), entries),
+    download_of(at(logged + lost), last, first_entry: u32(entries.size + not_downloaded)),
   ]
-  row = rows(reconciliation(downloads.map(each => File {
-    name: "",
-    contents: download.encode(each),
-  })))[0]
+  row = rows(reconciliation(files_of(downloads)))[0]
 
   // No dial can show whole turns of water.
   missing = lost * liters_per_hour

@@ -1,16 +1,11 @@
 // Generates meters whose clocks jump by months, and checks which rows the reports have.
 import random { Rng }
-import ./accounts { File }
 import ./clock { date_text }
 import ./download { Download, Entry }
-import ./helpers { at, counts, download_of, first_day, record, rows }
+import ./helpers { at, counts, download_of, files_of, first_day, record, rows }
 import ./leaks { Criteria }
 import ./night_hours { Hour, Hours }
 import ./reports
-
-fn files_of(downloads: [Download]) -> List<File> {
-  downloads.map(each => File { name: "", contents: download.encode(each) })
-}
 
 // What happened to a meter, in hours from the first midnight.
 data History {
