@@ -12,7 +12,7 @@ import ./simulator { Simulator }
 pub data Tick { clock: Int, seconds: Int, pulses: Int, entry: Int, minutes: Int }
 
 // An outage or a clock correction, with the times just before and just after it.
-pub data Jump { from: Int, to: Int }
+pub data Shift { from: Int, to: Int }
 
 // `liters` is all that has passed through the meter, which the dial shows the last digits of.
 pub data Reading { clock: Int, liters: Int, entry: Int }
@@ -30,8 +30,8 @@ pub data Service {
   end: Int = 0,
   known: List<Tick> = [],  // Those whose entries were downloaded.
   lost: List<Tick> = [],
-  outages: List<Jump> = [],
-  corrections: List<Jump> = [],
+  outages: List<Shift> = [],
+  corrections: List<Shift> = [],
   losses: List<Loss> = [],
   readings: List<Reading> = [],  // Only those that were downloaded.
 }
@@ -217,7 +217,7 @@ fn Device.interrupt(edit self, edit rng: Rng, edit service: Service) {
       liters = rng.below(2) * rng.below(3000)
       @liters += liters
       @simulator.lose_power(duration(edit rng) * [1, 1, 12][rng.below(3)], liters)
-      service.outages.push(Jump { from, to: @simulator.now })
+      service.outages.push(Shift { from, to: @simulator.now })
       service.losses.push(Loss {
         entry: @simulator.entry_count() - 1,
         seconds: @simulator.now - from,
@@ -225,7 +225,7 @@ fn Device.interrupt(edit self, edit rng: Rng, edit service: Service) {
     }
     1 => {
       @simulator.set_clock(from + [-1, -1, 1][rng.below(3)] * duration(edit rng))
-      service.corrections.push(Jump { from, to: @simulator.now })
+      service.corrections.push(Shift { from, to: @simulator.now })
     }
     2 => {
       @minutes = interval_length(edit rng)

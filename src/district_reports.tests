@@ -106,10 +106,10 @@ fn Window.seconds_without(self, ticks: [Tick]) -> List<Int> {
 // The ticks may lack less than their shortest interval length, if the clock skipped all of that.
 fn Window.is_filled_by(self, ticks: [Tick], services: [Service]) -> Bool {
   shortest = ticks.map(tick => tick.minutes).min() else return false
-  jumps = services.flat_map(each => each.corrections)
+  shifts = services.flat_map(each => each.corrections)
   lacking = @seconds_without(ticks)
   lacking.size < shortest * 60
-    and lacking.all(second => jumps.any(jump => jump.from <= second < jump.to))
+    and lacking.all(second => shifts.any(shift => shift.from <= second < shift.to))
 }
 
 // The notes on how time was lost in a window, where these meters served.
@@ -145,20 +145,20 @@ fn lacks_a_pass(window: Window, service: Service) -> Bool {
   })
 }
 
-// A correction that jumps right over a window isn't noted, unless nothing was logged there, or it
+// A correction that goes right over a window isn't noted, unless nothing was logged there, or it
 // set the clock back and something was logged twice.
 fn corrections(window: Window, services: [Service], ticks: [Tick]) -> List<Text> {
   distinct_seconds = window.end - window.start - window.seconds_without(ticks).size
   is_repeated = distinct_seconds < ticks.sum(tick => tick.seconds)
-  noted = services.flat_map(each => each.corrections).filter(jump => {
-    (low, high) = (min(jump.from, jump.to), max(jump.from, jump.to))
-    shows = ticks.is_empty() or (is_repeated and jump.to < jump.from)
+  noted = services.flat_map(each => each.corrections).filter(shift => {
+    (low, high) = (min(shift.from, shift.to), max(shift.from, shift.to))
+    shows = ticks.is_empty() or (is_repeated and shift.to < shift.from)
     window.meets(low, high) and (shows or window.start < low or high < window.end)
   })
 
   var notes = List<Text>()
-  if noted.any(jump => jump.to > jump.from) { notes.push("clock set forward") }
-  if noted.any(jump => jump.to < jump.from) { notes.push("clock set back") }
+  if noted.any(shift => shift.to > shift.from) { notes.push("clock set forward") }
+  if noted.any(shift => shift.to < shift.from) { notes.push("clock set back") }
   notes
 }
 
@@ -232,7 +232,7 @@ fn Window.is_crossed_by(self, service: Service) -> Bool {
   service.known.any(tick => tick.clock <= @start)
     and @is_filled_by(service.known.filter(tick => @has(tick)), [service])
     and (service.known.any(tick => tick.clock + tick.seconds >= @end)
-      or (service.corrections + service.outages).any(jump => jump.to >= @end))
+      or (service.corrections + service.outages).any(shift => shift.to >= @end))
 }
 
 fn clock_range(ticks: [Tick]) -> (Int, Int)? {

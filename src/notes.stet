@@ -19,7 +19,7 @@ fn touches(each: Interruption, window: Span) -> Bool {
 }
 
 // Whether something that spans a whole window shows in its intervals. A clock that's corrected from
-// a wrong year jumps over windows that were logged as usual, and isn't mentioned in those.
+// a wrong year passes over windows that were logged as usual, and isn't mentioned in those.
 fn leaves_a_mark(cause: Cause, intervals: [Interval]) -> Bool {
   cause.is_break or intervals.is_empty() or (cause is :clock_back and repeats_time(intervals))
 }

@@ -185,7 +185,7 @@ test "a night with a minute that passed twice says that the clock was set back" 
   shift: Shift,
   later: Steps,
 ) {
-  // These nights last an hour, so that a correction can jump right over one.
+  // These nights last an hour, so that a correction can go right over one.
   first: List<Step> = [:flow(600, 1), :shift_clock(-shift.abs()), :flow(90, 1)]
   history = play(first + later.first_items(17), [(0, 10)])
   by_hour = history.known.group_by(minute => minute.clock / 3600)
