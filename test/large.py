@@ -35,6 +35,15 @@ def reading(day, dial):
     return record(0xFF04, START + day * 86_400, struct.pack(">Q", dial % 10**7))
 
 
+def write_download(name, first_entry, day, entries):
+    """Writes a file whose first entry begins at this day's midnight."""
+    contents = b"WMP1" + b"MILL".ljust(16) + b"M-1".ljust(16)
+    contents += struct.pack(">HBBII", LITERS_PER_PULSE, 7, 1, first_entry, START + day * 86_400)
+    contents += b"".join(entries)
+    with open(name, "wb") as file:
+        file.write(contents + struct.pack(">I", zlib.crc32(contents)))
+
+
 def report(*arguments):
     with open("report.csv", "w") as out:
         subprocess.run([os.environ["PROGRAM"], *arguments, "--csv", *names], stdout=out, check=True)
@@ -56,12 +65,8 @@ log.append(reading(DAYS, dial))
 names = []
 for day in range(0, DAYS, 30):
     end = day_starts[day + 45] if day + 45 < DAYS else len(log)
-    contents = b"WMP1" + b"MILL".ljust(16) + b"M-1".ljust(16)
-    contents += struct.pack(">HBBII", LITERS_PER_PULSE, 7, 1, day_starts[day], START + day * 86_400)
-    contents += b"".join(log[day_starts[day]:end])
     names.insert(0, f"{day}.wmp")
-    with open(names[0], "wb") as file:
-        file.write(contents + struct.pack(">I", zlib.crc32(contents)))
+    write_download(names[0], day_starts[day], day, log[day_starts[day]:end])
 
 assert [int(row[2]) for row in report("daily")] == daily_liters
 assert [(int(row[4]), int(row[6]), int(row[7])) for row in report("dial")] == [
@@ -96,12 +101,9 @@ assert [",".join(row) for row in report("leaks", *quarter)] == [
 ]
 
 # A last entry resets the clock to 2000, so that all ten years lack their second pass.
-contents = b"WMP1" + b"MILL".ljust(16) + b"M-1".ljust(16)
-contents += struct.pack(">HBBII", LITERS_PER_PULSE, 7, 1, len(log), START + DAYS * 86_400)
-contents += record(0xFF01, START + DAYS * 86_400, struct.pack(">I", 946_684_800))
+reset = record(0xFF01, START + DAYS * 86_400, struct.pack(">I", 946_684_800))
 names.append("reset.wmp")
-with open(names[-1], "wb") as file:
-    file.write(contents + struct.pack(">I", zlib.crc32(contents)))
+write_download(names[-1], len(log), DAYS, [reset])
 
 assert [(int(row[2]), row[4]) for row in report("daily")] == [
     (liters, "partial") for liters in daily_liters
