@@ -41,6 +41,14 @@ pub proof fn jumps_follow_the_log(window: Span, found: [Interruption], log: [Int
     not is_jumped_over(window.start, window.end, log)
       or not loses_no_time(log, window.start, window.end, 86_400)
   }
+
+  // Whatever lost time was found in the window, the log has a reason for it.
+  prove every each in found {
+    if each.cause is :power_loss | :not_downloaded and each.span.overlaps(window) {
+      interruptions.is_explained(each, log)
+        and not loses_no_time(log, window.start, window.end, 86_400)
+    }
+  }
 }
 
 // Whether the date is wholly inside a jump, and no log has an interval or lost time on it.
